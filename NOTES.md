@@ -1,0 +1,22 @@
+# Notes
+
+## Open questions
+1. **What is "locked"?** The spec doesn't say. Here a layer locks only if *every* carton in it rests
+   on at least two cartons below, and each overlap is at least 25 mm both ways (a product can set
+   another figure). One carton that stands in a column leaves the whole layer unlocked. That errs
+   toward a spare sheet, so a pattern with an unbridged center carton gets sheets too.
+2. **Does the first layer count?** It has nothing to lock into, so here it counts as one unlocked
+   layer, as a column layer on a sheet does. So N is the most layers in a column, bottom one
+   included, above the pallet or a sheet. N has to be at least 1, since no stack could keep to 0.
+3. **How can an action be retried, and yet not fire twice?** Here an action is run again for a layer
+   only if it's known to have done nothing. If it may have taken effect, as after a timeout, the
+   layer is held until the caller says whether it did.
+
+## What must always hold
+1. No layer is cleared for placing if it would make more than N unlocked layers in a row. The sheet
+   goes in first.
+2. The count is zero after a sheet or an interlocking layer, and each unlocked layer adds exactly one.
+3. No action fires twice for one layer, however often it fails and the layer is reported again.
+4. A layer that needs no sheet fires nothing, and is never held up.
+5. Whether a layer locks doesn't depend on the corner that either pattern is numbered from.
+6. Cartons that stand straight on each other are never taken for an interlock.
