@@ -1,0 +1,52 @@
+// A layer's pattern: where its cartons stand on the pallet.
+
+pub type Millimeters = Int where 1 <= it <= 0x7fff_ffff
+
+// The length runs from left to right, and the width from front to back.
+pub data Pallet { length: Millimeters, width: Millimeters }
+
+pub table Corner | is_right: Bool | is_back: Bool {
+  front_left     | false          | false
+  front_right    | true           | false
+  back_left      | false          | true
+  back_right     | true           | true
+}
+
+// x and y are the millimeters from the pattern's corner to the carton's nearest sides, measured
+// inward along the pallet's length and width. They're negative where the carton overhangs.
+pub data Carton { x: i32, y: i32, length: Millimeters, width: Millimeters }
+
+// The cartons are numbered and measured from one corner of the pallet.
+pub type Pattern { pub readonly corner: Corner, pub readonly cartons: List<Carton> }
+  claim not @cartons.is_empty()
+  claim every i in 0..@cartons.size {
+    every j in 0..i { not collide(@cartons[j], @cartons[i]) }
+  }
+
+// A collision holds the two cartons' indexes in the list.
+pub type BadPattern = no_cartons | collision(Int, Int)
+
+BadPattern is Shown {
+  fn text(self) -> Text {
+    match self {
+      :no_cartons => "the pattern has no cartons"
+      :collision(first, second) => "the cartons at indexes {first} and {second} overlap"
+    }
+  }
+}
+
+// Cartons that overlap are refused, since one that was listed twice would pass for two supports.
+pub fn Pattern.new(corner: Corner, take cartons: List<Carton>) -> Pattern fails BadPattern {
+  claim if succeeds { result.corner == corner and result.cartons == old cartons }
+
+  if cartons.is_empty() { fail :no_cartons }
+  for i, carton in cartons {
+    if cartons[..i].find_where(other => collide(other, carton)) is some(j) { fail :collision(j, i) }
+  }
+
+  Pattern { corner, cartons }
+}
+
+fn collide(a: Carton, b: Carton) -> Bool {
+  a.x < b.x + b.length and b.x < a.x + a.length and a.y < b.y + b.width and b.y < a.y + a.width
+}
