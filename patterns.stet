@@ -1,5 +1,7 @@
 // A layer's pattern: where its cartons stand on the pallet.
 
+part locking
+
 pub type Millimeters = Int where 1 <= it <= 0x7fff_ffff
 
 // The length runs from left to right, and the width from front to back.
