@@ -1,0 +1,83 @@
+// Laws about the locking test. This file is only here for its proofs.
+
+import ./patterns { Carton, Corner, Millimeters, Pallet, Pattern }
+
+// Whether two cartons are the same one, each measured from its own corner. From opposite sides of
+// the pallet, the two gaps and the carton add up to the whole pallet.
+spec fn is_same_carton(
+  a: Carton,
+  from_a: Corner,
+  b: Carton,
+  from_b: Corner,
+  pallet: Pallet,
+) -> Bool {
+  a.length == b.length
+    and a.width == b.width
+    and (if from_a.is_right == from_b.is_right {
+      a.x == b.x
+    } else {
+      a.x + a.length + b.x == pallet.length
+    })
+    and (if from_a.is_back == from_b.is_back {
+      a.y == b.y
+    } else {
+      a.y + a.width + b.y == pallet.width
+    })
+}
+
+// Whether b has all of a's cartons, in any order.
+spec fn has_cartons_of(b: Pattern, a: Pattern, pallet: Pallet) -> Bool {
+  every carton in a.cartons {
+    any other in b.cartons { is_same_carton(carton, a.corner, other, b.corner, pallet) }
+  }
+}
+
+spec fn is_same_layer(a: Pattern, b: Pattern, pallet: Pallet) -> Bool {
+  has_cartons_of(a, b, pallet) and has_cartons_of(b, a, pallet)
+}
+
+// Either layer may be measured again from any corner, and its cartons numbered in any order.
+pub proof fn numbering_is_ignored(
+  layer: Pattern,
+  below: Pattern,
+  renumbered: Pattern,
+  renumbered_below: Pattern,
+  pallet: Pallet,
+  min_overlap: Millimeters,
+) {
+  require is_same_layer(layer, renumbered, pallet), is_same_layer(below, renumbered_below, pallet)
+
+  claim layer.locks_into(below, pallet, min_overlap)
+    == renumbered.locks_into(renumbered_below, pallet, min_overlap)
+}
+
+// Nor does it matter which corner the same two lists of cartons are said to start from.
+pub proof fn shared_corner_is_ignored(
+  layer: Pattern,
+  below: Pattern,
+  mirrored: Pattern,
+  mirrored_below: Pattern,
+  pallet: Pallet,
+  min_overlap: Millimeters,
+) {
+  require layer.corner == below.corner, mirrored.corner == mirrored_below.corner
+  require layer.cartons == mirrored.cartons, below.cartons == mirrored_below.cartons
+
+  claim layer.locks_into(below, pallet, min_overlap)
+    == mirrored.locks_into(mirrored_below, pallet, min_overlap)
+}
+
+// A layer never locks while one of its cartons stands straight on another.
+pub proof fn a_column_never_locks(
+  layer: Pattern,
+  below: Pattern,
+  upper: Carton,
+  lower: Carton,
+  pallet: Pallet,
+  min_overlap: Millimeters,
+) {
+  require layer.cartons.has(upper), below.cartons.has(lower)
+  require is_same_carton(upper, layer.corner, lower, below.corner, pallet)
+
+  claim not layer.locks_into(below, pallet, min_overlap)
+}
