@@ -22,23 +22,24 @@ pub fn Pattern.locks_into(
     bridges(footprint(carton, @corner, pallet), below, pallet, min_overlap)
   }
 
-  prove every carton in @cartons {
-    upper = footprint(carton, @corner, pallet)
-    (below.cartons.count(
-      other => rests_on(upper, footprint(other, below.corner, pallet), min_overlap)
-    ) >= 2) == bridges(upper, below, pallet, min_overlap)
-  } by {
-    two_supports(footprint(carton, @corner, pallet), below, pallet, min_overlap)
-  }
-
   @cartons.all(carton => {
-    upper = footprint(carton, @corner, pallet)
-    supports = below.cartons.count(other => {
-      rests_on(upper, footprint(other, below.corner, pallet), min_overlap)
-    })
-
-    supports >= 2
+    count_supports(footprint(carton, @corner, pallet), below, pallet, min_overlap) >= 2
   })
+}
+
+fn count_supports(
+  upper: Footprint,
+  below: Pattern,
+  pallet: Pallet,
+  min_overlap: Millimeters,
+) -> Int {
+  claim (result >= 2) == bridges(upper, below, pallet, min_overlap)
+
+  proof count_two(
+    below.cartons,
+    other => rests_on(upper, footprint(other, below.corner, pallet), min_overlap),
+  )
+  below.cartons.count(other => rests_on(upper, footprint(other, below.corner, pallet), min_overlap))
 }
 
 fn footprint(carton: Carton, corner: Corner, pallet: Pallet) -> Footprint {
@@ -66,17 +67,6 @@ spec fn bridges(
         and rests_on(upper, footprint(b, below.corner, pallet), min_overlap)
     }
   }
-}
-
-proof fn two_supports(upper: Footprint, below: Pattern, pallet: Pallet, min_overlap: Millimeters) {
-  claim (below.cartons.count(
-    other => rests_on(upper, footprint(other, below.corner, pallet), min_overlap)
-  ) >= 2) == bridges(upper, below, pallet, min_overlap)
-
-  count_two(
-    below.cartons,
-    other => rests_on(upper, footprint(other, below.corner, pallet), min_overlap),
-  )
 }
 
 proof fn count_two(cartons: [Carton], test: fn(Carton) -> Bool) {
