@@ -5,6 +5,7 @@ pub module
 must only panic explicitly
 
 import ./patterns
+import ./stacks
 
 pub type Millimeters = patterns.Millimeters
 pub type Pallet = patterns.Pallet
@@ -12,3 +13,10 @@ pub type Corner = patterns.Corner
 pub type Carton = patterns.Carton
 pub type Pattern = patterns.Pattern
 pub type BadPattern = patterns.BadPattern
+
+pub type ColumnLimit = stacks.ColumnLimit
+pub type Product = stacks.Product
+pub type Stack = stacks.Stack
+pub type Clearance = stacks.Clearance
+pub type BadReport = stacks.BadReport
+pub type Held = stacks.Held
