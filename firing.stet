@@ -1,0 +1,104 @@
+// The engineers' actions, and the record that keeps each from firing twice for one layer.
+
+// What an action is told. A stack's id and a layer's number identify one sheet, across retries.
+pub data Request { stack: Text, product: Text, layer: Int }
+
+// How an action fails. `not_done` promises that it had no effect, so it's run again on a retry.
+// If it may have had one, as after a timeout, it has to fail with `in_doubt`.
+pub type Fault = not_done(Text) | in_doubt(Text)
+
+pub data Action { name: Text, run: later fn(Request) fails Fault }
+
+pub data Actions {
+  // These fire in order when a sheet is due, and each waits until the one before has succeeded.
+  before_sheet: List<Action> = [],
+  // This fires last, and returns once the sheet is on the stack.
+  lay_sheet: Action,
+}
+
+pub data FailedAction { name: Text, fault: Fault }
+
+// The layer needs a sheet that isn't known to be there, and mustn't be placed yet.
+pub data Held { layer: Int, cause: FailedAction }
+
+Fault is Shown {
+  fn text(self) -> Text {
+    match self {
+      :not_done(reason) => "it had no effect ({reason})"
+      :in_doubt(reason) => "it may have taken effect ({reason})"
+    }
+  }
+}
+
+FailedAction is Shown {
+  fn text(self) -> Text { "\"{@name}\" failed: {@fault}" }
+}
+
+Held is Shown {
+  fn text(self) -> Text { "layer {@layer} is held, as {@cause}" }
+}
+
+pub type Status = waiting | in_doubt(Text) | done
+
+// A stack's actions in the order that they fire, and how far each has got for the next layer.
+pub type Firing {
+  actions: List<Action>,
+  pub readonly statuses: List<Status>,
+  pub readonly lay_index: Size,
+}
+  claim @lay_index < @actions.size and @statuses.size == @actions.size
+
+pub fn Firing.new(take actions: Actions) -> Firing {
+  lay_index = actions.before_sheet.size
+  var all = take actions.before_sheet
+  all.push(actions.lay_sheet)
+  Firing { statuses: List.filled(all.size, Status.waiting), actions: all, lay_index }
+}
+
+// Carries on from the first action that hasn't succeeded, and returns once the sheet is laid.
+pub fn Firing.fire(edit self, request: Request) fails Held {
+  for index in 0..=@lay_index {
+    cause = @fire_once(index, request) else continue
+    fail Held { layer: request.layer, cause }
+  }
+}
+
+// Returns none if the action has succeeded, whether now or earlier.
+fn Firing.fire_once(edit self, index: Size, request: Request) -> FailedAction? {
+  proved require index < @actions.size
+
+  name = @actions[index].name
+  match @statuses[index] {
+    :done => return none
+    :in_doubt(reason) => return FailedAction { name, fault: :in_doubt(reason) }
+    :waiting => {}
+  }
+
+  run(@actions, index, request) catch fault {
+    if fault is :in_doubt(reason) { @statuses[index] = :in_doubt(reason) }
+    return FailedAction { name, fault }
+  }
+
+  @statuses[index] = :done
+  none
+}
+
+// This is the only call of an action. Claims name it, since they can't name a later function.
+fn run(actions: [Action], index: Size, request: Request) fails Fault {
+  proved require index < actions.size
+
+  actions[index].run(request)
+}
+
+// Settles the action that's holding the layer in doubt. Returns false if there's none.
+pub fn Firing.resolve(edit self, took_effect: Bool) -> Bool {
+  index = @statuses[..=@lay_index].find_where(status => status is :in_doubt(_)) else return false
+  @statuses[index] = if took_effect { :done } else { :waiting }
+  true
+}
+
+pub fn Firing.is_sheet_laid(self) -> Bool { @statuses[@lay_index] is :done }
+
+pub fn Firing.start_next_layer(edit self) {
+  for edit status in @statuses { status = :waiting }
+}

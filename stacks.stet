@@ -1,111 +1,0 @@
-// One pallet's build: the layers that have been cleared, and how many of them stand in columns.
-
-import ./patterns { Millimeters, Pallet, Pattern }
-
-// N. It can't be 0, since even the layer on a sheet counts as one.
-pub type ColumnLimit = Int where it >= 1
-
-pub data Product {
-  name: Text,
-  pallet: Pallet,
-  column_limit: ColumnLimit,
-  min_overlap: Millimeters = patterns.default_min_overlap,
-}
-
-// The leave to place a layer. Layers are numbered from 1.
-pub data Clearance { layer: Int, is_locked: Bool, is_on_sheet: Bool }
-
-// The pattern is kept, so that a later change to the product data can't alter what's on the pallet.
-data Layer { pattern_name: Text, pattern: Pattern, clearance: Clearance }
-
-pub unique type Stack {
-  pub readonly id: Text,
-  pub readonly product: Product,
-  pub readonly layers: Size = 0,
-  // How many unlocked layers in a row are at the top.
-  pub readonly unlocked: Size = 0,
-  pub readonly has_sheet_on_top: Bool = false,
-  top: Layer? = none,
-}
-  claim @unlocked <= @product.column_limit and @unlocked <= @layers
-  claim if @has_sheet_on_top { @unlocked == 0 }
-
-// A report that was refused, and changed nothing.
-pub type BadReport = wrong_layer(Int) | unknown_pattern(Text)
-
-BadReport is Shown {
-  fn text(self) -> Text {
-    match self {
-      :wrong_layer(next) => "the next layer is number {next}"
-      :unknown_pattern(name) => "the product has no pattern named {name}"
-    }
-  }
-}
-
-// The layer needs a sheet that isn't known to be there, and mustn't be placed yet.
-pub data Held { layer: Int }
-
-pub fn Stack.new(take id: Text, take product: Product) -> Stack uses nothing {
-  claim result.layers == 0 and result.unlocked == 0
-
-  Stack { id, product }
-}
-
-// Call this before each layer is placed, and place it only if the call returns. `lookup` is given
-// the names of the product and the pattern. A repeat of the report that was cleared last gets the
-// same answer, and isn't counted again.
-pub fn Stack.report_layer<E>(
-  edit self,
-  layer: Int,
-  pattern_name: Str,
-  lookup: readonly fn(Str, Str) -> Pattern? fails E,
-) -> Clearance fails BadReport | Held | E {
-  if @top is some(top) and layer == @layers and pattern_name == top.pattern_name {
-    return top.clearance
-  }
-
-  @check_is_next(layer)
-  pattern = lookup(@product.name, pattern_name) else fail BadReport.unknown_pattern(pattern_name)
-  @add_layer(pattern_name, pattern)
-}
-
-// Records a sheet that was laid by hand or by the robot's own recipe. It has to name the layer that
-// will stand on it, or a late report would reset the count higher up, where there's no sheet.
-pub fn Stack.report_sheet(edit self, under_layer: Int) fails BadReport uses nothing {
-  claim if under_layer == old @layers + 1 {
-    succeeds and @unlocked == 0 and @has_sheet_on_top and @layers == old @layers
-  } else {
-    identical(self, old self)
-  }
-
-  if @top is some(top) and under_layer == @layers and top.clearance.is_on_sheet { return }
-  @check_is_next(under_layer)
-  @add_sheet()
-}
-
-fn Stack.check_is_next(self, layer: Int) fails BadReport {
-  if layer != @layers + 1 { fail :wrong_layer(@layers + 1) }
-}
-
-fn Stack.add_sheet(edit self) {
-  @unlocked = 0
-  @has_sheet_on_top = true
-}
-
-fn Stack.add_layer(edit self, pattern_name: Str, take pattern: Pattern) -> Clearance fails Held {
-  layer = @layers + 1
-  is_locked = @locks(pattern)
-  if not is_locked and @unlocked == @product.column_limit { fail Held { layer } }
-
-  clearance = Clearance { layer, is_locked, is_on_sheet: @has_sheet_on_top }
-  @layers += 1
-  @unlocked = if is_locked { 0 } else { @unlocked + 1 }
-  @has_sheet_on_top = false
-  @top = Layer { pattern_name, pattern, clearance }
-  clearance
-}
-
-// The first layer has nothing to lock into.
-fn Stack.locks(self, pattern: Pattern) -> Bool {
-  @top is some(top) and pattern.locks_into(top.pattern, @product.pallet, @product.min_overlap)
-}

@@ -1,0 +1,223 @@
+import ./samples { brick, find_pattern, pallet }
+
+fn soap(column_limit: ColumnLimit) -> Product { Product { name: "soap", pallet, column_limit } }
+
+// Every action calls this, and succeeds unless the test has given it a fault.
+port Line {
+  act(name: Str, request: Request) -> Fault?
+}
+
+type WorkingLine {}
+
+WorkingLine is Line {
+  fn act(self, _name: Str, _request: Request) -> Fault? { none }
+}
+
+with Line = WorkingLine {}
+
+fn action(name: Str) -> Action {
+  Action { name, run: request => if Line.act(name, request) is some(fault) { fail fault } }
+}
+
+fn actions() -> Actions {
+  Actions { before_sheet: [action("slow"), action("clamp")], lay_sheet: action("lay") }
+}
+
+// Gives the next actions that run these outcomes, in order.
+fn script(outcomes: [Fault?]) {
+  for outcome in outcomes { Line.act.answer_next(outcome) }
+}
+
+fn fired() -> Text {
+  Line.act.calls.map(call => "{call.args.name} {call.args.request.layer}").join(", ")
+}
+
+fn held(layer: Int, name: Str, fault: Fault) -> Held {
+  Held { layer, cause: FailedAction { name, fault } }
+}
+
+fn new_stack(column_limit: ColumnLimit) -> Stack {
+  Stack.new("pallet 7", soap(column_limit), actions())
+}
+
+// A stack whose next "left" layer, the second, needs a sheet.
+fn stack_at_limit() -> Stack {
+  var stack = new_stack(1)
+  _ = stack.next("left")
+  stack
+}
+
+fn Stack.next(edit self, name: Str) -> Clearance { @report_layer(@layers + 1, name, find_pattern) }
+
+test "each unlocked layer adds one, and an interlock starts again from zero" {
+  watch(() => {
+    var stack = new_stack(3), counts = List<Int>()
+    for name in ["left", "left", "left", "right", "right", "left", "right"] {
+      clearance = stack.next(name)
+      expect clearance
+        == Clearance { layer: counts.size + 1, is_locked: stack.unlocked == 0, is_on_sheet: false }
+      counts.push(stack.unlocked)
+    }
+
+    expect counts == [1, 2, 3, 0, 1, 0, 0] and fired() == ""
+  })
+}
+
+test "a repeated report gets the same answer, and isn't counted" {
+  watch(() => {
+    var stack = new_stack(3)
+    first = stack.next("left")
+    expect stack.report_layer(1, "left", find_pattern) == first
+    expect stack.layers == 1 and stack.unlocked == 1
+  })
+}
+
+test "a layer out of turn is refused, and so is another pattern for a cleared layer" {
+  watch(() => {
+    var stack = new_stack(3)
+    for _ in 0..2 { _ = stack.next("left") }
+    layer = each(Int.min_value(), 0, 1, 2, 4, Int.max_value())
+    expect stack.report_layer(layer, "right", find_pattern) fails BadReport.wrong_layer(3)
+    expect stack.layers == 2 and stack.unlocked == 2
+  })
+}
+
+test "a late report of a sheet doesn't reset the count" {
+  watch(() => {
+    var stack = new_stack(3)
+    stack.report_sheet(under_layer: 1)
+    _ = stack.next("left")
+    stack.report_sheet(under_layer: 1)
+    expect stack.unlocked == 1
+    _ = stack.next("left")
+    expect stack.report_sheet(under_layer: each(1, 2, 4)) fails :wrong_layer(3)
+    expect stack.unlocked == 2
+  })
+}
+
+data CatalogDown {}
+
+fn broken_lookup(_product: Str, _name: Str) -> Pattern? { fail CatalogDown {} }
+
+test "a lookup that fails or finds nothing changes nothing" {
+  watch(() => {
+    var stack = new_stack(3)
+    expect stack.next("spiral") fails BadReport.unknown_pattern("spiral")
+    expect stack.report_layer(1, "left", broken_lookup) fails CatalogDown {}
+    expect stack.layers == 0 and stack.unlocked == 0
+  })
+}
+
+test "a layer is judged against what was placed, even if the product data has changed since" {
+  watch(() => {
+    var stack = new_stack(3)
+    _ = stack.next("left")
+    expect stack.report_layer(2, "left", (_, _) => brick(:front_right)).is_locked
+  })
+}
+
+test "the product's own minimum overlap is used" {
+  watch(() => {
+    min_overlap = each(200, 201)
+    var stack = Stack.new("pallet 7", Product { ..soap(3), min_overlap }, actions())
+    _ = stack.next("left")
+    expect stack.next("right").is_locked == (min_overlap == 200)
+  })
+}
+
+test "the actions fire in order before each layer that would pass the limit" {
+  watch(() => {
+    var stack = new_stack(2)
+    for layer in 1..=5 {
+      expect stack.next("left").is_on_sheet == (layer == 3 or layer == 5)
+      expect stack.unlocked == [1, 2, 1, 2, 1][layer - 1]
+    }
+
+    expect fired() == "slow 3, clamp 3, lay 3, slow 5, clamp 5, lay 5"
+    expect Line.act.calls[0].args.request
+      == Request { stack: "pallet 7", product: "soap", layer: 3 }
+  })
+}
+
+test "repeating the report of a layer on a sheet fires nothing more" {
+  watch(() => {
+    var stack = stack_at_limit()
+    clearance = stack.next("left")
+    expect stack.report_layer(2, "left", find_pattern) == clearance
+    expect fired() == "slow 2, clamp 2, lay 2"
+  })
+}
+
+test "a retry carries on from the action that had no effect" {
+  watch(() => {
+    var stack = stack_at_limit()
+    script([none, :not_done("no air")])
+    expect stack.next("left") fails Held {
+      layer: 2,
+      cause: FailedAction { name: "clamp", fault: :not_done("no air") },
+    }
+
+    expect stack.layers == 1 and stack.unlocked == 1
+    expect stack.report_layer(3, "left", find_pattern) fails BadReport.wrong_layer(2)
+    expect stack.next("left").is_on_sheet
+    expect fired() == "slow 2, clamp 2, clamp 2, lay 2"
+  })
+}
+
+test "a sheet that's in doubt is laid again only if it turns out to be missing" {
+  watch(() => {
+    var stack = stack_at_limit()
+    script([none, none, :in_doubt("timed out")])
+    for _ in 0..3 {
+      expect stack.next("left") fails Held {
+        cause: FailedAction { name: "lay", fault: :in_doubt("timed out") },
+        ..,
+      }
+    }
+
+    took_effect = each(true, false)
+    stack.resolve(2, took_effect)
+    expect stack.unlocked == if took_effect { 0 } else { 1 }
+    expect stack.next("left").is_on_sheet
+    expect fired() == "slow 2, clamp 2, lay 2" + if took_effect { "" } else { ", lay 2" }
+  })
+}
+
+test "confirming an earlier action doesn't stand in for the sheet" {
+  watch(() => {
+    var stack = stack_at_limit()
+    script([:in_doubt("timed out")])
+    expect stack.next("left") fails Held { .. }
+    stack.resolve(2, took_effect: true)
+    expect stack.unlocked == 1
+    expect stack.next("left").is_on_sheet
+    expect fired() == "slow 2, clamp 2, lay 2"
+  })
+}
+
+test "only a doubt about the next layer can be resolved" {
+  watch(() => {
+    var stack = stack_at_limit()
+    script([none, none, :not_done("jam"), :in_doubt("timed out")])
+    expect stack.next("left") fails Held { .. }
+    expect stack.resolve(2, each(true, false)) fails :nothing_in_doubt
+    expect stack.next("left") fails Held { .. }
+    expect stack.resolve(each(1, 3), true) fails :wrong_layer(2)
+  })
+}
+
+test "a held layer is cleared by a sheet that's laid by hand, or by a pattern that locks" {
+  watch(() => {
+    var stack = stack_at_limit()
+    script([none, none, each(Fault.not_done("jam"), Fault.in_doubt("timed out"))])
+    expect stack.next("left") fails Held { layer: 2, .. }
+    is_by_hand = each(true, false)
+    if is_by_hand { stack.report_sheet(under_layer: 2) }
+    expect stack.next(if is_by_hand { "left" } else { "right" })
+      == Clearance { layer: 2, is_locked: not is_by_hand, is_on_sheet: is_by_hand }
+    expect stack.unlocked == Int(is_by_hand) and fired() == "slow 2, clamp 2, lay 2"
+  })
+}
+
+expect "{held(4, "lay", :in_doubt("timed out"))}"
+  == `layer 4 is held, as "lay" failed: it may have taken effect (timed out)`
