@@ -20,3 +20,15 @@
 4. A layer that needs no sheet fires nothing, and is never held up.
 5. Whether a layer locks doesn't depend on the corner that either pattern is numbered from.
 6. Cartons that stand straight on each other are never taken for an interlock.
+
+## Other rules
+- A layer counts from the moment that it's cleared. There's no way to take one back.
+- A layer on a sheet is still judged against the layer under the sheet.
+- A held layer may be reported again with another pattern. If that one locks, the layer is cleared
+  with no sheet, and any doubt about its actions is dropped.
+- An action that has succeeded isn't repeated for the layer, even if someone has since undone it, as
+  by restarting a paused line. A magazine that's found empty again doesn't page again.
+- An alert that's in doubt is never run again for that layer, and can't be resolved. It's listed each
+  time the magazine holds the layer.
+- A repeated report of the sheet under the top layer is accepted, and changes nothing.
+- Cartons may overhang the pallet by any amount.

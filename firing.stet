@@ -3,27 +3,36 @@
 // What an action is told. A stack's id and a layer's number identify one sheet, across retries.
 pub data Request { stack: Text, product: Text, layer: Int }
 
-// How an action fails. `not_done` promises that it had no effect, so it's run again on a retry.
+// How an action fails. The first two promise that it had no effect, so it's run again on a retry.
 // If it may have had one, as after a timeout, it has to fail with `in_doubt`.
-pub type Fault = not_done(Text) | in_doubt(Text)
+pub type Fault = magazine_empty | not_done(Text) | in_doubt(Text)
 
 pub data Action { name: Text, run: later fn(Request) fails Fault }
 
 pub data Actions {
   // These fire in order when a sheet is due, and each waits until the one before has succeeded.
   before_sheet: List<Action> = [],
-  // This fires last, and returns once the sheet is on the stack.
+  // This fires next, and returns once the sheet is on the stack.
   lay_sheet: Action,
+  // These fire in order when one of those fails with `magazine_empty`. Each is tried even if the
+  // one before it fails, so that a line that won't pause doesn't also lose its page.
+  when_empty: List<Action> = [],
 }
 
 pub data FailedAction { name: Text, fault: Fault }
 
 // The layer needs a sheet that isn't known to be there, and mustn't be placed yet.
-pub data Held { layer: Int, cause: FailedAction }
+pub data Held {
+  layer: Int,
+  cause: FailedAction,
+  // Those of `when_empty` that haven't succeeded, if the cause is an empty magazine.
+  failed_alerts: List<FailedAction> = [],
+}
 
 Fault is Shown {
   fn text(self) -> Text {
     match self {
+      :magazine_empty => "the sheet magazine is empty"
       :not_done(reason) => "it had no effect ({reason})"
       :in_doubt(reason) => "it may have taken effect ({reason})"
     }
@@ -35,12 +44,17 @@ FailedAction is Shown {
 }
 
 Held is Shown {
-  fn text(self) -> Text { "layer {@layer} is held, as {@cause}" }
+  fn text(self) -> Text {
+    var text = "layer {@layer} is held, as {@cause}"
+    for alert in @failed_alerts { text.add(", and {alert}") }
+    text
+  }
 }
 
 pub type Status = waiting | in_doubt(Text) | done
 
 // A stack's actions in the order that they fire, and how far each has got for the next layer.
+// Those after `lay_index` are the alerts.
 pub type Firing {
   actions: List<Action>,
   pub readonly statuses: List<Status>,
@@ -52,6 +66,7 @@ pub fn Firing.new(take actions: Actions) -> Firing {
   lay_index = actions.before_sheet.size
   var all = take actions.before_sheet
   all.push(actions.lay_sheet)
+  all.append(actions.when_empty)
   Firing { statuses: List.filled(all.size, Status.waiting), actions: all, lay_index }
 }
 
@@ -59,8 +74,18 @@ pub fn Firing.new(take actions: Actions) -> Firing {
 pub fn Firing.fire(edit self, request: Request) fails Held {
   for index in 0..=@lay_index {
     cause = @fire_once(index, request) else continue
-    fail Held { layer: request.layer, cause }
+    if cause.fault is not :magazine_empty { fail Held { layer: request.layer, cause } }
+    fail Held { layer: request.layer, cause, failed_alerts: @fire_alerts(request) }
   }
+}
+
+fn Firing.fire_alerts(edit self, request: Request) -> List<FailedAction> {
+  var failed = List<FailedAction>()
+  for index in @lay_index + 1..@statuses.size {
+    if @fire_once(index, request) is some(failure) { failed.push(failure) }
+  }
+
+  failed
 }
 
 // Returns none if the action has succeeded, whether now or earlier.

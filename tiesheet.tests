@@ -20,7 +20,11 @@ fn action(name: Str) -> Action {
 }
 
 fn actions() -> Actions {
-  Actions { before_sheet: [action("slow"), action("clamp")], lay_sheet: action("lay") }
+  Actions {
+    before_sheet: [action("slow"), action("clamp")],
+    lay_sheet: action("lay"),
+    when_empty: [action("pause"), action("page")],
+  }
 }
 
 // Gives the next actions that run these outcomes, in order.
@@ -48,6 +52,12 @@ fn stack_at_limit() -> Stack {
 }
 
 fn Stack.next(edit self, name: Str) -> Clearance { @report_layer(@layers + 1, name, find_pattern) }
+
+// Reports a "left" layer, which has to be held.
+fn hold(edit stack: Stack) -> Held {
+  _ = stack.next("left") catch Held(held_layer) { return held_layer }
+  panic("the layer was cleared")
+}
 
 test "each unlocked layer adds one, and an interlock starts again from zero" {
   watch(() => {
@@ -152,10 +162,7 @@ test "a retry carries on from the action that had no effect" {
   watch(() => {
     var stack = stack_at_limit()
     script([none, :not_done("no air")])
-    expect stack.next("left") fails Held {
-      layer: 2,
-      cause: FailedAction { name: "clamp", fault: :not_done("no air") },
-    }
+    expect hold(edit stack) == held(2, "clamp", :not_done("no air"))
 
     expect stack.layers == 1 and stack.unlocked == 1
     expect stack.report_layer(3, "left", find_pattern) fails BadReport.wrong_layer(2)
@@ -169,10 +176,7 @@ test "a sheet that's in doubt is laid again only if it turns out to be missing" 
     var stack = stack_at_limit()
     script([none, none, :in_doubt("timed out")])
     for _ in 0..3 {
-      expect stack.next("left") fails Held {
-        cause: FailedAction { name: "lay", fault: :in_doubt("timed out") },
-        ..,
-      }
+      expect hold(edit stack) == held(2, "lay", :in_doubt("timed out"))
     }
 
     took_effect = each(true, false)
@@ -217,6 +221,46 @@ test "a held layer is cleared by a sheet that's laid by hand, or by a pattern th
       == Clearance { layer: 2, is_locked: not is_by_hand, is_on_sheet: is_by_hand }
     expect stack.unlocked == Int(is_by_hand) and fired() == "slow 2, clamp 2, lay 2"
   })
+}
+
+test "an empty magazine pauses and pages once for each layer, however often it's retried" {
+  watch(() => {
+    var stack = stack_at_limit()
+    script([none, none, :magazine_empty, none, none, :magazine_empty])
+    for _ in 0..2 { expect hold(edit stack) == held(2, "lay", :magazine_empty) }
+    expect stack.next("left").is_on_sheet
+    expect fired() == "slow 2, clamp 2, lay 2, pause 2, page 2, lay 2, lay 2"
+
+    script([:magazine_empty])
+    expect hold(edit stack) == held(3, "slow", :magazine_empty)
+    expect fired().ends_with("lay 2, slow 3, pause 3, page 3")
+  })
+}
+
+test "an alert that fails is reported, doesn't stop the next, and is retried if it had no effect" {
+  watch(() => {
+    var stack = stack_at_limit()
+    fault = each(Fault.not_done("no link"), Fault.in_doubt("timed out"))
+    script([none, none, :magazine_empty, fault, none, :magazine_empty])
+    pause = FailedAction { name: "pause", fault }
+    expect hold(edit stack).failed_alerts == [pause]
+    expect stack.resolve(2, true) fails :nothing_in_doubt
+
+    still_failed = hold(edit stack).failed_alerts
+    first_tries = "slow 2, clamp 2, lay 2, pause 2, page 2, lay 2"
+    if fault is :in_doubt(_) {
+      expect still_failed == [pause] and fired() == first_tries
+    } else {
+      expect still_failed.is_empty() and fired() == first_tries + ", pause 2"
+    }
+  })
+}
+
+test "a hold says what failed" {
+  failed_alerts = [FailedAction { name: "page", fault: :not_done("no link") }].list()
+  expect "{Held { ..held(4, "lay", :magazine_empty), failed_alerts }}"
+    == `layer 4 is held, as "lay" failed: the sheet magazine is empty, `
+      + `and "page" failed: it had no effect (no link)`
 }
 
 expect "{held(4, "lay", :in_doubt("timed out"))}"
