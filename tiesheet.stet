@@ -51,6 +51,7 @@ pub unique type Stack {
 }
   claim @unlocked <= @product.column_limit and @unlocked <= @layers
   claim if @has_sheet_on_top { @unlocked == 0 }
+  claim if @firing.is_sheet_laid() { @has_sheet_on_top }
 
 // A report that was refused, and changed nothing.
 pub type BadReport = wrong_layer(Int) | unknown_pattern(Text) | nothing_in_doubt
@@ -71,7 +72,7 @@ pub fn watch<R: Owned, E>(work: scope fn() -> R fails E) -> R fails E { runs.kee
 
 pub fn Stack.new(take id: Text, take product: Product, take actions: Actions) -> Stack
     uses nothing {
-  claim result.layers == 0 and result.unlocked == 0
+  claim result.layers == 0 and result.unlocked == 0 and not result.has_sheet_on_top
 
   Stack { id, product, firing: Firing.new(actions) }
 }
@@ -87,6 +88,22 @@ pub fn Stack.report_layer<E>(
   pattern_name: Str,
   lookup: readonly fn(Str, Str) -> Pattern? fails E,
 ) -> Clearance fails BadReport | Held | E uses tasks {
+  // A layer is counted only once, and in its turn.
+  claim @layers == old @layers + Int(succeeds and layer == old @layers + 1)
+  claim if succeeds { layer == @layers }
+  claim if @layers == old @layers {
+    @unlocked == old @unlocked
+  } else {
+    succeeds
+      and @unlocked
+        == if result.is_locked { 0 } else if result.is_on_sheet { 1 } else { old @unlocked + 1 }
+  }
+
+  // The count is never reset for a sheet that wasn't laid.
+  claim if succeeds and @layers > old @layers and result.is_on_sheet {
+    old @has_sheet_on_top or firing.run(index: @firing.lay_index) returned _
+  }
+
   if @top is some(top) and layer == @layers and pattern_name == top.pattern_name {
     return top.clearance
   }
@@ -107,32 +124,49 @@ pub fn Stack.report_sheet(edit self, under_layer: Int) fails BadReport uses noth
 
   if @top is some(top) and under_layer == @layers and top.clearance.is_on_sheet { return }
   @check_is_next(under_layer)
-  @add_sheet()
+  @unlocked = 0
+  @has_sheet_on_top = true
 }
 
 // Says whether the action that failed with `in_doubt` took effect, once someone has found out. The
 // next report of the layer runs it again only if it didn't.
 pub fn Stack.resolve(edit self, layer: Int, took_effect: Bool) fails BadReport uses nothing {
+  claim @layers == old @layers
+  claim @unlocked == if @firing.is_sheet_laid() { 0 } else { old @unlocked }
+  claim if @firing.is_sheet_laid() and not (old @firing).is_sheet_laid() {
+    took_effect and old @firing.statuses[@firing.lay_index] is :in_doubt(_)
+  }
+
   @check_is_next(layer)
   if not @firing.resolve(took_effect) { fail :nothing_in_doubt }
-  if @firing.is_sheet_laid() { @add_sheet() }
+  if @firing.is_sheet_laid() {
+    @unlocked = 0
+    @has_sheet_on_top = true
+  }
 }
 
 fn Stack.check_is_next(self, layer: Int) fails BadReport {
   if layer != @layers + 1 { fail :wrong_layer(@layers + 1) }
 }
 
-fn Stack.add_sheet(edit self) {
-  @unlocked = 0
-  @has_sheet_on_top = true
-}
-
 fn Stack.add_layer(edit self, pattern_name: Str, take pattern: Pattern) -> Clearance fails Held {
+  spec is_interlock = old @top is some(below)
+    and (old pattern).locks_into(below.pattern, (old @product).pallet, (old @product).min_overlap)
+  spec is_due = not is_interlock and old @unlocked + 1 > (old @product).column_limit
+
+  claim if succeeds {
+    result.is_locked == is_interlock and @top is some(top) and top.pattern == old pattern
+  }
+
+  claim if not is_due { succeeds and firing.run never called }
+  claim if is_due and succeeds { firing.run(index: @firing.lay_index) returned _ }
+
   layer = @layers + 1
   is_locked = @locks(pattern)
   if not is_locked and @unlocked == @product.column_limit {
     @firing.fire(Request { stack: @id, product: @product.name, layer })
-    @add_sheet()
+    @unlocked = 0
+    @has_sheet_on_top = true
   }
 
   clearance = Clearance { layer, is_locked, is_on_sheet: @has_sheet_on_top }
