@@ -127,3 +127,17 @@ pub fn Firing.is_sheet_laid(self) -> Bool { @statuses[@lay_index] is :done }
 pub fn Firing.start_next_layer(edit self) {
   for edit status in @statuses { status = :waiting }
 }
+
+pub spec fn Firing.is_waiting(self, index: Int) -> Bool {
+  0 <= index < @statuses.size and @statuses[index] is :waiting
+}
+
+pub spec fn Firing.has_succeeded(self, index: Int) -> Bool {
+  0 <= index < @statuses.size and @statuses[index] is :done
+}
+
+// Whether each action that had succeeded or was in doubt still has that status.
+pub spec fn Firing.remembers(self, earlier: Firing) -> Bool {
+  @statuses.size == earlier.statuses.size
+    and every index, status in earlier.statuses { status is :waiting or @statuses[index] == status }
+}

@@ -104,6 +104,25 @@ pub fn Stack.report_layer<E>(
     old @has_sheet_on_top or firing.run(index: @firing.lay_index) returned _
   }
 
+  // Only an action that's waiting is run, only once, and only for the next layer.
+  claim before firing.run(_, index, request) {
+    request.layer == layer
+      and layer == old @layers + 1
+      and (old @firing).is_waiting(index)
+      and firing.run(index: index) never called
+  }
+
+  // Until the layer is cleared, one that may have taken effect stops waiting, and stays so.
+  claim every firing.run(_, index, _) returned _ {
+    @layers > old @layers or @firing.has_succeeded(index)
+  }
+
+  claim every firing.run(_, index, _) failed fault {
+    if fault is :in_doubt(_) { @layers == old @layers and not @firing.is_waiting(index) }
+  }
+
+  claim @layers > old @layers or @firing.remembers(old @firing)
+
   if @top is some(top) and layer == @layers and pattern_name == top.pattern_name {
     return top.clearance
   }
@@ -116,6 +135,7 @@ pub fn Stack.report_layer<E>(
 // Records a sheet that was laid by hand or by the robot's own recipe. It has to name the layer that
 // will stand on it, or a late report would reset the count higher up, where there's no sheet.
 pub fn Stack.report_sheet(edit self, under_layer: Int) fails BadReport uses nothing {
+  claim @firing.statuses == old @firing.statuses
   claim if under_layer == old @layers + 1 {
     succeeds and @unlocked == 0 and @has_sheet_on_top and @layers == old @layers
   } else {
@@ -132,6 +152,12 @@ pub fn Stack.report_sheet(edit self, under_layer: Int) fails BadReport uses noth
 // next report of the layer runs it again only if it didn't.
 pub fn Stack.resolve(edit self, layer: Int, took_effect: Bool) fails BadReport uses nothing {
   claim @layers == old @layers
+  claim every index, status in old @firing.statuses {
+    @firing.statuses[index] == status
+      or (status is :in_doubt(_)
+        and @firing.statuses[index] == if took_effect { :done } else { :waiting })
+  }
+
   claim @unlocked == if @firing.is_sheet_laid() { 0 } else { old @unlocked }
   claim if @firing.is_sheet_laid() and not (old @firing).is_sheet_laid() {
     took_effect and old @firing.statuses[@firing.lay_index] is :in_doubt(_)
