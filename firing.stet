@@ -136,6 +136,10 @@ pub spec fn Firing.has_succeeded(self, index: Int) -> Bool {
   0 <= index < @statuses.size and @statuses[index] is :done
 }
 
+pub spec fn Firing.is_in_doubt(self) -> Bool {
+  any index, status in @statuses { index <= @lay_index and status is :in_doubt(_) }
+}
+
 // Whether each action that had succeeded or was in doubt still has that status.
 pub spec fn Firing.remembers(self, earlier: Firing) -> Bool {
   @statuses.size == earlier.statuses.size

@@ -1,6 +1,7 @@
-// Laws about the locking test. This file is only here for its proofs.
+// Laws about the locking test, and a caller for the generic code. It's only here for its proofs.
 
 import ./patterns { Carton, Corner, Millimeters, Pallet, Pattern }
+import ./tiesheet { Clearance, Stack }
 
 // Whether two cartons are the same one, each measured from its own corner. From opposite sides of
 // the pallet, the two gaps and the carton add up to the whole pallet.
@@ -80,4 +81,20 @@ pub proof fn a_column_never_locks(
   require is_same_carton(upper, layer.corner, lower, below.corner, pallet)
 
   claim not layer.locks_into(below, pallet, min_overlap)
+}
+
+pub port Catalog {
+  find(product: Str, name: Str) readonly within 5s -> found(Pattern) | missing
+}
+
+pub data CatalogDown {}
+
+// The claims of `report_layer` are proved for the lookups that it's given here. This one may wait,
+// fail, or give any answer, and a different one each time.
+pub fn report_with_any_lookup(edit stack: Stack, layer: Int, pattern_name: Str) -> Clearance {
+  stack.report_layer(layer, pattern_name, (product, name) => match Catalog.find(product, name) {
+    :found(pattern) => pattern
+    :missing => none
+    else => fail CatalogDown {}
+  })
 }

@@ -90,7 +90,10 @@ pub fn Stack.report_layer<E>(
 ) -> Clearance fails BadReport | Held | E uses tasks {
   // A layer is counted only once, and in its turn.
   claim @layers == old @layers + Int(succeeds and layer == old @layers + 1)
-  claim if succeeds { layer == @layers }
+  claim if succeeds {
+    layer == @layers and @top is some(top) and result == top.clearance
+  }
+
   claim if @layers == old @layers {
     @unlocked == old @unlocked
   } else {
@@ -151,6 +154,7 @@ pub fn Stack.report_sheet(edit self, under_layer: Int) fails BadReport uses noth
 // Says whether the action that failed with `in_doubt` took effect, once someone has found out. The
 // next report of the layer runs it again only if it didn't.
 pub fn Stack.resolve(edit self, layer: Int, took_effect: Bool) fails BadReport uses nothing {
+  claim succeeds == (layer == old @layers + 1 and (old @firing).is_in_doubt())
   claim @layers == old @layers
   claim every index, status in old @firing.statuses {
     @firing.statuses[index] == status
