@@ -1,3 +1,96 @@
 # tiesheet
 
-A Stet package that watches a pallet being stacked, and fires your actions when it needs a tie sheet.
+A Stet package that watches a pallet being stacked, layer by layer. It decides whether each layer
+locks into the one below, and fires your actions for a tie sheet before more than N layers in a row
+would stand in unlocked columns.
+
+Add it to a program with `stet add PATH/TO/THIS/FOLDER plant/tiesheet`, and then:
+
+```stet
+import plant/tiesheet { Action, Actions, Carton, Held, Pallet, Pattern, Product, Stack }
+
+// Your product data. It may read a file or a database, and may fail, but can't change anything.
+fn find_pattern(_product: Str, name: Str) -> Pattern? {
+  cartons: List<Carton> = [
+    Carton { x: 0, y: 0, length: 400, width: 800 },
+    Carton { x: 400, y: 0, length: 800, width: 400 },
+    Carton { x: 400, y: 400, length: 800, width: 400 },
+  ]
+
+  match name {
+    "A" => Pattern.new(:front_left, cartons)
+    "B" => Pattern.new(:front_right, cartons)
+    else => none
+  }
+}
+
+fn main() {
+  tiesheet.watch(() => {
+    actions = Actions {
+      lay_sheet: Action { name: "lay", run: request => Console.print("sheet under {request.layer}") },
+      when_empty: [Action { name: "page", run: request => Console.print("refill {request.stack}") }],
+    }
+
+    product = Product { name: "soap", pallet: Pallet { length: 1200, width: 800 }, column_limit: 2 }
+    var stack = Stack.new("pallet 7", product, actions)
+    for index, name in ["A", "A", "A", "B"] {
+      clearance = stack.report_layer(index + 1, name, find_pattern) catch Held(held) {
+        Console.print("{held}")  // Don't place it. Deal with the cause, and report it again.
+        return
+      }
+
+      Console.print("place layer {clearance.layer}")
+    }
+  })
+}
+```
+
+That prints `sheet under 3` between layers 2 and 3. demo/main.stet goes further, with a robot behind
+a port, an empty magazine and a lost reply. Build it with `stet build demo/main.stet`.
+
+## Layers
+A pattern lists its cartons in millimeters from any corner of the pallet. A layer **locks** if every
+carton in it rests on two or more cartons below, overlapping each by the product's `min_overlap`
+(25 mm unless you set it) both ways. The first layer has nothing to lock into, so it counts as one.
+
+| Call | What it does |
+|-|-|
+| `stack.report_layer(layer, pattern_name, lookup)` | Fires the actions if a sheet is due, and clears the layer. Call it *before* placing. Layers go 1, 2, 3…, and repeating the last report just repeats its answer. |
+| `stack.report_sheet(under_layer)` | Records a sheet that was laid by hand, or by the robot's recipe. |
+| `stack.resolve(layer, took_effect)` | Says whether an action that's in doubt took effect. |
+| `stack.layers`, `stack.unlocked` | The layers cleared so far, and the unlocked ones in a row at the top. |
+| `pattern.locks_into(below, pallet)` | The locking test by itself, for checking a recipe. |
+
+## Actions
+When a sheet is due, `before_sheet` fires in order, and then `lay_sheet`. If one fails,
+`report_layer` fails with `Held`. To retry, report the layer again: the actions that succeeded are
+skipped. The library never retries by itself.
+
+| An action fails with | Meaning | On a retry |
+|-|-|-|
+| `:not_done(reason)` | It had no effect. | It runs again. |
+| `:magazine_empty` | The same, and `when_empty` fires, such as a pause and a page. | It runs again, but the alerts that succeeded don't. |
+| `:in_doubt(reason)` | It may have taken effect. **Use this for a timeout.** | Nothing runs until you call `resolve`. |
+
+Actions may use ports and wait. Make them and their stacks inside `tiesheet.watch`, and provide their
+ports outside it, with a `shared type` if the provider changes its own state. A stack is kept in
+memory only, so it doesn't survive a restart.
+
+## What's proved
+- The count of unlocked layers never passes N. It's zero after a sheet or an interlocking layer, and
+  each unlocked layer adds exactly one.
+- A layer that would pass N is cleared only once the sheet action has succeeded, or you've reported
+  or confirmed the sheet. Once its pattern is found, any other layer is cleared and fires nothing.
+- An action that has succeeded for a layer never runs again for it. Nor does one that's in doubt,
+  unless you say that it had no effect.
+- The locking test gives the same answer when either pattern is measured from another corner, or its
+  cartons are numbered in another order.
+- A layer never locks while one of its cartons stands straight on another.
+
+These rely on actions, and callers of `report_sheet` and `resolve`, telling the truth.
+
+Only tested: that each action runs in its role and its order, that an empty magazine fires the
+alerts, which reports and patterns are refused, and how overlaps are measured (against a count of
+grid squares). Random builds are also run against a model cell, and over a simulated link that loses
+and delays calls. The ranges of N and of the measurements are checked at run time, where the caller
+hasn't proved them.
