@@ -35,10 +35,6 @@ fn count_supports(
 ) -> Int {
   claim (result >= 2) == bridges(upper, below, pallet, min_overlap)
 
-  proof count_two(
-    below.cartons,
-    other => rests_on(upper, footprint(other, below.corner, pallet), min_overlap),
-  )
   below.cartons.count(other => rests_on(upper, footprint(other, below.corner, pallet), min_overlap))
 }
 
@@ -66,11 +62,5 @@ spec fn bridges(
         and rests_on(upper, footprint(a, below.corner, pallet), min_overlap)
         and rests_on(upper, footprint(b, below.corner, pallet), min_overlap)
     }
-  }
-}
-
-proof fn count_two(cartons: [Carton], test: fn(Carton) -> Bool) {
-  claim (cartons.count(test) >= 2) == any i in 0..cartons.size {
-    any j in 0..i { test(cartons[i]) and test(cartons[j]) }
   }
 }
