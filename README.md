@@ -92,5 +92,7 @@ These rely on actions, and callers of `report_sheet` and `resolve`, telling the 
 Only tested: that each action runs in its role and its order, that an empty magazine fires the
 alerts, which reports and patterns are refused, and how overlaps are measured (against a count of
 grid squares). Random builds are also run against a model cell, and over a simulated link that loses
-and delays calls. The ranges of N and of the measurements are checked at run time, where the caller
-hasn't proved them.
+and delays calls.
+
+N and every length have to be at least 1. That's checked at run time, by a panic, so pass numbers
+from outside through `ColumnLimit.of` and `Millimeters.of`, which return none for a bad one.
