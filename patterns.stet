@@ -41,6 +41,15 @@ BadPattern is Shown {
 pub fn Pattern.new(corner: Corner, take cartons: List<Carton>) -> Pattern fails BadPattern {
   claim if succeeds { result.corner == corner and result.cartons == old cartons }
 
+  // A pattern is refused only for one of these reasons, and the one that's given is true.
+  claim if fails problem {
+    match problem {
+      :no_cartons => (old cartons).is_empty()
+      :collision(first, second) => 0 <= first < second < (old cartons).size
+        and collide((old cartons)[first], (old cartons)[second])
+    }
+  }
+
   if cartons.is_empty() { fail :no_cartons }
   for i, carton in cartons {
     if cartons[..i].find_where(other => collide(other, carton)) is some(j) { fail :collision(j, i) }
@@ -50,5 +59,19 @@ pub fn Pattern.new(corner: Corner, take cartons: List<Carton>) -> Pattern fails 
 }
 
 fn collide(a: Carton, b: Carton) -> Bool {
-  a.x < b.x + b.length and b.x < a.x + a.length and a.y < b.y + b.width and b.y < a.y + a.width
+  // Cartons collide just when some square millimeter is under both, so they may touch.
+  claim result == any x: Int {
+    any y: Int { covers(a, x, y) and covers(b, x, y) }
+  }
+
+  do_overlap =
+    a.x < b.x + b.length and b.x < a.x + a.length and a.y < b.y + b.width and b.y < a.y + a.width
+  spec x = Int(max(a.x, b.x))
+  spec y = Int(max(a.y, b.y))
+  prove if do_overlap { covers(a, x, y) and covers(b, x, y) }
+  do_overlap
+}
+
+spec fn covers(carton: Carton, x: Int, y: Int) -> Bool {
+  carton.x <= x < carton.x + carton.length and carton.y <= y < carton.y + carton.width
 }
