@@ -31,6 +31,14 @@ test "one carton that stands in a column leaves the layer unlocked" {
   expect not brick(:front_right).locks_into(below, pallet)
 }
 
+test "a carton on a larger one doesn't lock until it reaches the next by the minimum overlap" {
+  slab = Carton { x: 0, y: 0, length: 400, width: 400 }
+  below = pattern(:front_left, [slab, across(400, 0)])
+  x: i32 = each(0, 100, 200, 224, 225)
+  small = Carton { x, y: 100, length: 200, width: 200 }
+  expect pattern(:front_left, [small]).locks_into(below, pallet) == (x == 225)
+}
+
 test "a carton over empty space bridges nothing" {
   expect not pattern(:front_left, [along(900, 0)]).locks_into(brick(:front_left), pallet)
 }

@@ -68,7 +68,40 @@ pub proof fn shared_corner_is_ignored(
     == mirrored.locks_into(mirrored_below, pallet, min_overlap)
 }
 
-// A layer never locks while one of its cartons stands straight on another.
+// How far a carton's nearest sides are from the pallet's left and front. The laws below use these
+// and not the code's `footprint`, so that a slip there can't change them too.
+spec fn left_of(carton: Carton, corner: Corner, pallet: Pallet) -> Int {
+  if corner is :front_left | :back_left {
+    carton.x
+  } else {
+    pallet.length - (carton.x + carton.length)
+  }
+}
+
+spec fn front_of(carton: Carton, corner: Corner, pallet: Pallet) -> Int {
+  if corner is :front_left | :front_right {
+    carton.y
+  } else {
+    pallet.width - (carton.y + carton.width)
+  }
+}
+
+// The farthest that the upper carton sticks out past any side of the lower one. It's 0 or less if
+// it stands wholly on it.
+spec fn overhang(
+  upper: Carton,
+  from_upper: Corner,
+  lower: Carton,
+  from_lower: Corner,
+  pallet: Pallet,
+) -> Int {
+  x = left_of(upper, from_upper, pallet) - left_of(lower, from_lower, pallet)
+  y = front_of(upper, from_upper, pallet) - front_of(lower, from_lower, pallet)
+  max(max(-x, x + upper.length - lower.length), max(-y, y + upper.width - lower.width))
+}
+
+// A layer never locks while one of its cartons stands on a single carton below, which may be a
+// larger one, or sticks out past that carton by less than the minimum overlap.
 pub proof fn a_column_never_locks(
   layer: Pattern,
   below: Pattern,
@@ -78,9 +111,59 @@ pub proof fn a_column_never_locks(
   min_overlap: Millimeters,
 ) {
   require layer.cartons.has(upper), below.cartons.has(lower)
-  require is_same_carton(upper, layer.corner, lower, below.corner, pallet)
+  require overhang(upper, layer.corner, lower, below.corner, pallet) < min_overlap
 
   claim not layer.locks_into(below, pallet, min_overlap)
+}
+
+// Whether two stretches of a line have at least `least` millimeters in common.
+spec fn shares(start: Int, size: Int, other_start: Int, other_size: Int, least: Int) -> Bool {
+  size >= least
+    and other_size >= least
+    and start + size - other_start >= least
+    and other_start + other_size - start >= least
+}
+
+spec fn overlaps_by(
+  least: Int,
+  upper: Carton,
+  from_upper: Corner,
+  lower: Carton,
+  from_lower: Corner,
+  pallet: Pallet,
+) -> Bool {
+  shares(
+    left_of(upper, from_upper, pallet),
+    upper.length,
+    left_of(lower, from_lower, pallet),
+    lower.length,
+    least,
+  )
+    and shares(
+      front_of(upper, from_upper, pallet),
+      upper.width,
+      front_of(lower, from_lower, pallet),
+      lower.width,
+      least,
+    )
+}
+
+// A layer locks just when each of its cartons overlaps two cartons below by the minimum, both ways.
+pub proof fn locks_just_when_every_carton_bridges(
+  layer: Pattern,
+  below: Pattern,
+  pallet: Pallet,
+  min_overlap: Millimeters,
+) {
+  claim layer.locks_into(below, pallet, min_overlap) == every upper in layer.cartons {
+    any a in below.cartons {
+      any b in below.cartons {
+        a != b
+          and overlaps_by(min_overlap, upper, layer.corner, a, below.corner, pallet)
+          and overlaps_by(min_overlap, upper, layer.corner, b, below.corner, pallet)
+      }
+    }
+  }
 }
 
 pub port Catalog {
