@@ -61,6 +61,9 @@ pub type Firing {
   pub readonly lay_index: Size,
 }
   claim @lay_index < @actions.size and @statuses.size == @actions.size
+  // Up to `lay_sheet`, an action has got somewhere only if all those before it have succeeded. So
+  // at most one of them is in doubt.
+  claim every index in 0..=@lay_index { @is_waiting(index) or @have_succeeded_before(index) }
 
 pub fn Firing.new(take actions: Actions) -> Firing {
   lay_index = actions.before_sheet.size
@@ -91,6 +94,7 @@ fn Firing.fire_alerts(edit self, request: Request) -> List<FailedAction> {
 // Returns none if the action has succeeded, whether now or earlier.
 fn Firing.fire_once(edit self, index: Size, request: Request) -> FailedAction? {
   proved require index < @actions.size
+  proved require index > @lay_index or @have_succeeded_before(index)
 
   name = @actions[index].name
   match @statuses[index] {
@@ -134,6 +138,10 @@ pub spec fn Firing.is_waiting(self, index: Int) -> Bool {
 
 pub spec fn Firing.has_succeeded(self, index: Int) -> Bool {
   0 <= index < @statuses.size and @statuses[index] is :done
+}
+
+spec fn Firing.have_succeeded_before(self, index: Int) -> Bool {
+  every earlier in 0..index { @has_succeeded(earlier) }
 }
 
 pub spec fn Firing.is_in_doubt(self) -> Bool {

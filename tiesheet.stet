@@ -155,13 +155,21 @@ pub fn Stack.report_sheet(edit self, under_layer: Int) fails BadReport uses noth
 // next report of the layer runs it again only if it didn't.
 pub fn Stack.resolve(edit self, layer: Int, took_effect: Bool) fails BadReport uses nothing {
   claim succeeds == (layer == old @layers + 1 and (old @firing).is_in_doubt())
+  claim if fails { identical(self, old self) } else { not @firing.is_in_doubt() }
   claim @layers == old @layers
+
+  // The doubt is settled as the caller says, and no other action is touched, even an alert in
+  // doubt.
   claim every index, status in old @firing.statuses {
-    @firing.statuses[index] == status
-      or (status is :in_doubt(_)
-        and @firing.statuses[index] == if took_effect { :done } else { :waiting })
+    @firing.statuses[index]
+      == if succeeds and index <= @firing.lay_index and status is :in_doubt(_) {
+        if took_effect { :done } else { :waiting }
+      } else {
+        status
+      }
   }
 
+  claim @has_sheet_on_top == (old @has_sheet_on_top or @firing.is_sheet_laid())
   claim @unlocked == if @firing.is_sheet_laid() { 0 } else { old @unlocked }
   claim if @firing.is_sheet_laid() and not (old @firing).is_sheet_laid() {
     took_effect and old @firing.statuses[@firing.lay_index] is :in_doubt(_)
