@@ -132,6 +132,21 @@ pub fn Firing.start_next_layer(edit self) {
   for edit status in @statuses { status = :waiting }
 }
 
+// Whether it holds just these actions, each in the place that its role gives it.
+pub spec fn Firing.holds(self, actions: Actions) -> Bool {
+  identical(@actions[..@lay_index], actions.before_sheet[..])
+    and identical(@actions[@lay_index], actions.lay_sheet)
+    and identical(@actions[@lay_index + 1..], actions.when_empty[..])
+}
+
+pub spec fn Firing.has_actions_of(self, earlier: Firing) -> Bool {
+  identical(@actions, earlier.actions) and @lay_index == earlier.lay_index
+}
+
+pub spec fn Firing.is_fresh(self) -> Bool {
+  every status in @statuses { status is :waiting }
+}
+
 pub spec fn Firing.is_waiting(self, index: Int) -> Bool {
   0 <= index < @statuses.size and @statuses[index] is :waiting
 }

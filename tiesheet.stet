@@ -52,6 +52,10 @@ pub unique type Stack {
   claim @unlocked <= @product.column_limit and @unlocked <= @layers
   claim if @has_sheet_on_top { @unlocked == 0 }
   claim if @firing.is_sheet_laid() { @has_sheet_on_top }
+  // A stack keeps what it was made with, so the action at `lay_index` is always `lay_sheet`.
+  claim every pub method {
+    @id == old @id and @product == old @product and @firing.has_actions_of(old @firing)
+  }
 
 // A report that was refused, and changed nothing.
 pub type BadReport = wrong_layer(Int) | unknown_pattern(Text) | nothing_in_doubt
@@ -73,6 +77,8 @@ pub fn watch<R: Owned, E>(work: scope fn() -> R fails E) -> R fails E { runs.kee
 pub fn Stack.new(take id: Text, take product: Product, take actions: Actions) -> Stack
     uses nothing {
   claim result.layers == 0 and result.unlocked == 0 and not result.has_sheet_on_top
+  claim result.id == old id and result.product == old product and result.top is none
+  claim result.firing.holds(old actions) and result.firing.is_fresh()
 
   Stack { id, product, firing: Firing.new(actions) }
 }
@@ -109,10 +115,47 @@ pub fn Stack.report_layer<E>(
 
   // Only an action that's waiting is run, only once, and only for the next layer.
   claim before firing.run(_, index, request) {
-    request.layer == layer
+    request.stack == old @id
+      and request.product == (old @product).name
+      and request.layer == layer
       and layer == old @layers + 1
       and (old @firing).is_waiting(index)
       and firing.run(index: index) never called
+  }
+
+  // Up to `lay_sheet`, an action runs only once all those before it have succeeded for this layer.
+  // An alert runs only once one of those has found the magazine empty, and after the earlier
+  // alerts.
+  claim before firing.run(_, index, _) {
+    if index <= (old @firing).lay_index {
+      every earlier in 0..index {
+        (old @firing).has_succeeded(earlier) or firing.run(index: earlier) returned _
+      }
+    } else {
+      found_empty(old @firing) and every earlier in (old @firing).lay_index + 1..index {
+        not (old @firing).is_waiting(earlier) or firing.run(index: earlier) called
+      }
+    }
+  }
+
+  // An empty magazine holds the layer, and each alert that's waiting is tried.
+  claim if found_empty(old @firing) {
+    fails Held and every alert in @firing.lay_index + 1..@firing.statuses.size {
+      not (old @firing).is_waiting(alert) or firing.run(index: alert) called
+    }
+  }
+
+  // An action stops waiting only by being run, and what it did isn't carried over to the next
+  // layer.
+  claim if @layers > old @layers { @firing.is_fresh() }
+  claim every index in 0..@firing.statuses.size {
+    if (old @firing).is_waiting(index) {
+      match @firing.statuses[index] {
+        :waiting => true
+        :done => firing.run(index: index) returned _
+        :in_doubt(_) => firing.run(index: index) failed :in_doubt(_)
+      }
+    }
   }
 
   // Until the layer is cleared, one that may have taken effect stops waiting, and stays so.
@@ -133,6 +176,11 @@ pub fn Stack.report_layer<E>(
   @check_is_next(layer)
   pattern = lookup(@product.name, pattern_name) else fail BadReport.unknown_pattern(pattern_name)
   @add_layer(pattern_name, pattern)
+}
+
+// Whether an action up to `lay_sheet` has failed with `magazine_empty` in this call.
+spec fn found_empty(actions: Firing) -> Bool {
+  any firing.run(_, index, _) failed :magazine_empty { index <= actions.lay_index }
 }
 
 // Records a sheet that was laid by hand or by the robot's own recipe. It has to name the layer that
