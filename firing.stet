@@ -76,6 +76,10 @@ pub fn Firing.new(take actions: Actions) -> Firing {
 // Carries on from the first action that hasn't succeeded, and returns once the sheet is laid.
 pub fn Firing.fire(edit self, request: Request) fails Held {
   for index in 0..=@lay_index {
+    invariant every later in index..@statuses.size {
+      @statuses[later] == old @statuses[later] and run(index: later) never called
+    }
+
     cause = @fire_once(index, request) else continue
     if cause.fault is not :magazine_empty { fail Held { layer: request.layer, cause } }
     fail Held { layer: request.layer, cause, failed_alerts: @fire_alerts(request) }
@@ -85,6 +89,10 @@ pub fn Firing.fire(edit self, request: Request) fails Held {
 fn Firing.fire_alerts(edit self, request: Request) -> List<FailedAction> {
   var failed = List<FailedAction>()
   for index in @lay_index + 1..@statuses.size {
+    invariant every later in index..@statuses.size {
+      @statuses[later] == old @statuses[later] and run(index: later) never called
+    }
+
     if @fire_once(index, request) is some(failure) { failed.push(failure) }
   }
 

@@ -52,6 +52,7 @@ pub unique type Stack {
   claim @unlocked <= @product.column_limit and @unlocked <= @layers
   claim if @has_sheet_on_top { @unlocked == 0 }
   claim if @firing.is_sheet_laid() { @has_sheet_on_top }
+  claim if @top is some(top) { top.clearance.layer == @layers } else { @layers == 0 }
   // A stack keeps what it was made with, so the action at `lay_index` is always `lay_sheet`.
   claim every pub method {
     @id == old @id and @product == old @product and @firing.has_actions_of(old @firing)
@@ -94,16 +95,69 @@ pub fn Stack.report_layer<E>(
   pattern_name: Str,
   lookup: readonly fn(Str, Str) -> Pattern? fails E,
 ) -> Clearance fails BadReport | Held | E uses tasks {
+  spec is_next = layer == old @layers + 1
+  spec is_repeat =
+    old @top is some(top) and layer == old @layers and pattern_name == top.pattern_name
+
+  // A repeat gets the same answer, and any other layer that's out of turn is refused.
+  claim if not is_next {
+    identical(self, old self)
+      and look_up never called
+      and firing.run never called
+      and if is_repeat {
+        succeeds
+      } else {
+        fails BadReport.wrong_layer(next) and next == @layers + 1
+      }
+  }
+
+  // The next layer's pattern is looked up once, and nothing happens unless it's found.
+  claim look_up.calls.size == Int(is_next)
+  claim before look_up(product, name, _) { product == (old @product).name and name == pattern_name }
+  claim if is_next and not look_up returned some(_) { fails and identical(self, old self) }
+
+  // That pattern is the one that's judged, and that's kept for judging the next layer.
+  claim every look_up returned found {
+    if succeeds and found is some(pattern) {
+      result.is_locked == (old self).is_interlock(pattern)
+        and @top is some(top)
+        and top.pattern == pattern
+        and top.pattern_name == pattern_name
+    }
+  }
+
+  // A layer that needs no sheet is cleared, and fires nothing.
+  claim before firing.run { found_sheet_due(old self) }
+  claim every look_up returned found {
+    if found is some(pattern) {
+      if (old self).needs_sheet(pattern) {
+        if succeeds { result.is_on_sheet } else { fails Held { .. } }
+      } else {
+        succeeds and result.is_on_sheet == old @has_sheet_on_top
+      }
+    }
+  }
+
+  // One that needs a sheet is cleared just when `lay_sheet` succeeds, and is held only by an action
+  // that fails or is in doubt.
+  claim not found_sheet_due(old self)
+    or succeeds == (firing.run(index: @firing.lay_index) returned _)
+  claim not found_sheet_due(old self)
+    or succeeds
+    or (old @firing).is_in_doubt()
+    or firing.run failed _
+
   // A layer is counted only once, and in its turn.
   claim @layers == old @layers + Int(succeeds and layer == old @layers + 1)
   claim if succeeds {
-    layer == @layers and @top is some(top) and result == top.clearance
+    layer == @layers and result.layer == layer and @top is some(top) and result == top.clearance
   }
 
   claim if @layers == old @layers {
-    @unlocked == old @unlocked
+    @unlocked == old @unlocked and @has_sheet_on_top == old @has_sheet_on_top and @top == old @top
   } else {
     succeeds
+      and not @has_sheet_on_top
       and @unlocked
         == if result.is_locked { 0 } else if result.is_on_sheet { 1 } else { old @unlocked + 1 }
   }
@@ -113,14 +167,17 @@ pub fn Stack.report_layer<E>(
     old @has_sheet_on_top or firing.run(index: @firing.lay_index) returned _
   }
 
-  // Only an action that's waiting is run, only once, and only for the next layer.
-  claim before firing.run(_, index, request) {
-    request.stack == old @id
-      and request.product == (old @product).name
+  // An action is told of this stack and its next layer.
+  claim before firing.run(_, _, request) {
+    is_next
       and request.layer == layer
-      and layer == old @layers + 1
-      and (old @firing).is_waiting(index)
-      and firing.run(index: index) never called
+      and request.stack == old @id
+      and request.product == (old @product).name
+  }
+
+  // Only an action that's waiting is run, and only once.
+  claim before firing.run(_, index, _) {
+    (old @firing).is_waiting(index) and firing.run(index: index) never called
   }
 
   // Up to `lay_sheet`, an action runs only once all those before it have succeeded for this layer.
@@ -174,8 +231,31 @@ pub fn Stack.report_layer<E>(
   }
 
   @check_is_next(layer)
-  pattern = lookup(@product.name, pattern_name) else fail BadReport.unknown_pattern(pattern_name)
+  pattern =
+    look_up(@product.name, pattern_name, lookup) else fail BadReport.unknown_pattern(pattern_name)
   @add_layer(pattern_name, pattern)
+}
+
+// This is the only call of the lookup. Claims name it, since they can't name a parameter's calls.
+fn look_up<E>(
+  product: Str,
+  name: Str,
+  lookup: readonly fn(Str, Str) -> Pattern? fails E,
+) -> Pattern? fails E {
+  lookup(product, name)
+}
+
+spec fn Stack.is_interlock(self, pattern: Pattern) -> Bool {
+  @top is some(below) and pattern.locks_into(below.pattern, @product.pallet, @product.min_overlap)
+}
+
+spec fn Stack.needs_sheet(self, pattern: Pattern) -> Bool {
+  not @is_interlock(pattern) and @unlocked + 1 > @product.column_limit
+}
+
+// Whether the lookup has given a pattern that needs a sheet in this call.
+spec fn found_sheet_due(stack: Stack) -> Bool {
+  any look_up returned found { found is some(pattern) and stack.needs_sheet(pattern) }
 }
 
 // Whether an action up to `lay_sheet` has failed with `magazine_empty` in this call.
@@ -186,11 +266,12 @@ spec fn found_empty(actions: Firing) -> Bool {
 // Records a sheet that was laid by hand or by the robot's own recipe. It has to name the layer that
 // will stand on it, or a late report would reset the count higher up, where there's no sheet.
 pub fn Stack.report_sheet(edit self, under_layer: Int) fails BadReport uses nothing {
-  claim @firing.statuses == old @firing.statuses
+  claim @firing.statuses == old @firing.statuses and @top == old @top
   claim if under_layer == old @layers + 1 {
     succeeds and @unlocked == 0 and @has_sheet_on_top and @layers == old @layers
   } else {
     identical(self, old self)
+      and succeeds == (@top is some(top) and under_layer == @layers and top.clearance.is_on_sheet)
   }
 
   if @top is some(top) and under_layer == @layers and top.clearance.is_on_sheet { return }
@@ -204,7 +285,7 @@ pub fn Stack.report_sheet(edit self, under_layer: Int) fails BadReport uses noth
 pub fn Stack.resolve(edit self, layer: Int, took_effect: Bool) fails BadReport uses nothing {
   claim succeeds == (layer == old @layers + 1 and (old @firing).is_in_doubt())
   claim if fails { identical(self, old self) } else { not @firing.is_in_doubt() }
-  claim @layers == old @layers
+  claim @layers == old @layers and @top == old @top
 
   // The doubt is settled as the caller says, and no other action is touched, even an alert in
   // doubt.
@@ -236,9 +317,8 @@ fn Stack.check_is_next(self, layer: Int) fails BadReport {
 }
 
 fn Stack.add_layer(edit self, pattern_name: Str, take pattern: Pattern) -> Clearance fails Held {
-  spec is_interlock = old @top is some(below)
-    and (old pattern).locks_into(below.pattern, (old @product).pallet, (old @product).min_overlap)
-  spec is_due = not is_interlock and old @unlocked + 1 > (old @product).column_limit
+  spec is_interlock = (old self).is_interlock(old pattern)
+  spec is_due = (old self).needs_sheet(old pattern)
 
   claim if succeeds {
     result.is_locked == is_interlock and @top is some(top) and top.pattern == old pattern
