@@ -72,6 +72,10 @@ skipped. The library never retries by itself.
 | `:magazine_empty` | The same, and `when_empty` fires, such as a pause and a page. | It runs again, but the alerts that succeeded don't. |
 | `:in_doubt(reason)` | It may have taken effect. **Use this for a timeout.** | Nothing runs until you call `resolve`. |
 
+If the task that reports is canceled, or passes its deadline, no more actions start, and they run on
+the retry. One that was cut short is in doubt, even if it returned as usual. To have one finish
+anyway, put its work in `as_cleanup`.
+
 Actions may use ports and wait. Make them and their stacks inside `tiesheet.watch`, and provide their
 ports outside it, with a `shared type` if the provider changes its own state. A stack is kept in
 memory only, so it doesn't survive a restart.

@@ -1,5 +1,7 @@
 // The engineers' actions, and the record that keeps each from firing twice for one layer.
 
+import tasks
+
 // What an action is told. A stack's id and a layer's number identify one sheet, across retries.
 pub data Request { stack: Text, product: Text, layer: Int }
 
@@ -75,10 +77,15 @@ pub fn Firing.new(take actions: Actions) -> Firing {
 
 // Carries on from the first action that hasn't succeeded, and returns once the sheet is laid.
 pub fn Firing.fire(edit self, request: Request) fails Held {
+  claim @remembers(old self)
+  claim if found_empty(old self) { fails and tried_alerts(old self, @statuses.size) }
+
   for index in 0..=@lay_index {
     invariant every later in index..@statuses.size {
       @statuses[later] == old @statuses[later] and run(index: later) never called
     }
+
+    invariant @remembers(old self) and not found_empty(old self)
 
     cause = @fire_once(index, request) else continue
     if cause.fault is not :magazine_empty { fail Held { layer: request.layer, cause } }
@@ -87,11 +94,15 @@ pub fn Firing.fire(edit self, request: Request) fails Held {
 }
 
 fn Firing.fire_alerts(edit self, request: Request) -> List<FailedAction> {
+  claim @remembers(old self) and tried_alerts(old self, @statuses.size)
+
   var failed = List<FailedAction>()
   for index in @lay_index + 1..@statuses.size {
     invariant every later in index..@statuses.size {
       @statuses[later] == old @statuses[later] and run(index: later) never called
     }
+
+    invariant @remembers(old self) and tried_alerts(old self, index)
 
     if @fire_once(index, request) is some(failure) { failed.push(failure) }
   }
@@ -124,7 +135,14 @@ fn Firing.fire_once(edit self, index: Size, request: Request) -> FailedAction? {
 fn run(actions: [Action], index: Size, request: Request) fails Fault {
   proved require index < actions.size
 
-  actions[index].run(request)
+  // A canceled task's commands aren't sent, but look like lost ones. An action that started now
+  // would end up in doubt for nothing, and if it's an alert, could never be run again.
+  if tasks.is_canceled() { fail :not_done("the report was canceled") }
+
+  // A cancel only ends the action's waits early, so it may return as usual with its work half done.
+  if tasks.within(forever, () => actions[index].run(request)) is :cut_short(_) {
+    fail :in_doubt("it was cut short")
+  }
 }
 
 // Settles the action that's holding the layer in doubt. Returns false if there's none.
@@ -175,4 +193,16 @@ pub spec fn Firing.is_in_doubt(self) -> Bool {
 pub spec fn Firing.remembers(self, earlier: Firing) -> Bool {
   @statuses.size == earlier.statuses.size
     and every index, status in earlier.statuses { status is :waiting or @statuses[index] == status }
+}
+
+// Whether an action up to `lay_sheet` has failed with `magazine_empty` in this call.
+pub spec fn found_empty(start: Firing) -> Bool {
+  any run(_, index, _) failed :magazine_empty { index <= start.lay_index }
+}
+
+// Whether this call has tried each alert before `end` that was waiting at its start.
+pub spec fn tried_alerts(start: Firing, end: Int) -> Bool {
+  every alert in start.lay_index + 1..end {
+    not start.is_waiting(alert) or run(index: alert) called
+  }
 }

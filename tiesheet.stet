@@ -189,17 +189,13 @@ pub fn Stack.report_layer<E>(
         (old @firing).has_succeeded(earlier) or firing.run(index: earlier) returned _
       }
     } else {
-      found_empty(old @firing) and every earlier in (old @firing).lay_index + 1..index {
-        not (old @firing).is_waiting(earlier) or firing.run(index: earlier) called
-      }
+      firing.found_empty(old @firing) and firing.tried_alerts(old @firing, index)
     }
   }
 
   // An empty magazine holds the layer, and each alert that's waiting is tried.
-  claim if found_empty(old @firing) {
-    fails Held and every alert in @firing.lay_index + 1..@firing.statuses.size {
-      not (old @firing).is_waiting(alert) or firing.run(index: alert) called
-    }
+  claim if firing.found_empty(old @firing) {
+    fails Held and firing.tried_alerts(old @firing, @firing.statuses.size)
   }
 
   // An action stops waiting only by being run, and what it did isn't carried over to the next
@@ -256,11 +252,6 @@ spec fn Stack.needs_sheet(self, pattern: Pattern) -> Bool {
 // Whether the lookup has given a pattern that needs a sheet in this call.
 spec fn found_sheet_due(stack: Stack) -> Bool {
   any look_up returned found { found is some(pattern) and stack.needs_sheet(pattern) }
-}
-
-// Whether an action up to `lay_sheet` has failed with `magazine_empty` in this call.
-spec fn found_empty(actions: Firing) -> Bool {
-  any firing.run(_, index, _) failed :magazine_empty { index <= actions.lay_index }
 }
 
 // Records a sheet that was laid by hand or by the robot's own recipe. It has to name the layer that

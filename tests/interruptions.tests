@@ -1,0 +1,158 @@
+// Interrupts an action part way through, and then reports the same layer again.
+
+import tasks
+import tiesheet {
+  Action, Actions, Carton, FailedAction, Fault, Held, Pallet, Pattern, Product, Request, Stack,
+}
+
+port Line {
+  command(name: Str, layer: Int) within 30s -> done
+}
+
+shared type FakeLine { effects: List<Text> = [] }
+
+FakeLine is Line {
+  fn command(edit self, name: Str, layer: Int) -> Line.command {
+    @effects.push("{name} {layer}")
+    :done
+  }
+}
+
+with Line = FakeLine {}
+
+fn lookup(_product: Str, _name: Str) -> Pattern? {
+  Pattern.new(:front_left, [Carton { x: 0, y: 0, length: 600, width: 400 }])
+}
+
+const tile = Product { name: "tile", pallet: Pallet { length: 600, width: 400 }, column_limit: 1 }
+
+// The command takes effect at once, and its confirmation takes 2 s.
+fn perform(name: Str, request: Request) fails Fault {
+  if Line.command(name, request.layer) is not :done { fail :in_doubt("no reply") }
+  if tasks.sleep(2s) is not :woke { fail :in_doubt("no reply") }
+}
+
+fn action(name: Str) -> Action { Action { name, run: request => perform(name, request) } }
+
+fn try_layer(edit stack: Stack, layer: Int) -> Held? {
+  _ = stack.report_layer(layer, "slab", lookup) catch Held(held) { return held }
+  none
+}
+
+fn actions() -> Actions {
+  Actions { before_sheet: [action("slow")], lay_sheet: action("lay") }
+}
+
+// A stack whose next layer, the second, needs a sheet.
+fn stack_at_limit(take actions: Actions) -> Stack {
+  var stack = Stack.new("pallet 7", tile, actions)
+  _ = stack.report_layer(1, "slab", lookup)
+  stack
+}
+
+type Interruption = deadline | cancel
+
+// Reports the second layer, and interrupts that report after `delay`.
+fn interrupt(edit stack: Stack, how: Interruption, delay: Duration) -> Held? {
+  match how {
+    :deadline => tasks.limit_waits(delay, () => try_layer(edit stack, 2))
+    :cancel => tasks.cancel_when(() => try_layer(edit stack, 2), () => { _ = tasks.sleep(delay) })
+  }
+}
+
+fn held(name: Str, fault: Fault) -> Held { Held { layer: 2, cause: FailedAction { name, fault } } }
+
+const not_started: Fault = :not_done("the report was canceled")
+
+test "an action that's canceled part way holds the layer, and isn't run again" {
+  tiesheet.watch(() => {
+    var stack = stack_at_limit(actions())
+    (delay, name, count) = each((1s, "slow", 1), (3s, "lay", 2))
+    expect interrupt(edit stack, each(Interruption.all), delay) == held(name, :in_doubt("no reply"))
+    expect try_layer(edit stack, 2) == held(name, :in_doubt("no reply"))
+    expect stack.layers == 1 and stack.unlocked == 1 and Line.effects.size == count
+
+    stack.resolve(2, took_effect: true)
+    expect stack.report_layer(2, "slab", lookup).is_on_sheet
+    expect Line.effects == ["slow 2", "lay 2"]
+  })
+}
+
+// It waits for the robot to be ready, and doesn't look at how its waits end.
+fn lay_carelessly(request: Request) {
+  _ = tasks.sleep(2s)
+  _ = Line.command("lay", request.layer)
+}
+
+test "an action that's canceled and returns as usual isn't taken to have laid the sheet" {
+  tiesheet.watch(() => {
+    var stack = stack_at_limit(Actions { lay_sheet: Action { name: "lay", run: lay_carelessly } })
+    in_doubt = held("lay", :in_doubt("it was cut short"))
+    expect interrupt(edit stack, each(Interruption.all), 1s) == in_doubt
+    expect try_layer(edit stack, 2) == in_doubt and Line.effects.is_empty()
+
+    stack.resolve(2, took_effect: false)
+    expect stack.report_layer(2, "slab", lookup).is_on_sheet
+    expect Line.effects == ["lay 2"]
+  })
+}
+
+test "an action that finishes in spite of a cancel counts, and the next waits for the retry" {
+  tiesheet.watch(() => {
+    slow = Action { name: "slow", run: request => as_cleanup(() => perform("slow", request)) }
+    var stack = stack_at_limit(Actions { before_sheet: [slow], lay_sheet: action("lay") })
+    expect interrupt(edit stack, each(Interruption.all), 1s) == held("lay", not_started)
+    expect stack.report_layer(2, "slab", lookup).is_on_sheet
+    expect Line.effects == ["slow 2", "lay 2"]
+  })
+}
+
+test "a cancel during one alert doesn't lose the next" {
+  tiesheet.watch(() => {
+    var stack = stack_at_limit(Actions {
+      lay_sheet: Action { name: "lay", run: _ => fail :magazine_empty },
+      when_empty: [action("pause"), action("page")],
+    })
+
+    pause = FailedAction { name: "pause", fault: :in_doubt("no reply") }
+    page = FailedAction { name: "page", fault: not_started }
+    empty = held("lay", :magazine_empty)
+    expect interrupt(edit stack, each(Interruption.all), 1s)
+      == Held { ..empty, failed_alerts: [pause, page] }
+    expect try_layer(edit stack, 2) == Held { ..empty, failed_alerts: [pause] }
+    expect Line.effects == ["pause 2", "page 2"]
+  })
+}
+
+test "a task that's already canceled starts no action, but clears a layer that needs none" {
+  tiesheet.watch(() => {
+    var stack = Stack.new("pallet 7", tile, actions())
+    tasks.limit_waits(0s, () => {
+      expect try_layer(edit stack, 1) is none
+      expect try_layer(edit stack, 2) == held("slow", not_started)
+    })
+
+    expect stack.report_layer(2, "slab", lookup).is_on_sheet
+    expect Line.effects == ["slow 2", "lay 2"]
+  })
+}
+
+type Tenths = Int where 0 <= it <= 50
+
+test "whenever reports are interrupted, each action takes effect once and before the layer" (
+  interruptions: List<(Interruption, Tenths)>,
+) {
+  tiesheet.watch(() => {
+    lay_sheet = Action { name: "lay", run: lay_carelessly }
+    var stack = stack_at_limit(Actions { before_sheet: [action("slow")], lay_sheet })
+    for (how, tenths) in interruptions {
+      hold = interrupt(edit stack, how, 100ms * tenths) else break
+      if hold.cause.fault is :in_doubt(_) {
+        stack.resolve(2, took_effect: Line.effects.has("{hold.cause.name} 2"))
+      }
+    }
+
+    expect stack.report_layer(2, "slab", lookup).is_on_sheet
+    expect Line.effects == ["slow 2", "lay 2"]
+  })
+}
