@@ -77,8 +77,13 @@ the retry. One that was cut short is in doubt, even if it returned as usual. To 
 anyway, put its work in `as_cleanup`.
 
 Actions may use ports and wait. Make them and their stacks inside `tiesheet.watch`, and provide their
-ports outside it, with a `shared type` if the provider changes its own state. A stack is kept in
-memory only, so it doesn't survive a restart.
+ports outside it, with a `shared type` if the provider changes its own state.
+
+A stack is kept in memory only, so it doesn't survive a restart, or a panic in an action or the
+lookup. **A new stack doesn't know what the old one fired.** To carry on with a pallet, report its
+layers again in order, with `report_sheet` before each one that has a sheet under it, and for a sheet
+on top. To keep the stack through an action's panic, have the action do its work in
+`tasks.isolated`, and fail with `:in_doubt` on a `tasks.StopReport`.
 
 ## What's proved
 - The count of unlocked layers never passes N. It's zero after a sheet or an interlocking layer, and

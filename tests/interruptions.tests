@@ -1,5 +1,6 @@
-// Interrupts an action part way through, and then reports the same layer again.
+// Cancels an action, or has it panic, part way through, and then reports the same layer again.
 
+import sim
 import tasks
 import tiesheet {
   Action, Actions, Carton, FailedAction, Fault, Held, Pallet, Pattern, Product, Request, Stack,
@@ -154,5 +155,68 @@ test "whenever reports are interrupted, each action takes effect once and before
 
     expect stack.report_layer(2, "slab", lookup).is_on_sheet
     expect Line.effects == ["slow 2", "lay 2"]
+  })
+}
+
+fn lay_and_panic(request: Request) fails Fault {
+  perform("lay", request)
+  panic("a bug in the action")
+}
+
+// This is how README.md says to keep a stack through a panic.
+fn lay_in_isolation(request: Request) fails Fault {
+  tasks.isolated(() => lay_and_panic(request)) catch tasks.StopReport(_) {
+    fail Fault.in_doubt("it panicked")
+  }
+}
+
+test "an action that catches its own panic holds the layer, and isn't run again" {
+  sim.allow_panics(1)
+  tiesheet.watch(() => {
+    lay_sheet = Action { name: "lay", run: lay_in_isolation }
+    var stack = stack_at_limit(Actions { before_sheet: [action("slow")], lay_sheet })
+    for _ in 0..2 {
+      expect try_layer(edit stack, 2) == held("lay", :in_doubt("it panicked"))
+    }
+
+    stack.resolve(2, took_effect: true)
+    expect stack.report_layer(2, "slab", lookup).is_on_sheet
+    expect Line.effects == ["slow 2", "lay 2"]
+  })
+}
+
+// Places the second layer, with a sheet action that panics. Returns whether that stopped it.
+fn is_stopped_by_panic() -> Bool {
+  tasks.isolated(() => tiesheet.watch(() => {
+    lay_sheet = Action { name: "lay", run: lay_and_panic }
+    var stack = stack_at_limit(Actions { before_sheet: [action("slow")], lay_sheet })
+    _ = try_layer(edit stack, 2)
+    _ = Line.command("place", 2)
+  })) catch tasks.StopReport(_) {
+    return true
+  }
+
+  false
+}
+
+test "a panic ends the stack, and a new one fires nothing again once it's told of the sheet" {
+  sim.allow_panics(1)
+  expect is_stopped_by_panic() and Line.effects == ["slow 2", "lay 2"]
+  tiesheet.watch(() => {
+    var stack = stack_at_limit(actions())
+    stack.report_sheet(under_layer: 2)
+    expect stack.report_layer(2, "slab", lookup).is_on_sheet
+    expect stack.unlocked == 1 and Line.effects == ["slow 2", "lay 2"]
+  })
+}
+
+// This is the limit of "never twice" that README.md warns of.
+test "a new stack that isn't told of the sheet fires the layer's actions again" {
+  sim.allow_panics(1)
+  expect is_stopped_by_panic()
+  tiesheet.watch(() => {
+    var stack = stack_at_limit(actions())
+    expect stack.report_layer(2, "slab", lookup).is_on_sheet
+    expect Line.effects == ["slow 2", "lay 2", "slow 2", "lay 2"]
   })
 }
