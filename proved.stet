@@ -1,5 +1,6 @@
-// Laws about the locking test, and a caller for the generic code. It's only here for its proofs.
+// Laws about the locking test and about whole builds. It's only here for its proofs.
 
+import ./firing
 import ./patterns { Carton, Corner, Millimeters, Pallet, Pattern }
 import ./tiesheet { Clearance, Stack }
 
@@ -180,4 +181,47 @@ pub fn report_with_any_lookup(edit stack: Stack, layer: Int, pattern_name: Str) 
     :missing => none
     else => fail CatalogDown {}
   })
+}
+
+pub type Report = layer(Int, Text) | sheet(Int) | resolution(Int, Bool)
+
+// Makes any reports in any order, whether or not they make sense, and carries on after each
+// failure.
+pub fn any_build(edit stack: Stack, reports: [Report]) {
+  // An action that has succeeded for a layer never runs again for it.
+  claim before firing.run(_, index, request) {
+    every firing.run(_, earlier, asked) returned _ {
+      earlier != index or asked.layer != request.layer
+    }
+  }
+
+  // Nor does one that was in doubt, unless the caller has since said that it had no effect.
+  claim before firing.run(_, index, request) {
+    after firing.run(_, earlier, asked) failed :in_doubt(_) {
+      earlier != index
+        or asked.layer != request.layer
+        or Stack.resolve(layer: asked.layer, took_effect: false) returned _
+    }
+  }
+
+  for report in reports {
+    invariant after firing.run(_, index, request) failed :in_doubt(_) {
+      request.layer <= stack.layers
+        or (request.layer == stack.layers + 1 and not stack.is_waiting(index))
+        or Stack.resolve(layer: request.layer, took_effect: false) returned _
+    }
+
+    invariant every firing.run(_, index, request) returned _ {
+      request.layer <= stack.layers
+        or (request.layer == stack.layers + 1 and stack.has_succeeded(index))
+    }
+
+    match report {
+      :layer(layer, name) => {
+        _ = report_with_any_lookup(edit stack, layer, name) catch _ { continue }
+      }
+      :sheet(layer) => stack.report_sheet(layer) catch _ {}
+      :resolution(layer, took_effect) => stack.resolve(layer, took_effect) catch _ {}
+    }
+  }
 }

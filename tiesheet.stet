@@ -212,12 +212,14 @@ pub fn Stack.report_layer<E>(
   }
 
   // Until the layer is cleared, one that may have taken effect stops waiting, and stays so.
-  claim every firing.run(_, index, _) returned _ {
-    @layers > old @layers or @firing.has_succeeded(index)
+  claim every firing.run(_, index, request) returned _ {
+    request.layer == old @layers + 1 and (@layers > old @layers or @firing.has_succeeded(index))
   }
 
-  claim every firing.run(_, index, _) failed fault {
-    if fault is :in_doubt(_) { @layers == old @layers and not @firing.is_waiting(index) }
+  claim every firing.run(_, index, request) failed fault {
+    if fault is :in_doubt(_) {
+      request.layer == @layers + 1 and @layers == old @layers and not @firing.is_waiting(index)
+    }
   }
 
   claim @layers > old @layers or @firing.remembers(old @firing)
@@ -240,6 +242,10 @@ fn look_up<E>(
 ) -> Pattern? fails E {
   lookup(product, name)
 }
+
+internal spec fn Stack.has_succeeded(self, index: Int) -> Bool { @firing.has_succeeded(index) }
+
+internal spec fn Stack.is_waiting(self, index: Int) -> Bool { @firing.is_waiting(index) }
 
 spec fn Stack.is_interlock(self, pattern: Pattern) -> Bool {
   @top is some(below) and pattern.locks_into(below.pattern, @product.pallet, @product.min_overlap)
