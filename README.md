@@ -4,7 +4,8 @@ A Stet package that watches a pallet being stacked, layer by layer. It decides w
 locks into the one below, and fires your actions for a tie sheet before more than N layers in a row
 would stand in unlocked columns.
 
-Add it to a program with `stet add PATH/TO/THIS/FOLDER plant/tiesheet`, and then:
+Add it to a program with `stet add PATH/TO/THIS/FOLDER plant/tiesheet`. Below its entry in your
+package.stet, write `may use tasks`, which lets it see that an action was canceled. Then:
 
 ```stet
 import plant/tiesheet { Action, Actions, Carton, Held, Pallet, Pattern, Product, Stack }
@@ -102,6 +103,10 @@ Only tested: that each action runs in its role and its order, that an empty maga
 alerts, which reports and patterns are refused, and how overlaps are measured (against a count of
 grid squares). Random builds are also run against a model cell, and over a simulated link that loses
 and delays calls.
+
+`stet add` says that the package has 1 unproved guard that could panic. That's the layer counter,
+`@layers += 1` in `Stack.add_layer`, which would overflow after 2^56 layers on one stack. A layer's
+number can't set it off, since the count only goes up by one for each layer that's cleared.
 
 N and every length have to be at least 1. That's checked at run time, by a panic, so pass numbers
 from outside through `ColumnLimit.of` and `Millimeters.of`, which return none for a bad one.
