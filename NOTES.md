@@ -11,15 +11,23 @@
 3. **How can an action be retried, and yet not fire twice?** Here an action is run again for a layer
    only if it's known to have done nothing. If it may have taken effect, as after a timeout, the
    layer is held until the caller says whether it did.
+4. **Should "never twice" outlast a panic or a restart?** Here it doesn't. The record of what has
+   fired ends with its stack, so a new stack for the same pallet fires a layer's actions again unless
+   it's told of the sheet. Keeping that record would need somewhere to save it.
+5. **Is a grant of `tasks` acceptable?** The package needs it to notice a cancel, so each program that
+   imports it has to write `may use tasks`. Without that check, an action that ignored a cancel would
+   clear its layer with no sheet, and an alert that began after one would be lost.
 
 ## What must always hold
 1. No layer is cleared for placing if it would make more than N unlocked layers in a row. The sheet
    goes in first.
 2. The count is zero after a sheet or an interlocking layer, and each unlocked layer adds exactly one.
-3. No action fires twice for one layer, however often it fails and the layer is reported again.
+3. No action fires twice for one layer of a stack, however often it fails and the layer is reported again.
 4. A layer that needs no sheet fires nothing, and is never held up.
 5. Whether a layer locks doesn't depend on the corner that either pattern is numbered from.
-6. Cartons that stand straight on each other are never taken for an interlock.
+6. A carton that stands straight on another, or wholly on a larger one, is never taken for an
+   interlock.
+7. `lay_sheet` runs only once every `before_sheet` action has succeeded for the layer.
 
 ## Other rules
 - A layer counts from the moment that it's cleared. There's no way to take one back.

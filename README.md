@@ -87,23 +87,52 @@ on top. To keep the stack through an action's panic, have the action do its work
 `tasks.isolated`, and fail with `:in_doubt` on a `tasks.StopReport`.
 
 ## What's proved
+**The count**
 - The count of unlocked layers never passes N. It's zero after a sheet or an interlocking layer, and
   each unlocked layer adds exactly one.
-- A layer that would pass N is cleared only once the sheet action has succeeded, or you've reported
-  or confirmed the sheet. Once its pattern is found, any other layer is cleared and fires nothing.
-- An action that has succeeded for a layer never runs again for it. Nor does one that's in doubt,
-  unless you say that it had no effect.
-- The locking test gives the same answer when either pattern is measured from another corner, or its
-  cartons are numbered in another order.
-- A layer never locks while one of its cartons stands straight on another.
+- `report_layer` looks the next layer's pattern up once, by the product's name and the one you gave.
+  `is_locked` is the locking test's answer for that pattern on the one that was cleared before it.
+- A layer that would pass N is cleared just when `lay_sheet` succeeds, and is held only if an action
+  fails or is in doubt. Once its pattern is found, any other layer is cleared and fires nothing. That
+  includes one whose sheet you've reported or confirmed.
+- A repeat of the last report gets the same answer, and any other layer out of turn is refused.
+  Neither changes or fires anything, and nor does a report whose pattern isn't found.
 
-These rely on actions, and callers of `report_sheet` and `resolve`, telling the truth.
+**The actions**
+- A stack keeps the actions that you gave it, each in its role. `before_sheet` runs in order, and
+  `lay_sheet` runs only once all of those have succeeded for the layer, or you've confirmed them.
+- `when_empty` fires only when one of those finds the magazine empty. Then each alert is tried in
+  order, unless it has already succeeded for the layer or is in doubt.
+- Whatever calls you make on one stack, an action that has succeeded for a layer never runs again for
+  it. Nor does one that's in doubt, unless you've since said that it had no effect.
+- `resolve` succeeds just when the next layer has a `before_sheet` or `lay_sheet` action in doubt. It
+  settles that one as you say, and no other. If it's refused, it changes nothing.
 
-Only tested: that each action runs in its role and its order, that an empty magazine fires the
-alerts, which reports and patterns are refused, and how overlaps are measured (against a count of
-grid squares). Random builds are also run against a model cell, and over a simulated link that loses
-and delays calls.
+**Patterns and locking**
+- `Pattern.new` refuses a pattern just when it has no cartons or two of them overlap, and the two
+  that it names do overlap.
+- A layer locks just when each of its cartons overlaps two below by `min_overlap`, both ways.
+- The answer is the same when either pattern is measured from another corner, or its cartons are
+  numbered in another order.
+- A layer never locks while one of its cartons stands wholly on another, which may be larger, or
+  sticks out past it by less than `min_overlap`.
 
+**Where the proofs stop**
+- They rely on actions, and callers of `report_sheet` and `resolve`, telling the truth.
+- They're about one `Stack`, and say nothing of a new one for the same pallet. The compiler refuses
+  code that copies a stack, or changes one from inside `tasks.isolated`, where it could outlive a
+  panic.
+- A claim can't name your functions, so these are about the two helpers that call them, `look_up` and
+  `firing.run`. That those call the function they should, that nothing else does, and that they pass
+  on its answer, is only tested.
+- They cover a lookup that may wait, fail or give any answer. They take it that neither it nor an
+  action reports layers itself.
+
+Also only tested: what a cancel, a deadline or a panic does to an action, which names and faults a
+`Held` lists, how a failed lookup is reported, and the wording of messages. Random builds are run
+against a model cell, and over a simulated link that loses and delays calls.
+
+## What's checked at run time
 `stet add` says that the package has 1 unproved guard that could panic. That's the layer counter,
 `@layers += 1` in `Stack.add_layer`, which would overflow after 2^56 layers on one stack. A layer's
 number can't set it off, since the count only goes up by one for each layer that's cleared.
