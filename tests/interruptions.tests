@@ -108,6 +108,28 @@ test "an action that finishes in spite of a cancel counts, and the next waits fo
   })
 }
 
+// The robot takes longer to get ready than the 5 s that a cleanup may wait after a cancel.
+fn lay_in_slow_cleanup(request: Request) {
+  as_cleanup(() => {
+    _ = tasks.sleep(8s)
+    _ = Line.command("lay", request.layer)
+  })
+}
+
+test "an action whose cleanup runs out of time isn't taken to have laid the sheet" {
+  tiesheet.watch(() => {
+    lay_sheet = Action { name: "lay", run: lay_in_slow_cleanup }
+    var stack = stack_at_limit(Actions { lay_sheet })
+    in_doubt = held("lay", :in_doubt("it was cut short"))
+    expect interrupt(edit stack, each(Interruption.all), 1s) == in_doubt
+    expect Line.effects.is_empty()
+
+    stack.resolve(2, took_effect: false)
+    expect stack.report_layer(2, "slab", lookup).is_on_sheet
+    expect Line.effects == ["lay 2"]
+  })
+}
+
 test "a cancel during one alert doesn't lose the next" {
   tiesheet.watch(() => {
     var stack = stack_at_limit(Actions {
