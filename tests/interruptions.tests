@@ -180,6 +180,62 @@ test "whenever reports are interrupted, each action takes effect once and before
   })
 }
 
+// These run well past the 5 s that a cleanup may wait after a cancel.
+type Seconds = Int where 0 <= it <= 12
+
+// What an engineer might put around their code to keep it going.
+type Shelter = bare | in_cleanup | in_isolated_cleanup | in_uncanceled
+
+fn sheltered<R: Copy + Owned, E: Copy>(shelter: Shelter, work: concurrent fn() -> R fails E) -> R
+    fails E {
+  match shelter {
+    :bare => work()
+    :in_cleanup => as_cleanup(work)
+    :in_isolated_cleanup => tasks.isolated(() => as_cleanup(work)) catch tasks.StopReport(stop) {
+      panic("{stop}")
+    }
+    :in_uncanceled => tasks.uncanceled(60s, work)
+  }
+}
+
+// How an action is written. It's right if nothing interrupts it, and takes no care otherwise.
+data Manner { shelter: Shelter, lead_in: Seconds, lead_out: Seconds }
+
+fn perform_in(manner: Manner, name: Str, request: Request) {
+  sheltered(manner.shelter, () => {
+    _ = tasks.sleep(1s * manner.lead_in)
+    _ = Line.command(name, request.layer)
+    _ = tasks.sleep(1s * manner.lead_out)
+  })
+}
+
+fn action_in(manner: Manner, name: Str) -> Action {
+  Action { name, run: request => perform_in(manner, name, request) }
+}
+
+test "however actions are written and interrupted, each takes effect once and before the layer" (
+  slow: Manner,
+  lay: Manner,
+  interruptions: List<(Interruption, Seconds)>,
+) {
+  tiesheet.watch(() => {
+    var stack = stack_at_limit(Actions {
+      before_sheet: [action_in(slow, "slow")],
+      lay_sheet: action_in(lay, "lay"),
+    })
+
+    for (how, seconds) in interruptions {
+      hold = interrupt(edit stack, how, 1s * seconds) else break
+      if hold.cause.fault is :in_doubt(_) {
+        stack.resolve(2, took_effect: Line.effects.has("{hold.cause.name} 2"))
+      }
+    }
+
+    expect stack.report_layer(2, "slab", lookup).is_on_sheet
+    expect Line.effects == ["slow 2", "lay 2"]
+  })
+}
+
 fn lay_and_panic(request: Request) fails Fault {
   perform("lay", request)
   panic("a bug in the action")
