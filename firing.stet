@@ -1,6 +1,7 @@
 // The engineers' actions, and the record that keeps each from firing twice for one layer.
 
 import tasks
+import ./cancels
 
 // What an action is told. A stack's id and a layer's number identify one sheet, across retries.
 pub data Request { stack: Text, product: Text, layer: Int }
@@ -139,8 +140,7 @@ fn run(actions: [Action], index: Size, request: Request) fails Fault {
   // would end up in doubt for nothing, and if it's an alert, could never be run again.
   if tasks.is_canceled() { fail :not_done("the report was canceled") }
 
-  // A cancel only ends the action's waits early, so it may return as usual with its work half done.
-  if tasks.within(forever, () => actions[index].run(request)) is :cut_short(_) {
+  if cancels.unless_cut_short(() => actions[index].run(request)) is none {
     fail :in_doubt("it was cut short")
   }
 }
