@@ -8,6 +8,7 @@ import tiesheet {
 
 port Line {
   command(name: Str, layer: Int) within 30s -> done
+  sense() within 30s -> seen
 }
 
 shared type FakeLine { effects: List<Text> = [] }
@@ -17,6 +18,8 @@ FakeLine is Line {
     @effects.push("{name} {layer}")
     :done
   }
+
+  fn sense(self) -> Line.sense { :seen }
 }
 
 with Line = FakeLine {}
@@ -95,6 +98,25 @@ test "an action that's canceled and returns as usual isn't taken to have laid th
     stack.resolve(2, took_effect: false)
     expect stack.report_layer(2, "slab", lookup).is_on_sheet
     expect Line.effects == ["lay 2"]
+  })
+}
+
+// It gives the robot 2 s, and then asks a sensor. Any answer but yes is taken for no.
+fn lay_and_check(request: Request, fault: Fault) fails Fault {
+  _ = Line.command("lay", request.layer)
+  _ = tasks.sleep(2s)
+  if Line.sense() is not :seen { fail fault }
+}
+
+test "an action that's canceled and says that it had no effect isn't run again" {
+  fault = each(Fault.not_done("no sheet seen"), Fault.magazine_empty)
+  tiesheet.watch(() => {
+    lay_sheet = Action { name: "lay", run: request => lay_and_check(request, fault) }
+    var stack = stack_at_limit(Actions { lay_sheet, when_empty: [action("page")] })
+    first = interrupt(edit stack, each(Interruption.all), 1s)
+    second = try_layer(edit stack, 2)
+    expect Line.effects == ["lay 2"]
+    expect first == held("lay", :in_doubt("it was cut short")) and second == first
   })
 }
 
