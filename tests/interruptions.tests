@@ -220,14 +220,15 @@ fn sheltered<R: Copy + Owned, E: Copy>(shelter: Shelter, work: concurrent fn() -
   }
 }
 
-// How an action is written. It's right if nothing interrupts it, and takes no care otherwise.
-data Manner { shelter: Shelter, lead_in: Seconds, lead_out: Seconds }
+// How an action is written. It's right if nothing interrupts it, and otherwise may say anything.
+data Manner { shelter: Shelter, lead_in: Seconds, lead_out: Seconds, if_unseen: Fault? }
 
-fn perform_in(manner: Manner, name: Str, request: Request) {
+fn perform_in(manner: Manner, name: Str, request: Request) fails Fault {
   sheltered(manner.shelter, () => {
     _ = tasks.sleep(1s * manner.lead_in)
     _ = Line.command(name, request.layer)
     _ = tasks.sleep(1s * manner.lead_out)
+    if Line.sense() is not :seen and manner.if_unseen is some(fault) { fail fault }
   })
 }
 
