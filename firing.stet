@@ -132,7 +132,7 @@ fn Firing.fire_once(edit self, index: Size, request: Request) -> FailedAction? {
   none
 }
 
-// This is the only call of an action. Claims name it, since they can't name a later function.
+// Every action is fired through this. Claims name it, since they can't name a later function.
 fn run(actions: [Action], index: Size, request: Request) fails Fault {
   proved require index < actions.size
 
@@ -140,9 +140,18 @@ fn run(actions: [Action], index: Size, request: Request) fails Fault {
   // would end up in doubt for nothing, and if it's an alert, could never be run again.
   if tasks.is_canceled() { fail :not_done("the report was canceled") }
 
-  if cancels.unless_cut_short(() => actions[index].run(request)) is none {
-    fail :in_doubt("it was cut short")
+  // One that's cut short can't tell what it did, so it's in doubt whatever it says.
+  match cancels.observe(() => fault_of(actions[index], request)) {
+    :whole(none) => {}
+    :whole(some(fault)) => fail fault
+    :cut_short(some(:in_doubt(reason))) => fail :in_doubt(reason)
+    :cut_short(_) => fail :in_doubt("it was cut short")
   }
+}
+
+fn fault_of(action: Action, request: Request) -> Fault? {
+  action.run(request) catch fault { return fault }
+  none
 }
 
 // Settles the action that's holding the layer in doubt. Returns false if there's none.
