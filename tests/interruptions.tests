@@ -1,4 +1,5 @@
-// Cancels an action, or has it panic, part way through, and then reports the same layer again.
+// Cancels an action or the lookup part way through, or has an action panic, and then reports the
+// same layer again.
 
 import sim
 import tasks
@@ -256,6 +257,49 @@ test "however actions are written and interrupted, each takes effect once and be
 
     expect stack.report_layer(2, "slab", lookup).is_on_sheet
     expect Line.effects == ["slow 2", "lay 2"]
+  })
+}
+
+// The first carton bridges the two of `halves`, but the second stands on one, so it doesn't lock.
+const uneven: List<Carton> = [
+  Carton { x: 100, y: 0, length: 500, width: 400 },
+  Carton { x: 0, y: 0, length: 100, width: 400 },
+]
+
+fn halves(_product: Str, _name: Str) -> Pattern? {
+  Pattern.new(:front_left, [
+    Carton { x: 0, y: 0, length: 300, width: 400 },
+    Carton { x: 300, y: 0, length: 300, width: 400 },
+  ])
+}
+
+// It reads a carton at a time, as from a database, and takes a wait that ends early for the end.
+fn read_uneven(row_time: Duration) -> Pattern? {
+  var cartons = List<Carton>()
+  for carton in uneven {
+    if tasks.sleep(row_time) is not :woke { break }
+    cartons.push(carton)
+  }
+
+  if cartons.is_empty() { return none }
+  Pattern.new(:front_left, cartons)
+}
+
+fn stack_of_halves() -> Stack {
+  var stack = Stack.new("pallet 7", tile, actions())
+  _ = stack.report_layer(1, "halves", halves)
+  stack
+}
+
+test "a layer isn't judged by part of its pattern, from a lookup that was cut short" {
+  tiesheet.watch(() => {
+    var stack = stack_of_halves()
+    tasks.limit_waits(3s, () => {
+      expect stack.report_layer(2, "uneven", (_, _) => read_uneven(2s)) fails _
+    })
+
+    expect stack.layers == 1 and Line.effects.is_empty()
+    expect stack.report_layer(2, "uneven", (_, _) => read_uneven(2s)).is_on_sheet
   })
 }
 
