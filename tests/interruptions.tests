@@ -4,7 +4,8 @@
 import sim
 import tasks
 import tiesheet {
-  Action, Actions, Carton, FailedAction, Fault, Held, Pallet, Pattern, Product, Request, Stack,
+  Action, Actions, BadReport, Carton, Clearance, FailedAction, Fault, Held, Pallet, Pattern,
+  Product, Request, Stack,
 }
 
 port Line {
@@ -57,12 +58,17 @@ fn stack_at_limit(take actions: Actions) -> Stack {
 
 type Interruption = deadline | cancel
 
+fn interrupted<R: Owned, E>(how: Interruption, delay: Duration, work: fn() -> R fails E) -> R
+    fails E {
+  match how {
+    :deadline => tasks.limit_waits(delay, work)
+    :cancel => tasks.cancel_when(work, () => { _ = tasks.sleep(delay) })
+  }
+}
+
 // Reports the second layer, and interrupts that report after `delay`.
 fn interrupt(edit stack: Stack, how: Interruption, delay: Duration) -> Held? {
-  match how {
-    :deadline => tasks.limit_waits(delay, () => try_layer(edit stack, 2))
-    :cancel => tasks.cancel_when(() => try_layer(edit stack, 2), () => { _ = tasks.sleep(delay) })
-  }
+  interrupted(how, delay, () => try_layer(edit stack, 2))
 }
 
 fn held(name: Str, fault: Fault) -> Held { Held { layer: 2, cause: FailedAction { name, fault } } }
@@ -300,6 +306,41 @@ test "a layer isn't judged by part of its pattern, from a lookup that was cut sh
 
     expect stack.layers == 1 and Line.effects.is_empty()
     expect stack.report_layer(2, "uneven", (_, _) => read_uneven(2s)).is_on_sheet
+  })
+}
+
+fn report_uneven(edit stack: Stack, is_in_cleanup: Bool, row_time: Duration) -> Clearance {
+  stack.report_layer(2, "uneven", (_, _) => {
+    if is_in_cleanup { as_cleanup(() => read_uneven(row_time)) } else { read_uneven(row_time) }
+  })
+}
+
+test "however a lookup is written and interrupted, the layer gets the answer for its whole pattern" (
+  is_in_cleanup: Bool,
+  row_seconds: Seconds,
+  interruptions: List<(Interruption, Seconds)>,
+) {
+  tiesheet.watch(() => {
+    var stack = stack_of_halves()
+    row_time = 1s * row_seconds
+    for (how, seconds) in interruptions {
+      _ = interrupted(
+        how,
+        1s * seconds,
+        () => report_uneven(edit stack, is_in_cleanup, row_time),
+      ) catch e {
+        expect e is not BadReport(:unknown_pattern(_)) and stack.layers == 1
+        if e is Held(hold) and hold.cause.fault is :in_doubt(_) {
+          stack.resolve(2, took_effect: Line.effects.has("{hold.cause.name} 2"))
+        }
+
+        continue
+      }
+    }
+
+    expect report_uneven(edit stack, is_in_cleanup, row_time)
+      == Clearance { layer: 2, is_locked: false, is_on_sheet: true }
+    expect Line.effects == ["slow 2", "lay 2"]
   })
 }
 
