@@ -23,11 +23,12 @@
    goes in first.
 2. The count is zero after a sheet or an interlocking layer, and each unlocked layer adds exactly one.
 3. No action fires twice for one layer of a stack, however often it fails and the layer is reported again.
-4. A layer that needs no sheet fires nothing, and is never held up.
+4. A layer that needs no sheet fires nothing, and is never held up once its pattern is found.
 5. Whether a layer locks doesn't depend on the corner that either pattern is numbered from.
 6. A carton that stands straight on another, or wholly on a larger one, is never taken for an
    interlock.
 7. `lay_sheet` runs only once every `before_sheet` action has succeeded for the layer.
+8. Nothing is decided on the word of an action or a lookup that a cancel or a deadline cut short.
 
 ## Other rules
 - A layer counts from the moment that it's cleared. There's no way to take one back.

@@ -76,7 +76,8 @@ skipped. The library never retries by itself.
 If the task that reports is canceled, or passes its deadline, no more actions start, and they run on
 the retry. One that was cut short is in doubt, even if it returned as usual or said that it had no
 effect. To give one 5 s more, put its work in `as_cleanup`. If it ends later than that, it's in doubt
-too.
+too. If the lookup is cut short, its answer isn't used, and the report fails with
+`BadReport.lookup_cut_short`. Nothing has changed, so report the layer again.
 
 Actions may use ports and wait. Make them and their stacks inside `tiesheet.watch`, and provide their
 ports outside it, with a `shared type` if the provider changes its own state.

@@ -5,6 +5,7 @@ pub module
 must only panic explicitly
 
 import runs
+import ./cancels
 import ./firing { Firing }
 import ./patterns
 
@@ -59,13 +60,14 @@ pub unique type Stack {
   }
 
 // A report that was refused, and changed nothing.
-pub type BadReport = wrong_layer(Int) | unknown_pattern(Text) | nothing_in_doubt
+pub type BadReport = wrong_layer(Int) | unknown_pattern(Text) | lookup_cut_short | nothing_in_doubt
 
 BadReport is Shown {
   fn text(self) -> Text {
     match self {
       :wrong_layer(next) => "the next layer is number {next}"
       :unknown_pattern(name) => "the product has no pattern named {name}"
+      :lookup_cut_short => "a cancel or a deadline cut the pattern's lookup short"
       :nothing_in_doubt => "the layer isn't held by an action that's in doubt"
     }
   }
@@ -239,8 +241,10 @@ fn look_up<E>(
   product: Str,
   name: Str,
   lookup: readonly fn(Str, Str) -> Pattern? fails E,
-) -> Pattern? fails E {
-  lookup(product, name)
+) -> Pattern? fails BadReport | E {
+  // Part of a pattern could pass for an interlock, when the whole of it wouldn't.
+  :whole(found) = cancels.observe(() => lookup(product, name)) else fail BadReport.lookup_cut_short
+  found
 }
 
 internal spec fn Stack.has_succeeded(self, index: Int) -> Bool { @firing.has_succeeded(index) }

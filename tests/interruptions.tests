@@ -300,8 +300,12 @@ fn stack_of_halves() -> Stack {
 test "a layer isn't judged by part of its pattern, from a lookup that was cut short" {
   tiesheet.watch(() => {
     var stack = stack_of_halves()
-    tasks.limit_waits(3s, () => {
-      expect stack.report_layer(2, "uneven", (_, _) => read_uneven(2s)) fails _
+    interrupted(each(Interruption.all), each(1s, 3s), () => {
+      expect stack.report_layer(
+        2,
+        "uneven",
+        (_, _) => read_uneven(2s),
+      ) fails BadReport.lookup_cut_short
     })
 
     expect stack.layers == 1 and Line.effects.is_empty()
@@ -329,7 +333,8 @@ test "however a lookup is written and interrupted, the layer gets the answer for
         1s * seconds,
         () => report_uneven(edit stack, is_in_cleanup, row_time),
       ) catch e {
-        expect e is not BadReport(:unknown_pattern(_)) and stack.layers == 1
+        expect e is Held(_) | BadReport(:lookup_cut_short)
+        expect stack.layers == 1
         if e is Held(hold) and hold.cause.fault is :in_doubt(_) {
           stack.resolve(2, took_effect: Line.effects.has("{hold.cause.name} 2"))
         }
