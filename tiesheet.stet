@@ -326,7 +326,9 @@ fn Stack.add_layer(edit self, pattern_name: Str, take pattern: Pattern) -> Clear
   }
 
   claim if not is_due { succeeds and firing.run never called }
-  claim if is_due { succeeds == (firing.run(index: @firing.lay_index) returned _) }
+  claim if is_due {
+    succeeds == (firing.run(index: @firing.lay_index) returned _)
+  }
 
   layer = @layers + 1
   is_locked = @locks(pattern)
