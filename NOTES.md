@@ -4,10 +4,13 @@
 1. **What is "locked"?** The spec doesn't say. Here a layer locks only if *every* carton in it rests
    on at least two cartons below, and each overlap is at least 25 mm both ways (a product can set
    another figure). One carton that stands in a column leaves the whole layer unlocked. That errs
-   toward a spare sheet, so a pattern with an unbridged center carton gets sheets too.
+   toward a spare sheet, so a pattern with an unbridged center carton gets sheets too. But it
+   errs the other way for two towers side by side, which lock if each does, though no carton ties one
+   to the other. The stricter rule would be that the layer has to join up all the cartons below.
 2. **Does the first layer count?** It has nothing to lock into, so here it counts as one unlocked
-   layer, as a column layer on a sheet does. So N is the most layers in a column, bottom one
-   included, above the pallet or a sheet. N has to be at least 1, since no stack could keep to 0.
+   layer, as a column layer on a sheet does. So N has to be at least 1. A layer on a sheet counts as
+   zero if its pattern locks into the one under the sheet, so a column of N + 1 can stand on a sheet
+   that you reported. The alternative is to count every layer on a sheet as one.
 3. **How can an action be retried, and yet not fire twice?** Here an action is run again for a layer
    only if it's known to have done nothing. If it may have taken effect, as after a timeout, the
    layer is held until the caller says whether it did.
@@ -17,6 +20,17 @@
 5. **Is a grant of `tasks` acceptable?** The package needs it to notice a cancel, so each program that
    imports it has to write `may use tasks`. Without that check, an action that ignored a cancel would
    clear its layer with no sheet, and an alert that began after one would be lost.
+6. **Should a page that wasn't sent be tried harder?** Here the line can be left paused with nobody
+   paged, and only `Held.failed_alerts` says so. An alert that had no effect is run again only if the
+   magazine is found empty again, which a paused robot may never say. One that's in doubt, as when
+   it's cut short, is never run again for that layer and can't be resolved. Trying it on every retry
+   would risk a second page, or one for a magazine that has been refilled.
+7. **Should `resolve` name the doubt that it answers?** Here it settles whichever is open. So an
+   answer that arrives twice, with a retry in between, can settle a new doubt, and the layer gets no
+   sheet or two. Giving each doubt a number would stop that, but would change every call.
+8. **Should a cleared layer be taken back if the robot can't place it?** Here it counts from the
+   moment that it's cleared. If a layer that locks is cleared and another pattern is placed, the count
+   is too low, and the caller has to start a new stack.
 
 ## What must always hold
 1. No layer is cleared for placing if it would make more than N unlocked layers in a row. The sheet
@@ -31,13 +45,11 @@
 8. Nothing is decided on the word of an action or a lookup that a cancel or a deadline cut short.
 
 ## Other rules
-- A layer counts from the moment that it's cleared. There's no way to take one back.
-- A layer on a sheet is still judged against the layer under the sheet.
 - A held layer may be reported again with another pattern. If that one locks, the layer is cleared
   with no sheet, and any doubt about its actions is dropped.
 - An action that has succeeded isn't repeated for the layer, even if someone has since undone it, as
   by restarting a paused line. A magazine that's found empty again doesn't page again.
-- An alert that's in doubt is never run again for that layer, and can't be resolved. It's listed each
-  time the magazine holds the layer.
+- An alert that's in doubt is listed each time the magazine holds the layer.
 - A repeated report of the sheet under the top layer is accepted, and changes nothing.
-- Cartons may overhang the pallet by any amount.
+- Cartons may overhang the pallet by any amount, so a pattern that's meant for another size of pallet
+  isn't refused.

@@ -58,7 +58,7 @@ carton in it rests on two or more cartons below, overlapping each by the product
 |-|-|
 | `stack.report_layer(layer, pattern_name, lookup)` | Fires the actions if a sheet is due, and clears the layer. Call it *before* placing. Layers go 1, 2, 3…, and repeating the last report just repeats its answer. |
 | `stack.report_sheet(under_layer)` | Records a sheet that was laid by hand, or by the robot's recipe. |
-| `stack.resolve(layer, took_effect)` | Says whether an action that's in doubt took effect. |
+| `stack.resolve(layer, took_effect)` | Says whether the action that's in doubt, `held.cause.name`, took effect. Call it once for each doubt, since a repeat after a retry could settle the next one. |
 | `stack.layers`, `stack.unlocked` | The layers cleared so far, and the unlocked ones in a row at the top. |
 | `pattern.locks_into(below, pallet)` | The locking test by itself, for checking a recipe. |
 
@@ -73,11 +73,15 @@ skipped. The library never retries by itself.
 | `:magazine_empty` | The same, and `when_empty` fires, such as a pause and a page. | It runs again, but the alerts that succeeded don't. |
 | `:in_doubt(reason)` | It may have taken effect. **Use this for a timeout.** | Nothing runs until you call `resolve`. |
 
-If the task that reports is canceled, or passes its deadline, no more actions start, and they run on
-the retry. One that was cut short is in doubt, even if it returned as usual or said that it had no
-effect. To give one 5 s more, put its work in `as_cleanup`. If it ends later than that, it's in doubt
-too. If the lookup is cut short, its answer isn't used, and the report fails with
-`BadReport.lookup_cut_short`. Nothing has changed, so report the layer again.
+**Look at `held.failed_alerts`,** and page some other way if it isn't empty. An alert that had no
+effect runs again only if a retry finds the magazine empty again, and one that's in doubt never does.
+
+If the task that reports is canceled, or passes its deadline:
+- No more actions start. They fail with `:not_done`.
+- An action that was cut short is in doubt, even if it returned as usual or said that it had no
+  effect. To give one 5 s more, put its work in `as_cleanup`. If it ends later, it's in doubt too.
+- If the lookup was cut short, its answer isn't used, and the report fails with
+  `BadReport.lookup_cut_short`. Nothing has changed, so report the layer again.
 
 Actions may use ports and wait. Make them and their stacks inside `tiesheet.watch`, and provide their
 ports outside it, with a `shared type` if the provider changes its own state.
@@ -126,13 +130,14 @@ on top. To keep the stack through an action's panic, have the action do its work
   panic.
 - A claim can't name your functions, so these are about the two helpers that call them, `look_up` and
   `firing.run`. That those call the function they should, that nothing else does, and that they pass
-  on its answer, is only tested.
+  on its answer unless it was cut short, is only tested.
 - They cover a lookup that may wait, fail or give any answer. They take it that neither it nor an
   action reports layers itself.
 
-Also only tested: what a cancel, a deadline or a panic does to an action, which names and faults a
-`Held` lists, how a failed lookup is reported, and the wording of messages. Random builds are run
-against a model cell, and over a simulated link that loses and delays calls.
+Also only tested: what a cancel or a deadline does to an action or the lookup, what a panic does,
+which names and faults a `Held` lists, how a failed lookup is reported, and the wording of messages.
+Random builds are run against a model cell, and over a simulated link that loses and delays calls.
+Careless actions and lookups are generated too, and interrupted at random times.
 
 ## What's checked at run time
 `stet add` says that the package has 1 unproved guard that could panic. That's the layer counter,

@@ -256,6 +256,41 @@ test "an alert that fails is reported, doesn't stop the next, and is retried if 
   })
 }
 
+// NOTES.md asks the owner about this and the next two.
+test "a page that failed isn't tried again until the magazine is found empty again" {
+  watch(() => {
+    var stack = stack_at_limit()
+    script([none, none, :magazine_empty, none, :not_done("no link"), :not_done("paused")])
+    expect hold(edit stack).failed_alerts.map(alert => alert.name) == ["page"]
+    expect hold(edit stack) == held(2, "lay", :not_done("paused"))
+    script([:magazine_empty])
+    expect hold(edit stack) == held(2, "lay", :magazine_empty)
+    expect fired() == "slow 2, clamp 2, lay 2, pause 2, page 2, lay 2, lay 2, page 2"
+  })
+}
+
+test "an answer that's given again after a retry settles the new doubt" {
+  watch(() => {
+    var stack = stack_at_limit()
+    script([:in_doubt("timed out"), none, :in_doubt("timed out")])
+    for name in ["slow", "lay"] {
+      expect hold(edit stack).cause.name == name
+      stack.resolve(2, took_effect: true)
+    }
+
+    expect stack.has_sheet_on_top
+  })
+}
+
+test "a layer on a sheet counts as zero if it locks into the one under the sheet" {
+  watch(() => {
+    var stack = stack_at_limit()
+    stack.report_sheet(under_layer: 2)
+    expect stack.next("right") == Clearance { layer: 2, is_locked: true, is_on_sheet: true }
+    expect not stack.next("right").is_on_sheet and fired() == ""
+  })
+}
+
 test "a hold says what failed" {
   failed_alerts = [FailedAction { name: "page", fault: :not_done("no link") }].list()
   expect "{Held { ..held(4, "lay", :magazine_empty), failed_alerts }}"

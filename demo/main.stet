@@ -51,6 +51,7 @@ fn attend(edit stack: Stack, held: Held) {
   Console.print("  {held}")
   match held.cause.fault {
     :magazine_empty => Cell.refill()
+    // Only "lay sheet" can be in doubt here. With `before_sheet` actions, go by `held.cause.name`.
     :in_doubt(_) => stack.resolve(held.layer, took_effect: Cell.sees_sheet(held.layer))
     :not_done(_) => fail held
   }
