@@ -138,6 +138,7 @@ Also only tested: what a cancel or a deadline does to an action or the lookup, w
 which names and faults a `Held` lists, how a failed lookup is reported, and the wording of messages.
 Random builds are run against a model cell, and over a simulated link that loses and delays calls.
 Careless actions and lookups are generated too, and interrupted at random times.
+`sh slow/readme.sh` runs the example above in a new program.
 
 ## What's checked at run time
 `stet add` says that the package has 1 unproved guard that could panic. That's the layer counter,

@@ -1,6 +1,7 @@
 #!/bin/sh
 # Follows README.md as a user would, in a new program. The package's own tests can't show which
 # grants it needs, or what `stet add` warns of.
+# It takes over a minute after a change to the code, so run it by hand: `sh slow/readme.sh`.
 set -eu
 package=$PWD
 program=$(mktemp -d)
