@@ -256,7 +256,7 @@ test "an alert that fails is reported, doesn't stop the next, and is retried if 
   })
 }
 
-// NOTES.md asks the owner about this and the next two.
+// NOTES.md asks the owner about this.
 test "a page that failed isn't tried again until the magazine is found empty again" {
   watch(() => {
     var stack = stack_at_limit()
@@ -266,19 +266,6 @@ test "a page that failed isn't tried again until the magazine is found empty aga
     script([:magazine_empty])
     expect hold(edit stack) == held(2, "lay", :magazine_empty)
     expect fired() == "slow 2, clamp 2, lay 2, pause 2, page 2, lay 2, lay 2, page 2"
-  })
-}
-
-test "an answer that's given again after a retry settles the new doubt" {
-  watch(() => {
-    var stack = stack_at_limit()
-    script([:in_doubt("timed out"), none, :in_doubt("timed out")])
-    for name in ["slow", "lay"] {
-      expect hold(edit stack).cause.name == name
-      stack.resolve(2, took_effect: true)
-    }
-
-    expect stack.has_sheet_on_top
   })
 }
 

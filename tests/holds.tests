@@ -1,0 +1,85 @@
+// Takes a held layer through retries and answers, step by step. N is 2, and every layer stands in a
+// column, so the third needs a sheet.
+
+import tiesheet { Action, Actions, Carton, Clearance, Fault, Held, Pallet, Pattern, Product, Stack }
+
+// Every action calls this, and succeeds unless the test has given it a fault.
+port Line {
+  act(name: Str) -> Fault?
+}
+
+type WorkingLine {}
+
+WorkingLine is Line {
+  fn act(self, _name: Str) -> Fault? { none }
+}
+
+with Line = WorkingLine {}
+
+fn action(name: Str) -> Action {
+  Action { name, run: _ => if Line.act(name) is some(fault) { fail fault } }
+}
+
+fn fired() -> Text { Line.act.calls.map(call => call.args.name).join(", ") }
+
+fn lookup(_product: Str, _name: Str) -> Pattern? {
+  Pattern.new(:front_left, [Carton { x: 0, y: 0, length: 600, width: 400 }])
+}
+
+const tile = Product { name: "tile", pallet: Pallet { length: 600, width: 400 }, column_limit: 2 }
+
+fn stack_of_two(before_sheet: [Str] = []) -> Stack {
+  var stack = Stack.new("pallet 7", tile, Actions {
+    before_sheet: before_sheet.map(name => action(name)),
+    lay_sheet: action("lay"),
+    when_empty: [action("pause"), action("page")],
+  })
+
+  for _ in 0..2 { _ = report(edit stack) }
+  stack
+}
+
+// Reports the next layer. The actions that run get these outcomes, in order.
+fn report(edit stack: Stack, outcomes: [Fault?] = []) -> Clearance {
+  for outcome in outcomes { Line.act.answer_next(outcome) }
+  stack.report_layer(stack.layers + 1, "A", lookup)
+}
+
+// The same, for a layer that has to be held.
+fn hold(edit stack: Stack, outcomes: [Fault?] = []) -> Held {
+  _ = report(edit stack, outcomes) catch Held(held) { return held }
+  panic("the layer was cleared")
+}
+
+const no_reply: Fault = :in_doubt("no reply")
+const on_sheet = Clearance { layer: 3, is_locked: false, is_on_sheet: true }
+
+test "a resent \"no effect\" doesn't lay a second sheet" {
+  tiesheet.watch(() => {
+    var stack = stack_of_two()
+    first = hold(edit stack, [no_reply])
+    stack.resolve(first.layer, took_effect: false)
+    second = hold(edit stack, [no_reply])
+    expect stack.resolve(first.layer, took_effect: false) fails _
+    expect hold(edit stack) == second
+
+    stack.resolve(second.layer, took_effect: true)
+    expect report(edit stack) == on_sheet
+    expect stack.unlocked == 1 and fired() == "lay, lay"
+  })
+}
+
+test "a resent \"took effect\" doesn't stand in for the sheet" {
+  tiesheet.watch(() => {
+    var stack = stack_of_two(before_sheet: ["slow"])
+    first = hold(edit stack, [no_reply])
+    stack.resolve(first.layer, took_effect: true)
+    second = hold(edit stack, [no_reply])
+    expect stack.resolve(first.layer, took_effect: true) fails _
+    expect stack.unlocked == 2 and not stack.has_sheet_on_top
+
+    stack.resolve(second.layer, took_effect: false)
+    expect report(edit stack) == on_sheet
+    expect fired() == "slow, lay, lay"
+  })
+}
