@@ -95,7 +95,7 @@ test "whatever fails, no column passes the limit and no action takes effect twic
     })
 
     var load = Load {}
-    var doubt: Duty? = none
+    var doubt: Duty? = none, closed = List<Int>()
     for step in steps {
       next = load.sides.size + 1
       calls = Cell.act.calls.size
@@ -111,7 +111,7 @@ test "whatever fails, no column passes the limit and no action takes effect twic
           } else {
             if is_due and Cell.effects(:lay, next) > 0 { load.sheets.add(next) }
             load.sides.push(side)
-            doubt = none
+            if doubt.take() is not none { closed.push(next) }
           }
         }
         :repeat_last => if load.sides.last() is some(side) {
@@ -125,10 +125,16 @@ test "whatever fails, no column passes the limit and no action takes effect twic
         :look => if doubt.take() is some(duty) {
           took_effect = Cell.effects(duty, next) > 0
           stack.resolve(next, took_effect)
+          closed.push(next)
           if duty is :lay and took_effect { load.sheets.add(next) }
         } else {
           expect stack.resolve(next, true) fails :nothing_in_doubt
         }
+      }
+
+      // Once a doubt has been answered or its layer cleared, an answer may arrive at any time.
+      for late in closed {
+        for took_effect in [true, false] { expect stack.resolve(late, took_effect) fails _ }
       }
 
       expect load.unlocked() <= limit
