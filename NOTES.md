@@ -25,10 +25,7 @@
    magazine is found empty again, which a paused robot may never say. One that's in doubt, as when
    it's cut short, is never run again for that layer and can't be resolved. Trying it on every retry
    would risk a second page, or one for a magazine that has been refilled.
-7. **Should `resolve` name the doubt that it answers?** Here it settles whichever is open. So an
-   answer that arrives twice, with a retry in between, can settle a new doubt, and the layer gets no
-   sheet or two. Giving each doubt a number would stop that, but would change every call.
-8. **Should a cleared layer be taken back if the robot can't place it?** Here it counts from the
+7. **Should a cleared layer be taken back if the robot can't place it?** Here it counts from the
    moment that it's cleared. If a layer that locks is cleared and another pattern is placed, the count
    is too low, and the caller has to start a new stack.
 
@@ -43,6 +40,7 @@
    interlock.
 7. `lay_sheet` runs only once every `before_sheet` action has succeeded for the layer.
 8. Nothing is decided on the word of an action or a lookup that a cancel or a deadline cut short.
+9. An answer settles only the doubt that it was given for, however late or often it arrives.
 
 ## Other rules
 - A held layer may be reported again with another pattern. If that one locks, the layer is cleared

@@ -58,7 +58,7 @@ carton in it rests on two or more cartons below, overlapping each by the product
 |-|-|
 | `stack.report_layer(layer, pattern_name, lookup)` | Fires the actions if a sheet is due, and clears the layer. Call it *before* placing. Layers go 1, 2, 3…, and repeating the last report just repeats its answer. |
 | `stack.report_sheet(under_layer)` | Records a sheet that was laid by hand, or by the robot's recipe. |
-| `stack.resolve(layer, took_effect)` | Says whether the action that's in doubt, `held.cause.name`, took effect. Call it once for each doubt, since a repeat after a retry could settle the next one. |
+| `stack.resolve(doubt, took_effect)` | Says whether the action with that doubt took effect. It's refused if the doubt isn't open, so an answer is safe to resend. |
 | `stack.layers`, `stack.unlocked` | The layers cleared so far, and the unlocked ones in a row at the top. |
 | `pattern.locks_into(below, pallet)` | The locking test by itself, for checking a recipe. |
 
@@ -72,6 +72,11 @@ skipped. The library never retries by itself.
 | `:not_done(reason)` | It had no effect. | It runs again. |
 | `:magazine_empty` | The same, and `when_empty` fires, such as a pause and a page. | It runs again, but the alerts that succeeded don't. |
 | `:in_doubt(reason)` | It may have taken effect. **Use this for a timeout.** | Nothing runs until you call `resolve`. |
+
+Each doubt has a number, which is in `held.cause.doubt` and in the hold's text. They go 1, 2, 3… on
+each stack, and don't start again with a new layer. A doubt is open until it's answered or its layer
+is cleared. Send `Int(doubt)` to an operator's panel, and answer with `Doubt(number)`. An answer to
+one that isn't open fails with `BadReport.doubt_not_open`, and changes nothing.
 
 **Look at `held.failed_alerts`,** and page some other way if it isn't empty. An alert that had no
 effect runs again only if a retry finds the magazine empty again, and one that's in doubt never does.
@@ -111,7 +116,7 @@ on top. To keep the stack through an action's panic, have the action do its work
   order, unless it has already succeeded for the layer or is in doubt.
 - Whatever calls you make on one stack, an action that has succeeded for a layer never runs again for
   it. Nor does one that's in doubt, unless you've since said that it had no effect.
-- `resolve` succeeds just when the next layer has a `before_sheet` or `lay_sheet` action in doubt. It
+- `resolve` succeeds just when the doubt that it names holds the next layer. It
   settles that one as you say, and no other. If it's refused, it changes nothing.
 
 **Patterns and locking**

@@ -22,7 +22,12 @@ pub data Actions {
   when_empty: List<Action> = [],
 }
 
-pub data FailedAction { name: Text, fault: Fault }
+// A doubt's number. They go 1, 2, 3… on each stack, and none is used twice. It has a type of its
+// own so that a layer's number can't be given for it.
+pub type Doubt = distinct Int
+
+// It has a `doubt` just when its fault is `in_doubt`.
+pub data FailedAction { name: Text, fault: Fault, doubt: Doubt? = none }
 
 // The layer needs a sheet that isn't known to be there, and mustn't be placed yet.
 pub data Held {
@@ -43,7 +48,10 @@ Fault is Shown {
 }
 
 FailedAction is Shown {
-  fn text(self) -> Text { "\"{@name}\" failed: {@fault}" }
+  fn text(self) -> Text {
+    number = if @doubt is some(doubt) { " (doubt {Int(doubt)})" } else { "" }
+    "\"{@name}\" failed{number}: {@fault}"
+  }
 }
 
 Held is Shown {
@@ -54,7 +62,9 @@ Held is Shown {
   }
 }
 
-pub type Status = waiting | in_doubt(Text) | done
+pub type Status = waiting | in_doubt(Doubt, Text) | done
+
+pub fn Status.has_doubt(self, doubt: Doubt) -> Bool { self is :in_doubt(own, _) and own == doubt }
 
 // A stack's actions in the order that they fire, and how far each has got for the next layer.
 // Those after `lay_index` are the alerts.
@@ -62,6 +72,8 @@ pub type Firing {
   actions: List<Action>,
   pub readonly statuses: List<Status>,
   pub readonly lay_index: Size,
+  // How many doubts there have been, over all of the stack's layers.
+  pub readonly doubts: Size = 0,
 }
   claim @lay_index < @actions.size and @statuses.size == @actions.size
   // Up to `lay_sheet`, an action has got somewhere only if all those before it have succeeded. So
@@ -119,13 +131,16 @@ fn Firing.fire_once(edit self, index: Size, request: Request) -> FailedAction? {
   name = @actions[index].name
   match @statuses[index] {
     :done => return none
-    :in_doubt(reason) => return FailedAction { name, fault: :in_doubt(reason) }
+    :in_doubt(doubt, reason) => return FailedAction { name, fault: :in_doubt(reason), doubt }
     :waiting => {}
   }
 
   run(@actions, index, request) catch fault {
-    if fault is :in_doubt(reason) { @statuses[index] = :in_doubt(reason) }
-    return FailedAction { name, fault }
+    :in_doubt(reason) = fault else return FailedAction { name, fault }
+    @doubts += 1
+    doubt = Doubt(@doubts)
+    @statuses[index] = :in_doubt(doubt, reason)
+    return FailedAction { name, fault, doubt }
   }
 
   @statuses[index] = :done
@@ -154,9 +169,9 @@ fn fault_of(action: Action, request: Request) -> Fault? {
   none
 }
 
-// Settles the action that's holding the layer in doubt. Returns false if there's none.
-pub fn Firing.resolve(edit self, took_effect: Bool) -> Bool {
-  index = @statuses[..=@lay_index].find_where(status => status is :in_doubt(_)) else return false
+// Settles the doubt that's holding the layer. Returns false if that isn't `doubt`.
+pub fn Firing.resolve(edit self, doubt: Doubt, took_effect: Bool) -> Bool {
+  index = @statuses[..=@lay_index].find_where(status => status.has_doubt(doubt)) else return false
   @statuses[index] = if took_effect { :done } else { :waiting }
   true
 }
@@ -195,7 +210,11 @@ spec fn Firing.have_succeeded_before(self, index: Int) -> Bool {
 }
 
 pub spec fn Firing.is_in_doubt(self) -> Bool {
-  any index, status in @statuses { index <= @lay_index and status is :in_doubt(_) }
+  any index, status in @statuses { index <= @lay_index and status is :in_doubt(_, _) }
+}
+
+pub spec fn Firing.is_open(self, doubt: Doubt) -> Bool {
+  any index, status in @statuses { index <= @lay_index and status.has_doubt(doubt) }
 }
 
 // Whether each action that had succeeded or was in doubt still has that status.

@@ -2,7 +2,7 @@
 
 import ./firing
 import ./patterns { Carton, Corner, Millimeters, Pallet, Pattern }
-import ./tiesheet { Clearance, Stack }
+import ./tiesheet { Clearance, Doubt, Stack }
 
 // Whether two cartons are the same one, each measured from its own corner. From opposite sides of
 // the pallet, the two gaps and the carton add up to the whole pallet.
@@ -183,7 +183,12 @@ pub fn report_with_any_lookup(edit stack: Stack, layer: Int, pattern_name: Str) 
   })
 }
 
-pub type Report = layer(Int, Text) | sheet(Int) | resolution(Int, Bool)
+pub type Report = layer(Int, Text) | sheet(Int) | resolution(Doubt, Bool)
+
+spec fn had_no_effect(failure: firing.FailedAction) -> Bool {
+  failure.fault is not :in_doubt(_)
+    or (failure.doubt is some(doubt) and Stack.resolve(doubt: doubt, took_effect: false) returned _)
+}
 
 // Makes any reports in any order, whether or not they make sense, and carries on after each
 // failure.
@@ -195,20 +200,19 @@ pub fn any_build(edit stack: Stack, reports: [Report]) {
     }
   }
 
-  // Nor does one that was in doubt, unless the caller has since said that it had no effect.
+  // Nor does one that was in doubt, unless the caller has since said of that very doubt that it had
+  // no effect.
   claim before firing.run(_, index, request) {
-    after firing.run(_, earlier, asked) failed :in_doubt(_) {
-      earlier != index
-        or asked.layer != request.layer
-        or Stack.resolve(layer: asked.layer, took_effect: false) returned _
+    after firing.Firing.fire_once(_, earlier, asked) returned some(failure) {
+      earlier != index or asked.layer != request.layer or had_no_effect(failure)
     }
   }
 
   for report in reports {
-    invariant after firing.run(_, index, request) failed :in_doubt(_) {
+    invariant after firing.Firing.fire_once(_, index, request) returned some(failure) {
       request.layer <= stack.layers
         or (request.layer == stack.layers + 1 and not stack.is_waiting(index))
-        or Stack.resolve(layer: request.layer, took_effect: false) returned _
+        or had_no_effect(failure)
     }
 
     invariant every firing.run(_, index, request) returned _ {
@@ -221,7 +225,7 @@ pub fn any_build(edit stack: Stack, reports: [Report]) {
         _ = report_with_any_lookup(edit stack, layer, name) catch _ { continue }
       }
       :sheet(layer) => stack.report_sheet(layer) catch _ {}
-      :resolution(layer, took_effect) => stack.resolve(layer, took_effect) catch _ {}
+      :resolution(doubt, took_effect) => stack.resolve(doubt, took_effect) catch _ {}
     }
   }
 }

@@ -20,6 +20,7 @@ pub type Action = firing.Action
 pub type Actions = firing.Actions
 pub type Request = firing.Request
 pub type Fault = firing.Fault
+pub type Doubt = firing.Doubt
 pub type FailedAction = firing.FailedAction
 pub type Held = firing.Held
 
@@ -60,7 +61,11 @@ pub unique type Stack {
   }
 
 // A report that was refused, and changed nothing.
-pub type BadReport = wrong_layer(Int) | unknown_pattern(Text) | lookup_cut_short | nothing_in_doubt
+pub type BadReport =
+  | wrong_layer(Int)
+  | unknown_pattern(Text)
+  | lookup_cut_short
+  | doubt_not_open(Doubt)
 
 BadReport is Shown {
   fn text(self) -> Text {
@@ -68,7 +73,7 @@ BadReport is Shown {
       :wrong_layer(next) => "the next layer is number {next}"
       :unknown_pattern(name) => "the product has no pattern named {name}"
       :lookup_cut_short => "a cancel or a deadline cut the pattern's lookup short"
-      :nothing_in_doubt => "the layer isn't held by an action that's in doubt"
+      :doubt_not_open(doubt) => "doubt {Int(doubt)} isn't open"
     }
   }
 }
@@ -208,7 +213,7 @@ pub fn Stack.report_layer<E>(
       match @firing.statuses[index] {
         :waiting => true
         :done => firing.run(index: index) returned _
-        :in_doubt(_) => firing.run(index: index) failed :in_doubt(_)
+        :in_doubt(_, _) => firing.run(index: index) failed :in_doubt(_)
       }
     }
   }
@@ -281,18 +286,17 @@ pub fn Stack.report_sheet(edit self, under_layer: Int) fails BadReport uses noth
   @has_sheet_on_top = true
 }
 
-// Says whether the action that failed with `in_doubt` took effect, once someone has found out. The
-// next report of the layer runs it again only if it didn't.
-pub fn Stack.resolve(edit self, layer: Int, took_effect: Bool) fails BadReport uses nothing {
-  claim succeeds == (layer == old @layers + 1 and (old @firing).is_in_doubt())
-  claim if fails { identical(self, old self) } else { not @firing.is_in_doubt() }
+// Answers a doubt that a hold gave, once someone has found out whether its action took effect. The
+// action runs again only if it didn't. A late or repeated answer is refused.
+pub fn Stack.resolve(edit self, doubt: Doubt, took_effect: Bool) fails BadReport uses nothing {
+  claim succeeds == (old @firing).is_open(doubt)
+  claim if fails { identical(self, old self) } else { not @firing.is_open(doubt) }
   claim @layers == old @layers and @top == old @top
 
-  // The doubt is settled as the caller says, and no other action is touched, even an alert in
-  // doubt.
+  // The doubt is settled as the caller says, and no other action is touched.
   claim every index, status in old @firing.statuses {
     @firing.statuses[index]
-      == if succeeds and index <= @firing.lay_index and status is :in_doubt(_) {
+      == if succeeds and status.has_doubt(doubt) {
         if took_effect { :done } else { :waiting }
       } else {
         status
@@ -302,11 +306,10 @@ pub fn Stack.resolve(edit self, layer: Int, took_effect: Bool) fails BadReport u
   claim @has_sheet_on_top == (old @has_sheet_on_top or @firing.is_sheet_laid())
   claim @unlocked == if @firing.is_sheet_laid() { 0 } else { old @unlocked }
   claim if @firing.is_sheet_laid() and not (old @firing).is_sheet_laid() {
-    took_effect and old @firing.statuses[@firing.lay_index] is :in_doubt(_)
+    took_effect and (old @firing).statuses[@firing.lay_index].has_doubt(doubt)
   }
 
-  @check_is_next(layer)
-  if not @firing.resolve(took_effect) { fail :nothing_in_doubt }
+  if not @firing.resolve(doubt, took_effect) { fail :doubt_not_open(doubt) }
   if @firing.is_sheet_laid() {
     @unlocked = 0
     @has_sheet_on_top = true

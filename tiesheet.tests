@@ -40,6 +40,10 @@ fn held(layer: Int, name: Str, fault: Fault) -> Held {
   Held { layer, cause: FailedAction { name, fault } }
 }
 
+fn doubted(layer: Int, name: Str, number: Int) -> Held {
+  Held { layer, cause: FailedAction { name, fault: :in_doubt("timed out"), doubt: Doubt(number) } }
+}
+
 fn new_stack(column_limit: ColumnLimit) -> Stack {
   Stack.new("pallet 7", soap(column_limit), actions())
 }
@@ -175,12 +179,10 @@ test "a sheet that's in doubt is laid again only if it turns out to be missing" 
   watch(() => {
     var stack = stack_at_limit()
     script([none, none, :in_doubt("timed out")])
-    for _ in 0..3 {
-      expect hold(edit stack) == held(2, "lay", :in_doubt("timed out"))
-    }
+    for _ in 0..3 { expect hold(edit stack) == doubted(2, "lay", 1) }
 
     took_effect = each(true, false)
-    stack.resolve(2, took_effect)
+    stack.resolve(Doubt(1), took_effect)
     expect stack.unlocked == if took_effect { 0 } else { 1 }
     expect stack.next("left").is_on_sheet
     expect fired() == "slow 2, clamp 2, lay 2" + if took_effect { "" } else { ", lay 2" }
@@ -192,21 +194,23 @@ test "confirming an earlier action doesn't stand in for the sheet" {
     var stack = stack_at_limit()
     script([:in_doubt("timed out")])
     expect stack.next("left") fails Held { .. }
-    stack.resolve(2, took_effect: true)
+    stack.resolve(Doubt(1), took_effect: true)
     expect stack.unlocked == 1
     expect stack.next("left").is_on_sheet
     expect fired() == "slow 2, clamp 2, lay 2"
   })
 }
 
-test "only a doubt about the next layer can be resolved" {
+test "only a doubt that's open can be resolved" {
   watch(() => {
     var stack = stack_at_limit()
     script([none, none, :not_done("jam"), :in_doubt("timed out")])
     expect stack.next("left") fails Held { .. }
-    expect stack.resolve(2, each(true, false)) fails :nothing_in_doubt
+    expect stack.resolve(Doubt(1), each(true, false)) fails :doubt_not_open(Doubt(1))
     expect stack.next("left") fails Held { .. }
-    expect stack.resolve(each(1, 3), true) fails :wrong_layer(2)
+    other = Doubt(each(Int.min_value(), 0, 2, 3, Int.max_value()))
+    expect stack.resolve(other, true) fails :doubt_not_open(other)
+    expect hold(edit stack) == doubted(2, "lay", 1)
   })
 }
 
@@ -219,6 +223,7 @@ test "a held layer is cleared by a sheet that's laid by hand, or by a pattern th
     if is_by_hand { stack.report_sheet(under_layer: 2) }
     expect stack.next(if is_by_hand { "left" } else { "right" })
       == Clearance { layer: 2, is_locked: not is_by_hand, is_on_sheet: is_by_hand }
+    expect stack.resolve(Doubt(1), true) fails :doubt_not_open(_)
     expect stack.unlocked == Int(is_by_hand) and fired() == "slow 2, clamp 2, lay 2"
   })
 }
@@ -242,9 +247,10 @@ test "an alert that fails is reported, doesn't stop the next, and is retried if 
     var stack = stack_at_limit()
     fault = each(Fault.not_done("no link"), Fault.in_doubt("timed out"))
     script([none, none, :magazine_empty, fault, none, :magazine_empty])
-    pause = FailedAction { name: "pause", fault }
+    doubt = if fault is :in_doubt(_) { Doubt(1) } else { none }
+    pause = FailedAction { name: "pause", fault, doubt }
     expect hold(edit stack).failed_alerts == [pause]
-    expect stack.resolve(2, true) fails :nothing_in_doubt
+    expect stack.resolve(Doubt(1), true) fails :doubt_not_open(_)
 
     still_failed = hold(edit stack).failed_alerts
     first_tries = "slow 2, clamp 2, lay 2, pause 2, page 2, lay 2"
@@ -285,5 +291,7 @@ test "a hold says what failed" {
       + `and "page" failed: it had no effect (no link)`
 }
 
-expect "{held(4, "lay", :in_doubt("timed out"))}"
-  == `layer 4 is held, as "lay" failed: it may have taken effect (timed out)`
+expect "{doubted(4, "lay", 7)}"
+  == `layer 4 is held, as "lay" failed (doubt 7): it may have taken effect (timed out)`
+
+expect "{BadReport.doubt_not_open(Doubt(7))}" == "doubt 7 isn't open"

@@ -49,11 +49,13 @@ fn actions() -> Actions {
 // Does what an operator would about a held layer.
 fn attend(edit stack: Stack, held: Held) {
   Console.print("  {held}")
-  match held.cause.fault {
-    :magazine_empty => Cell.refill()
-    // Only "lay sheet" can be in doubt here. With `before_sheet` actions, go by `held.cause.name`.
-    :in_doubt(_) => stack.resolve(held.layer, took_effect: Cell.sees_sheet(held.layer))
-    :not_done(_) => fail held
+  if held.cause.doubt is some(doubt) {
+    // Only "lay sheet" can hold the layer here. With `before_sheet`, go by `held.cause.name`.
+    stack.resolve(doubt, took_effect: Cell.sees_sheet(held.layer))
+  } else if held.cause.fault is :magazine_empty {
+    Cell.refill()
+  } else {
+    fail held
   }
 }
 

@@ -18,7 +18,7 @@ test "the pallet gets its three sheets, through an empty magazine and a lost rep
       robot: laid a sheet
     layer 7: B, 1 unlocked, on a sheet
     layer 8: B, 2 unlocked
-      layer 9 is held, as "lay sheet" failed: it may have taken effect (no reply)
+      layer 9 is held, as "lay sheet" failed (doubt 1): it may have taken effect (no reply)
     layer 9: B, 1 unlocked, on a sheet
 
     """

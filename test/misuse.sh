@@ -1,6 +1,7 @@
 #!/bin/sh
 # A stack's record of what has fired is only good if there's one of it, and if it can't outlive a
 # panic that left it half updated. This checks that code which would get round either is refused.
+# So is an answer that names a layer in place of a doubt.
 set -eu
 mkdir -p tmp
 trap 'rm -f tmp/misuse.stet' EXIT
@@ -30,5 +31,7 @@ refused() {
 }
 
 check 'stack.report_sheet(1)'
+check 'stack.resolve(tiesheet.Doubt(1), true)'
 refused capture-edited 'tasks.isolated(() => stack.report_sheet(1))'
 refused unmet-trait 'var twin = copy stack; twin.report_sheet(1)'
+refused type-mismatch 'stack.resolve(stack.layers + 1, true)'

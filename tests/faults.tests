@@ -1,7 +1,7 @@
 // Builds stacks over a link that loses and delays calls.
 
 import tasks
-import tiesheet { Action, Actions, Carton, Held, Pallet, Pattern, Product, Request, Stack }
+import tiesheet { Action, Actions, Carton, Doubt, Held, Pallet, Pattern, Product, Request, Stack }
 
 port Robot {
   lay_sheet(stack: Str, layer: Int) within 5s -> laid
@@ -41,7 +41,12 @@ fn build(edit stack: Stack) {
 // The link is back, and an operator looks at the stack if it's held.
 fn finish(edit stack: Stack) {
   next = stack.layers + 1
-  if next <= 5 { stack.resolve(next, took_effect: has_sheet(stack.id, next)) }
+
+  // Nothing has been answered yet, so it's still held by its first doubt.
+  if next <= 5 {
+    stack.resolve(Doubt(1), took_effect: has_sheet(stack.id, next))
+  }
+
   build(edit stack)
   expect stack.layers == 5
 }

@@ -1,7 +1,10 @@
 // Takes a held layer through retries and answers, step by step. N is 2, and every layer stands in a
 // column, so the third needs a sheet.
 
-import tiesheet { Action, Actions, Carton, Clearance, Fault, Held, Pallet, Pattern, Product, Stack }
+import tiesheet {
+  Action, Actions, Carton, Clearance, Doubt, FailedAction, Fault, Held, Pallet, Pattern, Product,
+  Stack,
+}
 
 // Every action calls this, and succeeds unless the test has given it a fault.
 port Line {
@@ -52,18 +55,23 @@ fn hold(edit stack: Stack, outcomes: [Fault?] = []) -> Held {
 }
 
 const no_reply: Fault = :in_doubt("no reply")
+
+fn in_doubt(name: Str, number: Int) -> FailedAction {
+  FailedAction { name, fault: no_reply, doubt: Doubt(number) }
+}
+
 const on_sheet = Clearance { layer: 3, is_locked: false, is_on_sheet: true }
 
 test "a resent \"no effect\" doesn't lay a second sheet" {
   tiesheet.watch(() => {
     var stack = stack_of_two()
-    first = hold(edit stack, [no_reply])
-    stack.resolve(first.layer, took_effect: false)
-    second = hold(edit stack, [no_reply])
-    expect stack.resolve(first.layer, took_effect: false) fails _
-    expect hold(edit stack) == second
+    expect hold(edit stack, [no_reply]).cause == in_doubt("lay", 1)
+    stack.resolve(Doubt(1), took_effect: false)
+    expect hold(edit stack, [no_reply]).cause == in_doubt("lay", 2)
+    expect stack.resolve(Doubt(1), took_effect: false) fails :doubt_not_open(Doubt(1))
+    expect hold(edit stack) == Held { layer: 3, cause: in_doubt("lay", 2) }
 
-    stack.resolve(second.layer, took_effect: true)
+    stack.resolve(Doubt(2), took_effect: true)
     expect report(edit stack) == on_sheet
     expect stack.unlocked == 1 and fired() == "lay, lay"
   })
@@ -72,13 +80,13 @@ test "a resent \"no effect\" doesn't lay a second sheet" {
 test "a resent \"took effect\" doesn't stand in for the sheet" {
   tiesheet.watch(() => {
     var stack = stack_of_two(before_sheet: ["slow"])
-    first = hold(edit stack, [no_reply])
-    stack.resolve(first.layer, took_effect: true)
-    second = hold(edit stack, [no_reply])
-    expect stack.resolve(first.layer, took_effect: true) fails _
+    expect hold(edit stack, [no_reply]).cause == in_doubt("slow", 1)
+    stack.resolve(Doubt(1), took_effect: true)
+    expect hold(edit stack, [no_reply]).cause == in_doubt("lay", 2)
+    expect stack.resolve(Doubt(1), took_effect: true) fails :doubt_not_open(Doubt(1))
     expect stack.unlocked == 2 and not stack.has_sheet_on_top
 
-    stack.resolve(second.layer, took_effect: false)
+    stack.resolve(Doubt(2), took_effect: false)
     expect report(edit stack) == on_sheet
     expect fired() == "slow, lay, lay"
   })

@@ -4,7 +4,7 @@
 import sim
 import tasks
 import tiesheet {
-  Action, Actions, BadReport, Carton, Clearance, FailedAction, Fault, Held, Pallet, Pattern,
+  Action, Actions, BadReport, Carton, Clearance, Doubt, FailedAction, Fault, Held, Pallet, Pattern,
   Product, Request, Stack,
 }
 
@@ -73,17 +73,21 @@ fn interrupt(edit stack: Stack, how: Interruption, delay: Duration) -> Held? {
 
 fn held(name: Str, fault: Fault) -> Held { Held { layer: 2, cause: FailedAction { name, fault } } }
 
+fn doubted(name: Str, reason: Str) -> Held {
+  Held { layer: 2, cause: FailedAction { name, fault: :in_doubt(reason), doubt: Doubt(1) } }
+}
+
 const not_started: Fault = :not_done("the report was canceled")
 
 test "an action that's canceled part way holds the layer, and isn't run again" {
   tiesheet.watch(() => {
     var stack = stack_at_limit(actions())
     (delay, name, count) = each((1s, "slow", 1), (3s, "lay", 2))
-    expect interrupt(edit stack, each(Interruption.all), delay) == held(name, :in_doubt("no reply"))
-    expect try_layer(edit stack, 2) == held(name, :in_doubt("no reply"))
+    expect interrupt(edit stack, each(Interruption.all), delay) == doubted(name, "no reply")
+    expect try_layer(edit stack, 2) == doubted(name, "no reply")
     expect stack.layers == 1 and stack.unlocked == 1 and Line.effects.size == count
 
-    stack.resolve(2, took_effect: true)
+    stack.resolve(Doubt(1), took_effect: true)
     expect stack.report_layer(2, "slab", lookup).is_on_sheet
     expect Line.effects == ["slow 2", "lay 2"]
   })
@@ -98,11 +102,11 @@ fn lay_carelessly(request: Request) {
 test "an action that's canceled and returns as usual isn't taken to have laid the sheet" {
   tiesheet.watch(() => {
     var stack = stack_at_limit(Actions { lay_sheet: Action { name: "lay", run: lay_carelessly } })
-    in_doubt = held("lay", :in_doubt("it was cut short"))
+    in_doubt = doubted("lay", "it was cut short")
     expect interrupt(edit stack, each(Interruption.all), 1s) == in_doubt
     expect try_layer(edit stack, 2) == in_doubt and Line.effects.is_empty()
 
-    stack.resolve(2, took_effect: false)
+    stack.resolve(Doubt(1), took_effect: false)
     expect stack.report_layer(2, "slab", lookup).is_on_sheet
     expect Line.effects == ["lay 2"]
   })
@@ -123,7 +127,7 @@ test "an action that's canceled and says that it had no effect isn't run again" 
     first = interrupt(edit stack, each(Interruption.all), 1s)
     second = try_layer(edit stack, 2)
     expect Line.effects == ["lay 2"]
-    expect first == held("lay", :in_doubt("it was cut short")) and second == first
+    expect first == doubted("lay", "it was cut short") and second == first
   })
 }
 
@@ -149,11 +153,11 @@ test "an action whose cleanup runs out of time isn't taken to have laid the shee
   tiesheet.watch(() => {
     lay_sheet = Action { name: "lay", run: lay_in_slow_cleanup }
     var stack = stack_at_limit(Actions { lay_sheet })
-    in_doubt = held("lay", :in_doubt("it was cut short"))
+    in_doubt = doubted("lay", "it was cut short")
     expect interrupt(edit stack, each(Interruption.all), 1s) == in_doubt
     expect Line.effects.is_empty()
 
-    stack.resolve(2, took_effect: false)
+    stack.resolve(Doubt(1), took_effect: false)
     expect stack.report_layer(2, "slab", lookup).is_on_sheet
     expect Line.effects == ["lay 2"]
   })
@@ -166,7 +170,7 @@ test "a cancel during one alert doesn't lose the next" {
       when_empty: [action("pause"), action("page")],
     })
 
-    pause = FailedAction { name: "pause", fault: :in_doubt("no reply") }
+    pause = FailedAction { name: "pause", fault: :in_doubt("no reply"), doubt: Doubt(1) }
     page = FailedAction { name: "page", fault: not_started }
     empty = held("lay", :magazine_empty)
     expect interrupt(edit stack, each(Interruption.all), 1s)
@@ -199,8 +203,8 @@ test "whenever reports are interrupted, each action takes effect once and before
     var stack = stack_at_limit(Actions { before_sheet: [action("slow")], lay_sheet })
     for (how, tenths) in interruptions {
       hold = interrupt(edit stack, how, 100ms * tenths) else break
-      if hold.cause.fault is :in_doubt(_) {
-        stack.resolve(2, took_effect: Line.effects.has("{hold.cause.name} 2"))
+      if hold.cause.doubt is some(doubt) {
+        stack.resolve(doubt, took_effect: Line.effects.has("{hold.cause.name} 2"))
       }
     }
 
@@ -256,8 +260,8 @@ test "however actions are written and interrupted, each takes effect once and be
 
     for (how, seconds) in interruptions {
       hold = interrupt(edit stack, how, 1s * seconds) else break
-      if hold.cause.fault is :in_doubt(_) {
-        stack.resolve(2, took_effect: Line.effects.has("{hold.cause.name} 2"))
+      if hold.cause.doubt is some(doubt) {
+        stack.resolve(doubt, took_effect: Line.effects.has("{hold.cause.name} 2"))
       }
     }
 
@@ -335,8 +339,8 @@ test "however a lookup is written and interrupted, the layer gets the answer for
       ) catch e {
         expect e is Held(_) | BadReport(:lookup_cut_short)
         expect stack.layers == 1
-        if e is Held(hold) and hold.cause.fault is :in_doubt(_) {
-          stack.resolve(2, took_effect: Line.effects.has("{hold.cause.name} 2"))
+        if e is Held(hold) and hold.cause.doubt is some(doubt) {
+          stack.resolve(doubt, took_effect: Line.effects.has("{hold.cause.name} 2"))
         }
 
         continue
@@ -367,10 +371,10 @@ test "an action that catches its own panic holds the layer, and isn't run again"
     lay_sheet = Action { name: "lay", run: lay_in_isolation }
     var stack = stack_at_limit(Actions { before_sheet: [action("slow")], lay_sheet })
     for _ in 0..2 {
-      expect try_layer(edit stack, 2) == held("lay", :in_doubt("it panicked"))
+      expect try_layer(edit stack, 2) == doubted("lay", "it panicked")
     }
 
-    stack.resolve(2, took_effect: true)
+    stack.resolve(Doubt(1), took_effect: true)
     expect stack.report_layer(2, "slab", lookup).is_on_sheet
     expect Line.effects == ["slow 2", "lay 2"]
   })

@@ -1,7 +1,7 @@
 // Runs random builds against a cell that keeps what physically happens, and judges the rules by
 // that alone. It sees the package as a user does.
 
-import tiesheet { Action, Actions, Carton, Held, Pallet, Pattern, Product, Request, Stack }
+import tiesheet { Action, Actions, Carton, Doubt, Held, Pallet, Pattern, Product, Request, Stack }
 
 type Side = left | right
 type Duty = slow | lay | pause | page
@@ -95,7 +95,7 @@ test "whatever fails, no column passes the limit and no action takes effect twic
     })
 
     var load = Load {}
-    var doubt: Duty? = none, closed = List<Int>()
+    var doubt: (Duty, Doubt)? = none, closed = List<Doubt>()
     for step in steps {
       next = load.sides.size + 1
       calls = Cell.act.calls.size
@@ -107,11 +107,13 @@ test "whatever fails, no column passes the limit and no action takes effect twic
           Cell.expect_luck(luck)
           if try_layer(edit stack, next, side) is some(held) {
             expect is_due and (doubt is not none or luck.any(each => each is not :works))
-            if held.cause.fault is :in_doubt(_) { doubt = Duty.from_name(held.cause.name) }
+            if held.cause.doubt is some(number) {
+              doubt = (Duty.from_name(held.cause.name) else panic("no such duty"), number)
+            }
           } else {
             if is_due and Cell.effects(:lay, next) > 0 { load.sheets.add(next) }
             load.sides.push(side)
-            if doubt.take() is not none { closed.push(next) }
+            if doubt.take() is some((_, number)) { closed.push(number) }
           }
         }
         :repeat_last => if load.sides.last() is some(side) {
@@ -122,19 +124,21 @@ test "whatever fails, no column passes the limit and no action takes effect twic
           stack.report_sheet(next)
           load.sheets.add(next)
         }
-        :look => if doubt.take() is some(duty) {
+        :look => if doubt.take() is some((duty, number)) {
           took_effect = Cell.effects(duty, next) > 0
-          stack.resolve(next, took_effect)
-          closed.push(next)
+          stack.resolve(number, took_effect)
+          closed.push(number)
           if duty is :lay and took_effect { load.sheets.add(next) }
         } else {
-          expect stack.resolve(next, true) fails :nothing_in_doubt
+          expect stack.resolve(Doubt(next), true) fails :doubt_not_open(_)
         }
       }
 
       // Once a doubt has been answered or its layer cleared, an answer may arrive at any time.
       for late in closed {
-        for took_effect in [true, false] { expect stack.resolve(late, took_effect) fails _ }
+        for took_effect in [true, false] {
+          expect stack.resolve(late, took_effect) fails :doubt_not_open(_)
+        }
       }
 
       expect load.unlocked() <= limit
