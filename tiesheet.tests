@@ -262,19 +262,6 @@ test "an alert that fails is reported, doesn't stop the next, and is retried if 
   })
 }
 
-// NOTES.md asks the owner about this.
-test "a page that failed isn't tried again until the magazine is found empty again" {
-  watch(() => {
-    var stack = stack_at_limit()
-    script([none, none, :magazine_empty, none, :not_done("no link"), :not_done("paused")])
-    expect hold(edit stack).failed_alerts.map(alert => alert.name) == ["page"]
-    expect hold(edit stack) == held(2, "lay", :not_done("paused"))
-    script([:magazine_empty])
-    expect hold(edit stack) == held(2, "lay", :magazine_empty)
-    expect fired() == "slow 2, clamp 2, lay 2, pause 2, page 2, lay 2, lay 2, page 2"
-  })
-}
-
 test "a layer on a sheet counts as zero if it locks into the one under the sheet" {
   watch(() => {
     var stack = stack_at_limit()

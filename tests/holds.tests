@@ -50,7 +50,7 @@ fn report(edit stack: Stack, outcomes: [Fault?] = []) -> Clearance {
 
 // The same, for a layer that has to be held.
 fn hold(edit stack: Stack, outcomes: [Fault?] = []) -> Held {
-  _ = report(edit stack, outcomes) catch Held(held) { return held }
+  _ = report(edit stack, outcomes) catch Held(held_layer) { return held_layer }
   panic("the layer was cleared")
 }
 
@@ -89,5 +89,79 @@ test "a resent \"took effect\" doesn't stand in for the sheet" {
     stack.resolve(Doubt(2), took_effect: false)
     expect report(edit stack) == on_sheet
     expect fired() == "slow, lay, lay"
+  })
+}
+
+const no_link: Fault = :not_done("no link")
+const paused: Fault = :not_done("paused")
+
+fn failed(name: Str, fault: Fault) -> FailedAction { FailedAction { name, fault } }
+
+fn held(cause: FailedAction, failed_alerts: [FailedAction] = []) -> Held {
+  Held { layer: 3, cause, failed_alerts }
+}
+
+test "a page that had no effect is tried at each hold, until it goes out" {
+  tiesheet.watch(() => {
+    var stack = stack_of_two()
+    page = failed("page", no_link)
+    expect hold(edit stack, [:magazine_empty, none, no_link])
+      == held(failed("lay", :magazine_empty), [page])
+    expect hold(edit stack, [paused, no_link]) == held(failed("lay", paused), [page])
+    for _ in 0..2 {
+      expect hold(edit stack, [paused]) == held(failed("lay", paused))
+    }
+
+    expect fired() == "lay, pause, page, lay, page, lay, page, lay"
+  })
+}
+
+test "a page that turns out to have had no effect goes out while a doubt holds the layer" {
+  tiesheet.watch(() => {
+    var stack = stack_of_two()
+    page = in_doubt("page", 1)
+    expect hold(edit stack, [:magazine_empty, none, no_reply]).failed_alerts == [page]
+    expect hold(edit stack, [no_reply]) == held(in_doubt("lay", 2), [page])
+    expect fired() == "lay, pause, page, lay"
+
+    stack.resolve(Doubt(1), took_effect: false)
+    expect stack.unlocked == 2
+    expect hold(edit stack) == held(in_doubt("lay", 2))
+    stack.resolve(Doubt(2), took_effect: true)
+    expect report(edit stack) == on_sheet
+    expect fired() == "lay, pause, page, lay, page"
+  })
+}
+
+test "confirming one alert settles neither the other nor the sheet" {
+  tiesheet.watch(() => {
+    var stack = stack_of_two()
+    empty = failed("lay", :magazine_empty)
+    expect hold(edit stack, [:magazine_empty, no_reply, no_reply])
+      == held(empty, [in_doubt("pause", 1), in_doubt("page", 2)])
+
+    stack.resolve(Doubt(2), took_effect: true)
+    expect stack.unlocked == 2 and not stack.has_sheet_on_top
+    expect hold(edit stack, [:magazine_empty]) == held(empty, [in_doubt("pause", 1)])
+    expect fired() == "lay, pause, page, lay"
+  })
+}
+
+test "clearing a layer closes its doubts and drops its alerts, and the numbers carry on" {
+  tiesheet.watch(() => {
+    var stack = stack_of_two()
+    expect hold(edit stack, [:magazine_empty, no_link, no_reply]).failed_alerts
+      == [failed("pause", no_link), in_doubt("page", 1)]
+    expect report(edit stack) == on_sheet
+    expect stack.resolve(Doubt(1), took_effect: each(true, false)) fails :doubt_not_open(_)
+    expect report(edit stack).layer == 4 and stack.unlocked == 2
+
+    expect hold(edit stack, [no_reply]) == Held { layer: 5, cause: in_doubt("lay", 2) }
+    expect fired() == "lay, pause, page, lay, lay"
+    for other in [Doubt(0), Doubt(1), Doubt(3)] {
+      expect stack.resolve(other, took_effect: true) fails :doubt_not_open(other)
+    }
+
+    stack.resolve(Doubt(2), took_effect: true)
   })
 }
