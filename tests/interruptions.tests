@@ -270,6 +270,35 @@ test "however actions are written and interrupted, each takes effect once and be
   })
 }
 
+// A robot that has been paused no longer says that its magazine is empty.
+fn lay_until_paused(request: Request) fails Fault {
+  fail if Line.effects.has("pause {request.layer}") { :not_done("paused") } else { :magazine_empty }
+}
+
+test "however alerts are written and interrupted, each goes out once while the layer is held" (
+  pause: Manner,
+  page: Manner,
+  interruptions: List<(Interruption, Seconds)>,
+) {
+  tiesheet.watch(() => {
+    var stack = stack_at_limit(Actions {
+      lay_sheet: Action { name: "lay", run: lay_until_paused },
+      when_empty: [action_in(pause, "pause"), action_in(page, "page")],
+    })
+
+    for (how, seconds) in interruptions {
+      hold = interrupt(edit stack, how, 1s * seconds) else panic("the layer was cleared")
+      for alert in hold.failed_alerts {
+        doubt = alert.doubt else continue
+        stack.resolve(doubt, took_effect: Line.effects.has("{alert.name} 2"))
+      }
+    }
+
+    expect try_layer(edit stack, 2) is some(hold) and hold.failed_alerts.is_empty()
+    expect Line.effects.sorted() == ["page 2", "pause 2"]
+  })
+}
+
 // The first carton bridges the two of `halves`, but the second stands on one, so it doesn't lock.
 const uneven: List<Carton> = [
   Carton { x: 100, y: 0, length: 500, width: 400 },

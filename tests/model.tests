@@ -1,15 +1,20 @@
 // Runs random builds against a cell that keeps what physically happens, and judges the rules by
 // that alone. It sees the package as a user does.
 
-import tiesheet { Action, Actions, Carton, Doubt, Held, Pallet, Pattern, Product, Request, Stack }
+import tiesheet {
+  Action, Actions, Carton, Doubt, FailedAction, Held, Pallet, Pattern, Product, Request, Stack,
+}
 
 type Side = left | right
 type Duty = slow | lay | pause | page
 
+const alerts: List<Duty> = [:pause, :page]
+
 // How an action goes. A lost request and a lost reply look the same to the package.
 type Luck = works | jams | empty | request_lost | reply_lost
 
-type Step = layer(Side, List<Luck>) | repeat_last | sheet_by_hand | look
+// `look` picks one of the open doubts, and answers it truthfully.
+type Step = layer(Side, List<Luck>) | repeat_last | sheet_by_hand | look(u8)
 type Limit = Int where 1 <= it <= 3
 
 port Cell {
@@ -18,9 +23,16 @@ port Cell {
 
   // How often an action has taken effect for a layer.
   effects(duty: Duty, layer: Int) -> Int
+
+  // The actions that have been tried since this was last asked, and how each went.
+  take_tries() -> List<(Duty, Luck)>
 }
 
-shared type FakeCell { luck: List<Luck> = [], done: List<(Duty, Int)> = [] }
+shared type FakeCell {
+  luck: List<Luck> = [],
+  done: List<(Duty, Int)> = [],
+  tries: List<(Duty, Luck)> = [],
+}
 
 FakeCell is Cell {
   fn expect_luck(edit self, luck: [Luck]) { @luck = luck.reversed() }
@@ -28,8 +40,11 @@ FakeCell is Cell {
   fn act(edit self, duty: Duty, layer: Int) -> Luck {
     luck = @luck.pop() else :works
     if luck is :works | :reply_lost { @done.push((duty, layer)) }
+    @tries.push((duty, luck))
     luck
   }
+
+  fn take_tries(edit self) -> List<(Duty, Luck)> { replace(edit @tries, []) }
 
   fn effects(self, duty: Duty, layer: Int) -> Int { @done.count(each => each == (duty, layer)) }
 }
@@ -72,12 +87,42 @@ fn Load.unlocked(self) -> Int {
   count
 }
 
+// What someone who watched the cell would know about the actions for the next layer.
+type Logbook {
+  layer: Int = 1,
+  was_empty: Bool = false,
+  open: Map<Duty, Doubt> = Map(),
+  doubts: Int = 0,
+}
+
+fn Logbook.record(edit self, tries: [(Duty, Luck)]) {
+  for (duty, luck) in tries {
+    if luck is :empty { @was_empty = true }
+    if luck is :request_lost | :reply_lost {
+      @doubts += 1
+      @open[duty] = Doubt(@doubts)
+    }
+  }
+}
+
+// Those of `duties` that aren't known to have succeeded, each with its doubt if it has one.
+fn Logbook.unfinished(self, duties: [Duty]) -> List<(Duty, Doubt?)> {
+  duties
+    .filter(duty => @open.has(duty) or Cell.effects(duty, @layer) == 0)
+    .map(duty => (duty, @open.get(duty)))
+}
+
+fn named(failure: FailedAction) -> (Duty, Doubt?) {
+  expect (failure.fault is :in_doubt(_)) == (failure.doubt is not none)
+  (Duty.from_name(failure.name) else panic("no such action"), failure.doubt)
+}
+
 fn try_layer(edit stack: Stack, layer: Int, side: Side) -> Held? {
   _ = stack.report_layer(layer, side.name, lookup) catch Held(held) { return held }
   none
 }
 
-test "whatever fails, no column passes the limit and no action takes effect twice" (
+test "whatever fails, no column passes the limit, no action takes effect twice and no alert is lost" (
   limit: Limit,
   steps: List<Step>,
 ) {
@@ -94,26 +139,37 @@ test "whatever fails, no column passes the limit and no action takes effect twic
       when_empty: [action(:pause), action(:page)],
     })
 
-    var load = Load {}
-    var doubt: (Duty, Doubt)? = none, closed = List<Doubt>()
+    var load = Load {}, log = Logbook {}
     for step in steps {
       next = load.sides.size + 1
-      calls = Cell.act.calls.size
-      var may_fire = false
       match step {
         :layer(side, luck) => {
           is_due = Load { ..load, sides: load.sides + [side] }.unlocked() > limit
-          may_fire = is_due and doubt is none
+          is_blocked = log.open.has(:slow) or log.open.has(:lay)
+          owed = alerts.filter(duty => not log.open.has(duty) and Cell.effects(duty, next) == 0)
           Cell.expect_luck(luck)
-          if try_layer(edit stack, next, side) is some(held) {
-            expect is_due and (doubt is not none or luck.any(each => each is not :works))
-            if held.cause.doubt is some(number) {
-              doubt = (Duty.from_name(held.cause.name) else panic("no such duty"), number)
+          hold = try_layer(edit stack, next, side)
+          tries = Cell.take_tries()
+          log.record(tries)
+
+          // The sheet's actions come first, and then the alerts.
+          tried = tries.map(((duty, _)) => duty)
+          for_sheet = tried.filter(duty => not alerts.has(duty))
+          expect for_sheet.is_empty() or (is_due and not is_blocked)
+          if hold is some(held) {
+            expect is_due and (is_blocked or luck.any(each => each is not :works))
+            expect log.unfinished([:slow, :lay]).first() == named(held.cause)
+            if log.was_empty {
+              expect tried == for_sheet + owed
+              expect held.failed_alerts.map(named) == log.unfinished(alerts)
+            } else {
+              expect tried == for_sheet and held.failed_alerts.is_empty()
             }
           } else {
+            expect tried == for_sheet
             if is_due and Cell.effects(:lay, next) > 0 { load.sheets.add(next) }
             load.sides.push(side)
-            if doubt.take() is some((_, number)) { closed.push(number) }
+            log = Logbook { layer: next + 1, doubts: log.doubts }
           }
         }
         :repeat_last => if load.sides.last() is some(side) {
@@ -124,27 +180,27 @@ test "whatever fails, no column passes the limit and no action takes effect twic
           stack.report_sheet(next)
           load.sheets.add(next)
         }
-        :look => if doubt.take() is some((duty, number)) {
+        :look(pick) => if not log.open.is_empty() {
+          duty = log.open.keys()[pick % log.open.size]
           took_effect = Cell.effects(duty, next) > 0
-          stack.resolve(number, took_effect)
-          closed.push(number)
+          stack.resolve(log.open[duty], took_effect)
+          _ = log.open.swap_remove(duty)
           if duty is :lay and took_effect { load.sheets.add(next) }
-        } else {
-          expect stack.resolve(Doubt(next), true) fails :doubt_not_open(_)
         }
       }
 
-      // Once a doubt has been answered or its layer cleared, an answer may arrive at any time.
-      for late in closed {
+      // An answer may arrive at any time, for a doubt that has been closed or was never raised.
+      for number in 0..=log.doubts + 1 {
+        if log.open.values().has(Doubt(number)) { continue }
         for took_effect in [true, false] {
-          expect stack.resolve(late, took_effect) fails :doubt_not_open(_)
+          expect stack.resolve(Doubt(number), took_effect) fails :doubt_not_open(_)
         }
       }
 
       expect load.unlocked() <= limit
       expect stack.unlocked == load.unlocked() and stack.layers == load.sides.size
       expect Duty.all.all(duty => Cell.effects(duty, next) <= 1)
-      expect may_fire or Cell.act.calls.size == calls
+      expect Cell.take_tries().is_empty()
     }
   })
 }
