@@ -20,12 +20,7 @@
 5. **Is a grant of `tasks` acceptable?** The package needs it to notice a cancel, so each program that
    imports it has to write `may use tasks`. Without that check, an action that ignored a cancel would
    clear its layer with no sheet, and an alert that began after one would be lost.
-6. **Should a page that wasn't sent be tried harder?** Here the line can be left paused with nobody
-   paged, and only `Held.failed_alerts` says so. An alert that had no effect is run again only if the
-   magazine is found empty again, which a paused robot may never say. One that's in doubt, as when
-   it's cut short, is never run again for that layer and can't be resolved. Trying it on every retry
-   would risk a second page, or one for a magazine that has been refilled.
-7. **Should a cleared layer be taken back if the robot can't place it?** Here it counts from the
+6. **Should a cleared layer be taken back if the robot can't place it?** Here it counts from the
    moment that it's cleared. If a layer that locks is cleared and another pattern is placed, the count
    is too low, and the caller has to start a new stack.
 
@@ -33,7 +28,8 @@
 1. No layer is cleared for placing if it would make more than N unlocked layers in a row. The sheet
    goes in first.
 2. The count is zero after a sheet or an interlocking layer, and each unlocked layer adds exactly one.
-3. No action fires twice for one layer of a stack, however often it fails and the layer is reported again.
+3. No action, alerts included, takes effect twice for one layer of a stack, however often it fails and
+   the layer is reported again.
 4. A layer that needs no sheet fires nothing, and is never held up once its pattern is found.
 5. Whether a layer locks doesn't depend on the corner that either pattern is numbered from.
 6. A carton that stands straight on another, or wholly on a larger one, is never taken for an
@@ -41,13 +37,14 @@
 7. `lay_sheet` runs only once every `before_sheet` action has succeeded for the layer.
 8. Nothing is decided on the word of an action or a lookup that a cancel or a deadline cut short.
 9. An answer settles only the doubt that it was given for, however late or often it arrives.
+10. While a layer is held after an empty magazine, an alert that hasn't succeeded is never dropped from
+    view, and is tried at each report unless it's in doubt.
 
 ## Other rules
 - A held layer may be reported again with another pattern. If that one locks, the layer is cleared
   with no sheet, and any doubt about its actions is dropped.
 - An action that has succeeded isn't repeated for the layer, even if someone has since undone it, as
   by restarting a paused line. A magazine that's found empty again doesn't page again.
-- An alert that's in doubt is listed each time the magazine holds the layer.
 - A repeated report of the sheet under the top layer is accepted, and changes nothing.
 - Cartons may overhang the pallet by any amount, so a pattern that's meant for another size of pallet
   isn't refused.

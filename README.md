@@ -70,16 +70,23 @@ skipped. The library never retries by itself.
 | An action fails with | Meaning | On a retry |
 |-|-|-|
 | `:not_done(reason)` | It had no effect. | It runs again. |
-| `:magazine_empty` | The same, and `when_empty` fires, such as a pause and a page. | It runs again, but the alerts that succeeded don't. |
-| `:in_doubt(reason)` | It may have taken effect. **Use this for a timeout.** | Nothing runs until you call `resolve`. |
+| `:magazine_empty` | The same, and the alerts in `when_empty` fire, such as a pause and a page. | It runs again. |
+| `:in_doubt(reason)` | It may have taken effect. **Use this for a timeout.** | It's not run, and holds the layer until you call `resolve`. |
 
 Each doubt has a number, which is in `held.cause.doubt` and in the hold's text. They go 1, 2, 3… on
 each stack, and don't start again with a new layer. A doubt is open until it's answered or its layer
 is cleared. Send `Int(doubt)` to an operator's panel, and answer with `Doubt(number)`. An answer to
 one that isn't open fails with `BadReport.doubt_not_open`, and changes nothing.
 
-**Look at `held.failed_alerts`,** and page some other way if it isn't empty. An alert that had no
-effect runs again only if a retry finds the magazine empty again, and one that's in doubt never does.
+Once the magazine has been found empty for a layer, every report that holds that layer ends by trying
+the alerts, whatever holds it now. They go in order, skipping those that have succeeded or are in
+doubt, so a page may come late, after a refill. A report that clears the layer or is refused runs
+none, and none is owed for the next layer.
+
+**Look at `held.failed_alerts`,** which lists each alert that hasn't succeeded. Keep reporting the
+layer, since only a report tries them again. One that's in doubt has its own `doubt`, so several may
+be open at once. It runs again only after you answer that it had no effect, and never keeps a layer
+from being cleared.
 
 If the task that reports is canceled, or passes its deadline:
 - No more actions start. They fail with `:not_done`.
@@ -112,11 +119,11 @@ on top. To keep the stack through an action's panic, have the action do its work
 **The actions**
 - A stack keeps the actions that you gave it, each in its role. `before_sheet` runs in order, and
   `lay_sheet` runs only once all of those have succeeded for the layer, or you've confirmed them.
-- `when_empty` fires only when one of those finds the magazine empty. Then each alert is tried in
-  order, unless it has already succeeded for the layer or is in doubt.
+- `when_empty` fires only once one of those has found the magazine empty for the layer. From then on,
+  each hold of that layer tries each alert in order, unless it has succeeded or is in doubt.
 - Whatever calls you make on one stack, an action that has succeeded for a layer never runs again for
   it. Nor does one that's in doubt, unless you've since said that it had no effect.
-- `resolve` succeeds just when the doubt that it names holds the next layer. It
+- `resolve` succeeds just when the doubt that it names is open. It
   settles that one as you say, and no other. If it's refused, it changes nothing.
 
 **Patterns and locking**

@@ -17,8 +17,9 @@ pub data Actions {
   before_sheet: List<Action> = [],
   // This fires next, and returns once the sheet is on the stack.
   lay_sheet: Action,
-  // These fire in order when one of those fails with `magazine_empty`. Each is tried even if the
-  // one before it fails, so that a line that won't pause doesn't also lose its page.
+  // Once one of those has failed with `magazine_empty`, these fire in order whenever that layer is
+  // held, until they succeed. Each is tried even if the one before it fails, so that a line that
+  // won't pause doesn't also lose its page.
   when_empty: List<Action> = [],
 }
 
@@ -33,7 +34,8 @@ pub data FailedAction { name: Text, fault: Fault, doubt: Doubt? = none }
 pub data Held {
   layer: Int,
   cause: FailedAction,
-  // Those of `when_empty` that haven't succeeded, if the cause is an empty magazine.
+  // Those of `when_empty` that haven't succeeded, once the magazine has been found empty for the
+  // layer.
   failed_alerts: List<FailedAction> = [],
 }
 
@@ -72,6 +74,9 @@ pub type Firing {
   actions: List<Action>,
   pub readonly statuses: List<Status>,
   pub readonly lay_index: Size,
+  // Whether the magazine has been found empty for the next layer. A paused robot won't say so
+  // again.
+  pub readonly owes_alerts: Bool = false,
   // How many doubts there have been, over all of the stack's layers.
   pub readonly doubts: Size = 0,
 }
@@ -91,17 +96,22 @@ pub fn Firing.new(take actions: Actions) -> Firing {
 // Carries on from the first action that hasn't succeeded, and returns once the sheet is laid.
 pub fn Firing.fire(edit self, request: Request) fails Held {
   claim @remembers(old self)
-  claim if found_empty(old self) { fails and tried_alerts(old self, @statuses.size) }
+  claim @owes_alerts == (old @owes_alerts or found_empty(old self))
+  claim if found_empty(old self) { fails }
+  claim if fails and @owes_alerts { tried_alerts(old self, @statuses.size) }
 
   for index in 0..=@lay_index {
     invariant every later in index..@statuses.size {
       @statuses[later] == old @statuses[later] and run(index: later) never called
     }
 
-    invariant @remembers(old self) and not found_empty(old self)
+    invariant @remembers(old self)
+      and not found_empty(old self)
+      and @owes_alerts == old @owes_alerts
 
     cause = @fire_once(index, request) else continue
-    if cause.fault is not :magazine_empty { fail Held { layer: request.layer, cause } }
+    if cause.fault is :magazine_empty { @owes_alerts = true }
+    if not @owes_alerts { fail Held { layer: request.layer, cause } }
     fail Held { layer: request.layer, cause, failed_alerts: @fire_alerts(request) }
   }
 }
@@ -152,7 +162,7 @@ fn run(actions: [Action], index: Size, request: Request) fails Fault {
   proved require index < actions.size
 
   // A canceled task's commands aren't sent, but look like lost ones. An action that started now
-  // would end up in doubt for nothing, and if it's an alert, could never be run again.
+  // would end up in doubt for nothing.
   if tasks.is_canceled() { fail :not_done("the report was canceled") }
 
   // One that's cut short can't tell what it did, so it's in doubt whatever it says.
@@ -169,9 +179,9 @@ fn fault_of(action: Action, request: Request) -> Fault? {
   none
 }
 
-// Settles the doubt that's holding the layer. Returns false if that isn't `doubt`.
+// Returns false if the doubt isn't open.
 pub fn Firing.resolve(edit self, doubt: Doubt, took_effect: Bool) -> Bool {
-  index = @statuses[..=@lay_index].find_where(status => status.has_doubt(doubt)) else return false
+  index = @statuses.find_where(status => status.has_doubt(doubt)) else return false
   @statuses[index] = if took_effect { :done } else { :waiting }
   true
 }
@@ -180,6 +190,7 @@ pub fn Firing.is_sheet_laid(self) -> Bool { @statuses[@lay_index] is :done }
 
 pub fn Firing.start_next_layer(edit self) {
   for edit status in @statuses { status = :waiting }
+  @owes_alerts = false
 }
 
 // Whether it holds just these actions, each in the place that its role gives it.
@@ -194,7 +205,7 @@ pub spec fn Firing.has_actions_of(self, earlier: Firing) -> Bool {
 }
 
 pub spec fn Firing.is_fresh(self) -> Bool {
-  every status in @statuses { status is :waiting }
+  not @owes_alerts and every status in @statuses { status is :waiting }
 }
 
 pub spec fn Firing.is_waiting(self, index: Int) -> Bool {
@@ -209,12 +220,12 @@ spec fn Firing.have_succeeded_before(self, index: Int) -> Bool {
   every earlier in 0..index { @has_succeeded(earlier) }
 }
 
-pub spec fn Firing.is_in_doubt(self) -> Bool {
+pub spec fn Firing.is_held_by_doubt(self) -> Bool {
   any index, status in @statuses { index <= @lay_index and status is :in_doubt(_, _) }
 }
 
 pub spec fn Firing.is_open(self, doubt: Doubt) -> Bool {
-  any index, status in @statuses { index <= @lay_index and status.has_doubt(doubt) }
+  any status in @statuses { status.has_doubt(doubt) }
 }
 
 // Whether each action that had succeeded or was in doubt still has that status.

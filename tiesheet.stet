@@ -151,7 +151,7 @@ pub fn Stack.report_layer<E>(
     or succeeds == (firing.run(index: @firing.lay_index) returned _)
   claim not found_sheet_due(old self)
     or succeeds
-    or (old @firing).is_in_doubt()
+    or (old @firing).is_held_by_doubt()
     or firing.run failed _
 
   // A layer is counted only once, and in its turn.
@@ -188,21 +188,27 @@ pub fn Stack.report_layer<E>(
   }
 
   // Up to `lay_sheet`, an action runs only once all those before it have succeeded for this layer.
-  // An alert runs only once one of those has found the magazine empty, and after the earlier
-  // alerts.
+  // An alert runs only once one of those has found the magazine empty for this layer, and after the
+  // earlier alerts.
   claim before firing.run(_, index, _) {
     if index <= (old @firing).lay_index {
       every earlier in 0..index {
         (old @firing).has_succeeded(earlier) or firing.run(index: earlier) returned _
       }
     } else {
-      firing.found_empty(old @firing) and firing.tried_alerts(old @firing, index)
+      ((old @firing).owes_alerts or firing.found_empty(old @firing))
+        and firing.tried_alerts(old @firing, index)
     }
   }
 
-  // An empty magazine holds the layer, and each alert that's waiting is tried.
-  claim if firing.found_empty(old @firing) {
-    fails Held and firing.tried_alerts(old @firing, @firing.statuses.size)
+  // An empty magazine holds the layer, and is remembered until the layer is cleared.
+  claim if firing.found_empty(old @firing) { fails Held }
+  claim @firing.owes_alerts
+    == (@layers == old @layers and ((old @firing).owes_alerts or firing.found_empty(old @firing)))
+
+  // Until then, each hold tries every alert that's waiting, whatever its cause.
+  claim if fails Held and @firing.owes_alerts {
+    firing.tried_alerts(old @firing, @firing.statuses.size)
   }
 
   // An action stops waiting only by being run, and what it did isn't carried over to the next
@@ -272,7 +278,7 @@ spec fn found_sheet_due(stack: Stack) -> Bool {
 // Records a sheet that was laid by hand or by the robot's own recipe. It has to name the layer that
 // will stand on it, or a late report would reset the count higher up, where there's no sheet.
 pub fn Stack.report_sheet(edit self, under_layer: Int) fails BadReport uses nothing {
-  claim @firing.statuses == old @firing.statuses and @top == old @top
+  claim identical(@firing, old @firing) and @top == old @top
   claim if under_layer == old @layers + 1 {
     succeeds and @unlocked == 0 and @has_sheet_on_top and @layers == old @layers
   } else {
@@ -291,7 +297,9 @@ pub fn Stack.report_sheet(edit self, under_layer: Int) fails BadReport uses noth
 pub fn Stack.resolve(edit self, doubt: Doubt, took_effect: Bool) fails BadReport uses nothing {
   claim succeeds == (old @firing).is_open(doubt)
   claim if fails { identical(self, old self) } else { not @firing.is_open(doubt) }
-  claim @layers == old @layers and @top == old @top
+  claim @layers == old @layers
+    and @top == old @top
+    and @firing.owes_alerts == old @firing.owes_alerts
 
   // The doubt is settled as the caller says, and no other action is touched.
   claim every index, status in old @firing.statuses {

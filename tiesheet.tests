@@ -250,7 +250,6 @@ test "an alert that fails is reported, doesn't stop the next, and is retried if 
     doubt = if fault is :in_doubt(_) { Doubt(1) } else { none }
     pause = FailedAction { name: "pause", fault, doubt }
     expect hold(edit stack).failed_alerts == [pause]
-    expect stack.resolve(Doubt(1), true) fails :doubt_not_open(_)
 
     still_failed = hold(edit stack).failed_alerts
     first_tries = "slow 2, clamp 2, lay 2, pause 2, page 2, lay 2"
@@ -272,9 +271,10 @@ test "a layer on a sheet counts as zero if it locks into the one under the sheet
 }
 
 test "a hold says what failed" {
-  failed_alerts = [FailedAction { name: "page", fault: :not_done("no link") }].list()
+  failed_alerts = [doubted(4, "pause", 2).cause, held(4, "page", :not_done("no link")).cause].list()
   expect "{Held { ..held(4, "lay", :magazine_empty), failed_alerts }}"
     == `layer 4 is held, as "lay" failed: the sheet magazine is empty, `
+      + `and "pause" failed (doubt 2): it may have taken effect (timed out), `
       + `and "page" failed: it had no effect (no link)`
 }
 

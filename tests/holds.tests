@@ -1,9 +1,10 @@
 // Takes a held layer through retries and answers, step by step. N is 2, and every layer stands in a
 // column, so the third needs a sheet.
 
+import tasks
 import tiesheet {
-  Action, Actions, Carton, Clearance, Doubt, FailedAction, Fault, Held, Pallet, Pattern, Product,
-  Stack,
+  Action, Actions, BadReport, Carton, Clearance, Doubt, FailedAction, Fault, Held, Pallet, Pattern,
+  Product, Stack,
 }
 
 // Every action calls this, and succeeds unless the test has given it a fault.
@@ -163,5 +164,22 @@ test "clearing a layer closes its doubts and drops its alerts, and the numbers c
     }
 
     stack.resolve(Doubt(2), took_effect: true)
+  })
+}
+
+test "a report that's refused, repeated or canceled runs no alert, which is still owed" {
+  tiesheet.watch(() => {
+    var stack = stack_of_two()
+    _ = hold(edit stack, [:magazine_empty, none, no_link])
+    expect stack.report_layer(4, "A", lookup) fails BadReport.wrong_layer(3)
+    expect stack.report_layer(3, "Z", (_, _) => none) fails BadReport.unknown_pattern("Z")
+    expect stack.report_layer(2, "A", lookup).layer == 2
+    canceled = Fault.not_done("the report was canceled")
+    expect tasks.limit_waits(0s, () => hold(edit stack))
+      == held(failed("lay", canceled), [failed("page", canceled)])
+    expect fired() == "lay, pause, page"
+
+    expect hold(edit stack, [paused]) == held(failed("lay", paused))
+    expect fired() == "lay, pause, page, lay, page"
   })
 }
