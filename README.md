@@ -122,9 +122,14 @@ on top. To keep the stack through an action's panic, have the action do its work
 - `when_empty` fires only once one of those has found the magazine empty for the layer. From then on,
   each hold of that layer tries each alert in order, unless it has succeeded or is in doubt.
 - Whatever calls you make on one stack, an action that has succeeded for a layer never runs again for
-  it. Nor does one that's in doubt, unless you've since said that it had no effect.
-- `resolve` succeeds just when the doubt that it names is open. It
-  settles that one as you say, and no other. If it's refused, it changes nothing.
+  it. Nor does one that's in doubt, unless you've since answered that very doubt with "no effect".
+
+**Doubts**
+- No two doubts on a stack share a number. A doubt keeps its number until it's answered or its layer
+  is cleared, and never opens again.
+- `resolve` succeeds just when the doubt that it names is open. It settles that one as you say, and
+  no other. If it's refused, it changes nothing.
+- Whatever calls you make on one stack, at most one answer to a doubt is accepted.
 
 **Patterns and locking**
 - `Pattern.new` refuses a pattern just when it has no cartons or two of them overlap, and the two

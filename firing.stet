@@ -84,6 +84,13 @@ pub type Firing {
   // Up to `lay_sheet`, an action has got somewhere only if all those before it have succeeded. So
   // at most one of them is in doubt.
   claim every index in 0..=@lay_index { @is_waiting(index) or @have_succeeded_before(index) }
+  // Each open doubt has a number that has been given out, and no other has the same one.
+  claim every index, status in @statuses {
+    if status is :in_doubt(doubt, _) {
+      1 <= Int(doubt) <= @doubts
+        and every other in 0..index { not @statuses[other].has_doubt(doubt) }
+    }
+  }
 
 pub fn Firing.new(take actions: Actions) -> Firing {
   lay_index = actions.before_sheet.size
@@ -95,7 +102,8 @@ pub fn Firing.new(take actions: Actions) -> Firing {
 
 // Carries on from the first action that hasn't succeeded, and returns once the sheet is laid.
 pub fn Firing.fire(edit self, request: Request) fails Held {
-  claim @remembers(old self)
+  claim @remembers(old self) and @reuses_no_doubt_of(old self)
+  claim @has_recorded(request.layer) and @has_told_doubts(request.layer)
   claim @owes_alerts == (old @owes_alerts or found_empty(old self))
   claim if found_empty(old self) { fails }
   claim if fails and @owes_alerts { tried_alerts(old self, @statuses.size) }
@@ -105,6 +113,8 @@ pub fn Firing.fire(edit self, request: Request) fails Held {
       @statuses[later] == old @statuses[later] and run(index: later) never called
     }
 
+    invariant @reuses_no_doubt_of(old self)
+    invariant @has_recorded(request.layer) and @has_told_doubts(request.layer)
     invariant @remembers(old self)
       and not found_empty(old self)
       and @owes_alerts == old @owes_alerts
@@ -117,7 +127,9 @@ pub fn Firing.fire(edit self, request: Request) fails Held {
 }
 
 fn Firing.fire_alerts(edit self, request: Request) -> List<FailedAction> {
-  claim @remembers(old self) and tried_alerts(old self, @statuses.size)
+  claim @remembers(old self) and @reuses_no_doubt_of(old self)
+  claim @has_recorded(request.layer) and @has_told_doubts(request.layer)
+  claim tried_alerts(old self, @statuses.size)
 
   var failed = List<FailedAction>()
   for index in @lay_index + 1..@statuses.size {
@@ -125,6 +137,8 @@ fn Firing.fire_alerts(edit self, request: Request) -> List<FailedAction> {
       @statuses[later] == old @statuses[later] and run(index: later) never called
     }
 
+    invariant @reuses_no_doubt_of(old self)
+    invariant @has_recorded(request.layer) and @has_told_doubts(request.layer)
     invariant @remembers(old self) and tried_alerts(old self, index)
 
     if @fire_once(index, request) is some(failure) { failed.push(failure) }
@@ -137,6 +151,8 @@ fn Firing.fire_alerts(edit self, request: Request) -> List<FailedAction> {
 fn Firing.fire_once(edit self, index: Size, request: Request) -> FailedAction? {
   proved require index < @actions.size
   proved require index > @lay_index or @have_succeeded_before(index)
+
+  claim every run failed fault { result is some(failure) and failure.fault == fault }
 
   name = @actions[index].name
   match @statuses[index] {
@@ -216,6 +232,10 @@ pub spec fn Firing.has_succeeded(self, index: Int) -> Bool {
   0 <= index < @statuses.size and @statuses[index] is :done
 }
 
+pub spec fn Firing.has_doubt(self, index: Int, doubt: Doubt) -> Bool {
+  0 <= index < @statuses.size and @statuses[index].has_doubt(doubt)
+}
+
 spec fn Firing.have_succeeded_before(self, index: Int) -> Bool {
   every earlier in 0..index { @has_succeeded(earlier) }
 }
@@ -232,6 +252,34 @@ pub spec fn Firing.is_open(self, doubt: Doubt) -> Bool {
 pub spec fn Firing.remembers(self, earlier: Firing) -> Bool {
   @statuses.size == earlier.statuses.size
     and every index, status in earlier.statuses { status is :waiting or @statuses[index] == status }
+}
+
+// Whether each open doubt was open for the same action before, or else has a number that's new.
+pub spec fn Firing.reuses_no_doubt_of(self, earlier: Firing) -> Bool {
+  @statuses.size == earlier.statuses.size
+    and @doubts >= earlier.doubts
+    and every index, status in @statuses {
+      if status is :in_doubt(doubt, _) {
+        status == earlier.statuses[index] or Int(doubt) > earlier.doubts
+      }
+    }
+}
+
+// Whether it has a record of each action that succeeded or ended in doubt in this call.
+spec fn Firing.has_recorded(self, layer: Int) -> Bool {
+  (every run(_, index, request) returned _ { request.layer == layer and @has_succeeded(index) })
+    and (every run(_, index, request) failed fault {
+      if fault is :in_doubt(_) { request.layer == layer and not @is_waiting(index) }
+    })
+}
+
+// Whether each doubt that this call has told of is open, under that number and for that action.
+pub spec fn Firing.has_told_doubts(self, layer: Int) -> Bool {
+  every Firing.fire_once(_, index, request) returned outcome {
+    if outcome is some(failure) and failure.fault is :in_doubt(_) {
+      request.layer == layer and failure.doubt is some(doubt) and @has_doubt(index, doubt)
+    }
+  }
 }
 
 // Whether an action up to `lay_sheet` has failed with `magazine_empty` in this call.

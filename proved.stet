@@ -208,10 +208,20 @@ pub fn any_build(edit stack: Stack, reports: [Report]) {
     }
   }
 
+  // An answer that arrives again is refused, whatever has happened in between.
+  claim after Stack.resolve(_, doubt, _) returned _ { Stack.resolve(doubt: doubt) never returned _ }
+
   for report in reports {
+    invariant after Stack.resolve(_, doubt, _) returned _ {
+      stack.is_closed(doubt) and Stack.resolve(doubt: doubt) never returned _
+    }
+
     invariant after firing.Firing.fire_once(_, index, request) returned some(failure) {
       request.layer <= stack.layers
-        or (request.layer == stack.layers + 1 and not stack.is_waiting(index))
+        or (request.layer == stack.layers + 1 and stack.has_succeeded(index))
+        or (request.layer == stack.layers + 1
+          and failure.doubt is some(doubt)
+          and stack.has_doubt(index, doubt))
         or had_no_effect(failure)
     }
 

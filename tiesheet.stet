@@ -59,6 +59,8 @@ pub unique type Stack {
   claim every pub method {
     @id == old @id and @product == old @product and @firing.has_actions_of(old @firing)
   }
+  // A doubt's number never passes to another action, and a doubt that's closed never opens again.
+  claim every pub method { @firing.reuses_no_doubt_of(old @firing) }
 
 // A report that was refused, and changed nothing.
 pub type BadReport =
@@ -237,6 +239,9 @@ pub fn Stack.report_layer<E>(
 
   claim @layers > old @layers or @firing.remembers(old @firing)
 
+  // The number that an action's doubt is given is the one that settles it.
+  claim @firing.has_told_doubts(@layers + 1)
+
   if @top is some(top) and layer == @layers and pattern_name == top.pattern_name {
     return top.clearance
   }
@@ -261,6 +266,14 @@ fn look_up<E>(
 internal spec fn Stack.has_succeeded(self, index: Int) -> Bool { @firing.has_succeeded(index) }
 
 internal spec fn Stack.is_waiting(self, index: Int) -> Bool { @firing.is_waiting(index) }
+
+internal spec fn Stack.is_closed(self, doubt: Doubt) -> Bool {
+  Int(doubt) <= @firing.doubts and not @firing.is_open(doubt)
+}
+
+internal spec fn Stack.has_doubt(self, index: Int, doubt: Doubt) -> Bool {
+  @firing.has_doubt(index, doubt)
+}
 
 spec fn Stack.is_interlock(self, pattern: Pattern) -> Bool {
   @top is some(below) and pattern.locks_into(below.pattern, @product.pallet, @product.min_overlap)
