@@ -120,7 +120,11 @@ on top. To keep the stack through an action's panic, have the action do its work
 - A stack keeps the actions that you gave it, each in its role. `before_sheet` runs in order, and
   `lay_sheet` runs only once all of those have succeeded for the layer, or you've confirmed them.
 - `when_empty` fires only once one of those has found the magazine empty for the layer. From then on,
-  each hold of that layer tries each alert in order, unless it has succeeded or is in doubt.
+  each report that holds that layer ends by trying each alert once, in order, unless it has succeeded
+  or is in doubt. No other report runs an alert, and none is owed for the next layer.
+- A hold's cause is the first of `before_sheet` and `lay_sheet` that hasn't succeeded. After an empty
+  magazine it lists every alert that hasn't succeeded and no other, and before that it lists none.
+  Each action that it names has its own doubt's number, if it's in doubt.
 - Whatever calls you make on one stack, an action that has succeeded for a layer never runs again for
   it. Nor does one that's in doubt, unless you've since answered that very doubt with "no effect".
 
@@ -152,7 +156,8 @@ on top. To keep the stack through an action's panic, have the action do its work
   action reports layers itself.
 
 Also only tested: what a cancel or a deadline does to an action or the lookup, what a panic does,
-which names and faults a `Held` lists, how a failed lookup is reported, and the wording of messages.
+that doubts are numbered in order with no gaps, the order of a `Held`'s alerts and the reasons that it
+gives, how a failed lookup is reported, and the wording of messages.
 Random builds are run against a model cell, and over a simulated link that loses and delays calls.
 Careless actions and lookups are generated too, and interrupted at random times.
 `sh slow/readme.sh` runs the example above in a new program.

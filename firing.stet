@@ -107,6 +107,7 @@ pub fn Firing.fire(edit self, request: Request) fails Held {
   claim @owes_alerts == (old @owes_alerts or found_empty(old self))
   claim if found_empty(old self) { fails }
   claim if fails and @owes_alerts { tried_alerts(old self, @statuses.size) }
+  claim if fails held { @is_explained_by(held) }
 
   for index in 0..=@lay_index {
     invariant every later in index..@statuses.size {
@@ -129,7 +130,7 @@ pub fn Firing.fire(edit self, request: Request) fails Held {
 fn Firing.fire_alerts(edit self, request: Request) -> List<FailedAction> {
   claim @remembers(old self) and @reuses_no_doubt_of(old self)
   claim @has_recorded(request.layer) and @has_told_doubts(request.layer)
-  claim tried_alerts(old self, @statuses.size)
+  claim tried_alerts(old self, @statuses.size) and @are_alerts_shown(result, @statuses.size)
 
   var failed = List<FailedAction>()
   for index in @lay_index + 1..@statuses.size {
@@ -140,6 +141,7 @@ fn Firing.fire_alerts(edit self, request: Request) -> List<FailedAction> {
     invariant @reuses_no_doubt_of(old self)
     invariant @has_recorded(request.layer) and @has_told_doubts(request.layer)
     invariant @remembers(old self) and tried_alerts(old self, index)
+    invariant @are_alerts_shown(failed, index)
 
     if @fire_once(index, request) is some(failure) { failed.push(failure) }
   }
@@ -280,6 +282,38 @@ pub spec fn Firing.has_told_doubts(self, layer: Int) -> Bool {
       request.layer == layer and failure.doubt is some(doubt) and @has_doubt(index, doubt)
     }
   }
+}
+
+// Whether `failure` names this action, which hasn't succeeded, and gives its doubt if it has one.
+spec fn Firing.is_shown_as(self, index: Int, failure: FailedAction) -> Bool {
+  0 <= index < @statuses.size and failure.name == @actions[index].name and match @statuses[index] {
+    :waiting => failure.doubt is none and failure.fault is not :in_doubt(_)
+    :in_doubt(doubt, _) => failure.doubt == doubt and failure.fault is :in_doubt(_)
+    :done => false
+  }
+}
+
+// Whether `failed` has each alert before `end` that hasn't succeeded, and nothing else.
+spec fn Firing.are_alerts_shown(self, failed: [FailedAction], end: Int) -> Bool {
+  (every alert in @lay_index + 1..end {
+    @has_succeeded(alert) or any failure in failed { @is_shown_as(alert, failure) }
+  })
+    and (every failure in failed {
+      any alert in @lay_index + 1..end { @is_shown_as(alert, failure) }
+    })
+}
+
+// Whether a hold's cause is the first action that hasn't succeeded, and it lists the alerts owed.
+pub spec fn Firing.is_explained_by(self, held: Held) -> Bool {
+  opaque
+  (any index in 0..=@lay_index {
+    @have_succeeded_before(index) and @is_shown_as(index, held.cause)
+  })
+    and if @owes_alerts {
+      @are_alerts_shown(held.failed_alerts, @statuses.size)
+    } else {
+      held.failed_alerts.is_empty()
+    }
 }
 
 // Whether an action up to `lay_sheet` has failed with `magazine_empty` in this call.

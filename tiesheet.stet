@@ -213,6 +213,18 @@ pub fn Stack.report_layer<E>(
     firing.tried_alerts(old @firing, @firing.statuses.size)
   }
 
+  // A hold names what holds the layer now, and each alert that's owed, with their doubts.
+  claim if fails Held(held) { @firing.is_explained_by(held) }
+
+  // The alerts come last, and only in a report that holds the layer.
+  claim every alert in @firing.lay_index + 1..@firing.statuses.size {
+    fails Held or firing.run(index: alert) never called
+  }
+
+  claim before firing.run(_, index, _) {
+    every later in index + 1..(old @firing).statuses.size { firing.run(index: later) never called }
+  }
+
   // An action stops waiting only by being run, and what it did isn't carried over to the next
   // layer.
   claim if @layers > old @layers { @firing.is_fresh() }
