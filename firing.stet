@@ -66,8 +66,6 @@ Held is Shown {
 
 pub type Status = waiting | in_doubt(Doubt, Text) | done
 
-pub fn Status.has_doubt(self, doubt: Doubt) -> Bool { self is :in_doubt(own, _) and own == doubt }
-
 // A stack's actions in the order that they fire, and how far each has got for the next layer.
 // Those after `lay_index` are the alerts.
 pub type Firing {
@@ -102,10 +100,9 @@ pub fn Firing.new(take actions: Actions) -> Firing {
 
 // Carries on from the first action that hasn't succeeded, and returns once the sheet is laid.
 pub fn Firing.fire(edit self, request: Request) fails Held {
-  claim @remembers(old self) and @reuses_no_doubt_of(old self)
-  claim @has_recorded(request.layer) and @has_told_doubts(request.layer)
+  claim @has_recorded_calls(old self, request.layer) and @has_changed_only_by_runs(old self)
   claim @owes_alerts == (old @owes_alerts or found_empty(old self))
-  claim if found_empty(old self) { fails }
+  claim if succeeds { run never failed _ }
   claim if fails and @owes_alerts { tried_alerts(old self, @statuses.size) }
   claim if fails held { @is_explained_by(held) }
 
@@ -114,11 +111,8 @@ pub fn Firing.fire(edit self, request: Request) fails Held {
       @statuses[later] == old @statuses[later] and run(index: later) never called
     }
 
-    invariant @reuses_no_doubt_of(old self)
-    invariant @has_recorded(request.layer) and @has_told_doubts(request.layer)
-    invariant @remembers(old self)
-      and not found_empty(old self)
-      and @owes_alerts == old @owes_alerts
+    invariant @has_recorded_calls(old self, request.layer) and @has_changed_only_by_runs(old self)
+    invariant not found_empty(old self) and @owes_alerts == old @owes_alerts
 
     cause = @fire_once(index, request) else continue
     if cause.fault is :magazine_empty { @owes_alerts = true }
@@ -128,8 +122,7 @@ pub fn Firing.fire(edit self, request: Request) fails Held {
 }
 
 fn Firing.fire_alerts(edit self, request: Request) -> List<FailedAction> {
-  claim @remembers(old self) and @reuses_no_doubt_of(old self)
-  claim @has_recorded(request.layer) and @has_told_doubts(request.layer)
+  claim @has_recorded_calls(old self, request.layer) and @has_changed_only_by_runs(old self)
   claim tried_alerts(old self, @statuses.size) and @are_alerts_shown(result, @statuses.size)
 
   var failed = List<FailedAction>()
@@ -138,10 +131,8 @@ fn Firing.fire_alerts(edit self, request: Request) -> List<FailedAction> {
       @statuses[later] == old @statuses[later] and run(index: later) never called
     }
 
-    invariant @reuses_no_doubt_of(old self)
-    invariant @has_recorded(request.layer) and @has_told_doubts(request.layer)
-    invariant @remembers(old self) and tried_alerts(old self, index)
-    invariant @are_alerts_shown(failed, index)
+    invariant @has_recorded_calls(old self, request.layer) and @has_changed_only_by_runs(old self)
+    invariant tried_alerts(old self, index) and @are_alerts_shown(failed, index)
 
     if @fire_once(index, request) is some(failure) { failed.push(failure) }
   }
@@ -199,7 +190,8 @@ fn fault_of(action: Action, request: Request) -> Fault? {
 
 // Returns false if the doubt isn't open.
 pub fn Firing.resolve(edit self, doubt: Doubt, took_effect: Bool) -> Bool {
-  index = @statuses.find_where(status => status.has_doubt(doubt)) else return false
+  index =
+    @statuses.find_where(status => status is :in_doubt(own, _) and own == doubt) else return false
   @statuses[index] = if took_effect { :done } else { :waiting }
   true
 }
@@ -209,6 +201,10 @@ pub fn Firing.is_sheet_laid(self) -> Bool { @statuses[@lay_index] is :done }
 pub fn Firing.start_next_layer(edit self) {
   for edit status in @statuses { status = :waiting }
   @owes_alerts = false
+}
+
+pub spec fn Status.has_doubt(self, doubt: Doubt) -> Bool {
+  self is :in_doubt(own, _) and own == doubt
 }
 
 // Whether it holds just these actions, each in the place that its role gives it.
@@ -267,12 +263,30 @@ pub spec fn Firing.reuses_no_doubt_of(self, earlier: Firing) -> Bool {
     }
 }
 
-// Whether it has a record of each action that succeeded or ended in doubt in this call.
-spec fn Firing.has_recorded(self, layer: Int) -> Bool {
-  (every run(_, index, request) returned _ { request.layer == layer and @has_succeeded(index) })
+// Whether it still has what `start` recorded, and has added this call's successes and doubts.
+spec fn Firing.has_recorded_calls(self, start: Firing, layer: Int) -> Bool {
+  @remembers(start)
+    and @reuses_no_doubt_of(start)
+    and @has_told_doubts(layer)
+    and (every run(_, index, request) returned _ {
+      request.layer == layer and @has_succeeded(index)
+    })
     and (every run(_, index, request) failed fault {
       if fault is :in_doubt(_) { request.layer == layer and not @is_waiting(index) }
     })
+}
+
+// Whether each action that has stopped waiting since `start` was run, and ended as its status says.
+pub spec fn Firing.has_changed_only_by_runs(self, start: Firing) -> Bool {
+  every index in 0..@statuses.size {
+    if start.is_waiting(index) {
+      match @statuses[index] {
+        :waiting => true
+        :done => run(index: index) returned _
+        :in_doubt(_, _) => run(index: index) failed :in_doubt(_)
+      }
+    }
+  }
 }
 
 // Whether each doubt that this call has told of is open, under that number and for that action.

@@ -228,15 +228,7 @@ pub fn Stack.report_layer<E>(
   // An action stops waiting only by being run, and what it did isn't carried over to the next
   // layer.
   claim if @layers > old @layers { @firing.is_fresh() }
-  claim every index in 0..@firing.statuses.size {
-    if (old @firing).is_waiting(index) {
-      match @firing.statuses[index] {
-        :waiting => true
-        :done => firing.run(index: index) returned _
-        :in_doubt(_, _) => firing.run(index: index) failed :in_doubt(_)
-      }
-    }
-  }
+  claim @firing.has_changed_only_by_runs(old @firing)
 
   // Until the layer is cleared, one that may have taken effect stops waiting, and stays so.
   claim every firing.run(_, index, request) returned _ {
@@ -365,6 +357,8 @@ fn Stack.add_layer(edit self, pattern_name: Str, take pattern: Pattern) -> Clear
   claim if is_due {
     succeeds == (firing.run(index: @firing.lay_index) returned _)
   }
+
+  claim if succeeds { firing.run never failed _ } else { @layers == old @layers }
 
   layer = @layers + 1
   is_locked = @locks(pattern)
