@@ -103,6 +103,7 @@ pub fn Firing.fire(edit self, request: Request) fails Held {
   claim @has_recorded_calls(old self, request.layer) and @has_changed_only_by_runs(old self)
   claim @owes_alerts == (old @owes_alerts or found_empty(old self))
   claim if succeeds { run never failed _ }
+  claim if not (old self).is_sheet_laid() { succeeds == (run(index: @lay_index) returned _) }
   claim if fails and @owes_alerts { tried_alerts(old self, @statuses.size) }
   claim if fails held { @is_explained_by(held) }
 
