@@ -1,28 +1,10 @@
 # Notes
 
 ## Open questions
-1. **What is "locked"?** The spec doesn't say. Here a layer locks only if *every* carton in it rests
-   on at least two cartons below, and each overlap is at least 25 mm both ways (a product can set
-   another figure). One carton that stands in a column leaves the whole layer unlocked. That errs
-   toward a spare sheet, so a pattern with an unbridged center carton gets sheets too. But it
-   errs the other way for two towers side by side, which lock if each does, though no carton ties one
-   to the other. The stricter rule would be that the layer has to join up all the cartons below.
-2. **Does the first layer count?** It has nothing to lock into, so here it counts as one unlocked
-   layer, as a column layer on a sheet does. So N has to be at least 1. A layer on a sheet counts as
-   zero if its pattern locks into the one under the sheet, so a column of N + 1 can stand on a sheet
-   that you reported. The alternative is to count every layer on a sheet as one.
-3. **How can an action be retried, and yet not fire twice?** Here an action is run again for a layer
-   only if it's known to have done nothing. If it may have taken effect, as after a timeout, the
-   layer is held until the caller says whether it did.
-4. **Should "never twice" outlast a panic or a restart?** Here it doesn't. The record of what has
-   fired ends with its stack, so a new stack for the same pallet fires a layer's actions again unless
-   it's told of the sheet. Keeping that record would need somewhere to save it.
-5. **Is a grant of `tasks` acceptable?** The package needs it to notice a cancel, so each program that
-   imports it has to write `may use tasks`. Without that check, an action that ignored a cancel would
-   clear its layer with no sheet, and an alert that began after one would be lost.
-6. **Should a cleared layer be taken back if the robot can't place it?** Here it counts from the
-   moment that it's cleared. If a layer that locks is cleared and another pattern is placed, the count
-   is too low, and the caller has to start a new stack.
+1. **Should an answer name its stack too?** Doubts are numbered from 1 on each stack, so the caller has
+   to give an answer to the stack that it's for. One that's resent after a restart, or to the next
+   pallet, can settle the doubt with that number there. Stopping that would take numbers that are
+   never used again by any stack, and so somewhere to save them.
 
 ## What must always hold
 1. No layer is cleared for placing if it would make more than N unlocked layers in a row. The sheet
@@ -36,11 +18,21 @@
    interlock.
 7. `lay_sheet` runs only once every `before_sheet` action has succeeded for the layer.
 8. Nothing is decided on the word of an action or a lookup that a cancel or a deadline cut short.
-9. An answer settles only the doubt that it was given for, however late or often it arrives.
+9. An answer settles only the doubt that it was given for, however late or often it reaches its stack.
 10. While a layer is held after an empty magazine, an alert that hasn't succeeded is never dropped from
-    view, and is tried at each report unless it's in doubt.
+    view, and is tried at each report unless it's in doubt. After a cancel it's only listed.
 
 ## Other rules
+The owner has settled these as they stand:
+- A layer locks only if *every* carton in it rests on at least two cartons below. So a pattern with an
+  unbridged center carton gets sheets, and two towers side by side lock if each does.
+- The first layer counts as one unlocked layer, as a column layer on a sheet does. A layer on a sheet
+  counts as zero if its pattern locks into the one under the sheet, so a column of N + 1 can stand on
+  a sheet that you reported.
+- An action is run again for a layer only if it's known to have done nothing.
+- The record of what has fired ends with its stack, so it doesn't outlast a panic or a restart.
+- Each program that imports the package grants it `tasks`, so that it can notice a cancel.
+- A layer counts from the moment that it's cleared, and can't be taken back.
 - A held layer may be reported again with another pattern. If that one locks, the layer is cleared
   with no sheet, and any doubt about its actions is dropped.
 - An action that has succeeded isn't repeated for the layer, even if someone has since undone it, as
@@ -48,3 +40,7 @@
 - A repeated report of the sheet under the top layer is accepted, and changes nothing.
 - Cartons may overhang the pallet by any amount, so a pattern that's meant for another size of pallet
   isn't refused.
+
+The owner hasn't ruled on this one:
+- An action that's cut short hasn't found the magazine empty, even if it says so. It's in doubt, and
+  sets off no alerts.

@@ -98,11 +98,23 @@ If the task that reports is canceled, or passes its deadline:
 Actions may use ports and wait. Make them and their stacks inside `tiesheet.watch`, and provide their
 ports outside it, with a `shared type` if the provider changes its own state.
 
-A stack is kept in memory only, so it doesn't survive a restart, or a panic in an action or the
-lookup. **A new stack doesn't know what the old one fired.** To carry on with a pallet, report its
+## Limits
+**Two towers side by side count as locked** if each one locks within itself, though no carton ties
+one to the other. They get no sheet, so check your patterns for that, and lay one by the recipe.
+
+**A new stack doesn't know what the old one fired.** A stack is kept in memory only, so it doesn't
+survive a restart, or a panic in an action or the lookup. To carry on with a pallet, report its
 layers again in order, with `report_sheet` before each one that has a sheet under it, and for a sheet
 on top. To keep the stack through an action's panic, have the action do its work in
 `tasks.isolated`, and fail with `:in_doubt` on a `tasks.StopReport`.
+
+**Every stack numbers its doubts from 1.** Give an answer only to the `Stack` whose hold it's about.
+Drop any that's still on its way after a restart or a change of pallet, since it could settle the new
+stack's doubt with that number.
+
+**A cleared layer can't be taken back.** It counts from the moment that it's cleared. If the robot
+then places another pattern, the count may be too low, so start a new stack and report what's really
+on the pallet.
 
 ## What's proved
 **The count**
@@ -163,9 +175,10 @@ Careless actions and lookups are generated too, and interrupted at random times.
 `sh slow/readme.sh` runs the example above in a new program.
 
 ## What's checked at run time
-`stet add` says that the package has 1 unproved guard that could panic. That's the layer counter,
-`@layers += 1` in `Stack.add_layer`, which would overflow after 2^56 layers on one stack. A layer's
-number can't set it off, since the count only goes up by one for each layer that's cleared.
+`stet add` says that the package has 2 unproved guards that could panic. They're the counters of layers
+and of doubts, `@layers += 1` in `Stack.add_layer` and `@doubts += 1` in `Firing.fire_once`, which would
+overflow after 2^56 on one stack. No number that you pass can set them off, since each only goes up by
+one, for a layer that's cleared or an action that ends in doubt.
 
 N and every length have to be at least 1. That's checked at run time, by a panic, so pass numbers
 from outside through `ColumnLimit.of` and `Millimeters.of`, which return none for a bad one.

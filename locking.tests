@@ -39,7 +39,7 @@ test "a carton on a larger one doesn't lock until it reaches the next by the min
   expect pattern(:front_left, [small]).locks_into(below, pallet) == (x == 225)
 }
 
-// NOTES.md asks the owner about this.
+// This is the limit that README.md warns of.
 test "two towers lock if each does, though no carton ties one to the other" {
   long = Pallet { length: 1200, width: 400 }
   cartons = brick(:front_left).cartons + [across(600, 0), along(800, 0), along(800, 200)]

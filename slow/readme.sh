@@ -12,8 +12,8 @@ stet new . tool empty
 stet add "$package" plant/tiesheet > added.txt 2>&1
 cat added.txt
 
-# README.md names this guard, so a second one has to be proved or named there too.
-grep -q 'has 1 unproved guard' added.txt
+# README.md names these guards, so a third has to be proved or named there too.
+grep -q 'has 2 unproved guards' added.txt
 
 echo '  may use tasks' >> package.stet
 sed -n '/^```stet$/,/^```$/p' "$package/README.md" | grep -v '^```' > src/main.stet
