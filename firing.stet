@@ -2,6 +2,7 @@
 
 import tasks
 import ./cancels
+import ./records { Progress }
 
 // What an action is told. A stack's id and a layer's number identify one sheet, across retries.
 pub data Request { stack: Text, product: Text, layer: Int }
@@ -96,6 +97,16 @@ pub fn Firing.new(take actions: Actions) -> Firing {
   all.push(actions.lay_sheet)
   all.append(actions.when_empty)
   Firing { statuses: List.filled(all.size, Status.waiting), actions: all, lay_index }
+}
+
+pub fn Firing.progress(self) -> Progress {
+  Progress {
+    names: @actions.map(action => action.name),
+    statuses: @statuses,
+    lay_index: @lay_index,
+    owes_alerts: @owes_alerts,
+    doubts: @doubts,
+  }
 }
 
 // Carries on from the first action that hasn't succeeded, and returns once the sheet is laid.

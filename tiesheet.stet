@@ -8,6 +8,8 @@ import runs
 import ./cancels
 import ./firing { Firing }
 import ./patterns
+import ./records { Load, Record, TopLayer }
+import ./saving
 
 pub type Millimeters = patterns.Millimeters
 pub type Pallet = patterns.Pallet
@@ -23,6 +25,9 @@ pub type Fault = firing.Fault
 pub type Doubt = firing.Doubt
 pub type FailedAction = firing.FailedAction
 pub type Held = firing.Held
+
+pub type Saver = saving.Saver
+pub type NotSaved = saving.NotSaved
 
 // N. It can't be 0, since even the layer on a sheet counts as one.
 pub type ColumnLimit = Int where it >= 1
@@ -50,6 +55,7 @@ pub unique type Stack {
   pub readonly has_sheet_on_top: Bool = false,
   top: Layer? = none,
   firing: Firing,
+  saver: Saver?,
 }
   claim @unlocked <= @product.column_limit and @unlocked <= @layers
   claim if @has_sheet_on_top { @unlocked == 0 }
@@ -84,17 +90,22 @@ BadReport is Shown {
 // their stacks inside it. Provide the ports that they use outside it.
 pub fn watch<R: Owned, E>(work: scope fn() -> R fails E) -> R fails E { runs.keeping(work) }
 
-pub fn Stack.new(take id: Text, take product: Product, take actions: Actions) -> Stack
-    uses nothing {
+// With a saver, each call saves the stack before it answers. Making the stack saves nothing.
+pub fn Stack.new(
+  take id: Text,
+  take product: Product,
+  take actions: Actions,
+  take saver: Saver? = none,
+) -> Stack uses nothing {
   claim result.layers == 0 and result.unlocked == 0 and not result.has_sheet_on_top
   claim result.id == old id and result.product == old product and result.top is none
   claim result.firing.holds(old actions) and result.firing.is_fresh()
 
-  Stack { id, product, firing: Firing.new(actions) }
+  Stack { id, product, firing: Firing.new(actions), saver }
 }
 
 // Call this before each layer is placed, and place it only if the call returns. If a sheet is due,
-// it fires the actions first. To retry after `Held`, report the same layer again.
+// it fires the actions first. To retry after `Held` or `NotSaved`, report the same layer again.
 //
 // `lookup` is given the names of the product and the pattern. A repeat of the report that was
 // cleared last gets the same answer, and isn't counted again.
@@ -103,7 +114,7 @@ pub fn Stack.report_layer<E>(
   layer: Int,
   pattern_name: Str,
   lookup: readonly fn(Str, Str) -> Pattern? fails E,
-) -> Clearance fails BadReport | Held | E uses tasks {
+) -> Clearance fails BadReport | Held | NotSaved | E uses tasks {
   spec is_next = layer == old @layers + 1
   spec is_repeat =
     old @top is some(top) and layer == old @layers and pattern_name == top.pattern_name
@@ -294,7 +305,7 @@ spec fn found_sheet_due(stack: Stack) -> Bool {
 
 // Records a sheet that was laid by hand or by the robot's own recipe. It has to name the layer that
 // will stand on it, or a late report would reset the count higher up, where there's no sheet.
-pub fn Stack.report_sheet(edit self, under_layer: Int) fails BadReport uses nothing {
+pub fn Stack.report_sheet(edit self, under_layer: Int) fails BadReport | NotSaved uses tasks {
   claim identical(@firing, old @firing) and @top == old @top
   claim if under_layer == old @layers + 1 {
     succeeds and @unlocked == 0 and @has_sheet_on_top and @layers == old @layers
@@ -305,13 +316,16 @@ pub fn Stack.report_sheet(edit self, under_layer: Int) fails BadReport uses noth
 
   if @top is some(top) and under_layer == @layers and top.clearance.is_on_sheet { return }
   @check_is_next(under_layer)
+  backup = @backup()
   @unlocked = 0
   @has_sheet_on_top = true
+  @save_or_revert(backup)
 }
 
 // Answers a doubt that a hold gave, once someone has found out whether its action took effect. The
 // action runs again only if it didn't. A late or repeated answer is refused.
-pub fn Stack.resolve(edit self, doubt: Doubt, took_effect: Bool) fails BadReport uses nothing {
+pub fn Stack.resolve(edit self, doubt: Doubt, took_effect: Bool) fails BadReport | NotSaved
+    uses tasks {
   claim succeeds == (old @firing).is_open(doubt)
   claim if fails { identical(self, old self) } else { not @firing.is_open(doubt) }
   claim @layers == old @layers
@@ -334,18 +348,22 @@ pub fn Stack.resolve(edit self, doubt: Doubt, took_effect: Bool) fails BadReport
     took_effect and (old @firing).statuses[@firing.lay_index].has_doubt(doubt)
   }
 
+  backup = @backup()
   if not @firing.resolve(doubt, took_effect) { fail :doubt_not_open(doubt) }
   if @firing.is_sheet_laid() {
     @unlocked = 0
     @has_sheet_on_top = true
   }
+
+  @save_or_revert(backup)
 }
 
 fn Stack.check_is_next(self, layer: Int) fails BadReport {
   if layer != @layers + 1 { fail :wrong_layer(@layers + 1) }
 }
 
-fn Stack.add_layer(edit self, pattern_name: Str, take pattern: Pattern) -> Clearance fails Held {
+fn Stack.add_layer(edit self, pattern_name: Str, take pattern: Pattern) -> Clearance
+    fails Held | NotSaved {
   spec is_interlock = (old self).is_interlock(old pattern)
   spec is_due = (old self).needs_sheet(old pattern)
 
@@ -363,21 +381,75 @@ fn Stack.add_layer(edit self, pattern_name: Str, take pattern: Pattern) -> Clear
   layer = @layers + 1
   is_locked = @locks(pattern)
   if not is_locked and @unlocked == @product.column_limit {
-    @firing.fire(Request { stack: @id, product: @product.name, layer })
+    @firing.fire(Request { stack: @id, product: @product.name, layer }) catch held {
+      @save()
+      fail held
+    }
+
     @unlocked = 0
     @has_sheet_on_top = true
   }
 
+  // This comes after the actions, since a failed save mustn't undo the record of what they did.
+  backup = @backup()
   clearance = Clearance { layer, is_locked, is_on_sheet: @has_sheet_on_top }
   @layers += 1
   @unlocked = if is_locked { 0 } else { @unlocked + 1 }
   @has_sheet_on_top = false
   @top = Layer { pattern_name, pattern, clearance }
   @firing.start_next_layer()
+  @save_or_revert(backup)
   clearance
 }
 
 // The first layer has nothing to lock into.
 fn Stack.locks(self, pattern: Pattern) -> Bool {
   @top is some(top) and pattern.locks_into(top.pattern, @product.pallet, @product.min_overlap)
+}
+
+// A copy to go back to if a change can't be saved. A stack with no saver needs none.
+fn Stack.backup(self) -> Stack? {
+  if @saver is none { return none }
+  Stack {
+    id: @id,
+    product: @product,
+    layers: @layers,
+    unlocked: @unlocked,
+    has_sheet_on_top: @has_sheet_on_top,
+    top: @top,
+    firing: @firing,
+    saver: @saver,
+  }
+}
+
+fn Stack.save_or_revert(edit self, take backup: Stack?) fails NotSaved {
+  earlier = take backup else return
+  @save() catch e {
+    self = earlier
+    fail e
+  }
+}
+
+// It saves even if nothing has changed, since an earlier save that failed may have been stored.
+fn Stack.save(self) fails NotSaved {
+  if @saver is some(saver) { saving.save(saver, @record()) }
+}
+
+fn Stack.record(self) -> Record { Record { load: @load(), progress: @firing.progress() } }
+
+fn Stack.load(self) -> Load {
+  Load {
+    id: @id,
+    product: @product,
+    layers: @layers,
+    unlocked: @unlocked,
+    has_sheet_on_top: @has_sheet_on_top,
+    top: @top.map(top => TopLayer {
+      pattern_name: top.pattern_name,
+      corner: top.pattern.corner,
+      cartons: top.pattern.cartons,
+      is_locked: top.clearance.is_locked,
+      is_on_sheet: top.clearance.is_on_sheet,
+    }),
+  }
 }

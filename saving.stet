@@ -1,0 +1,24 @@
+// Hands a stack's record to the engineer's saver.
+
+import ./cancels
+import ./records { Record }
+
+// It's given a stack's id and a record, and returns once that's stored in place of the last one.
+pub type Saver = later fn(Str, Str) fails NotSaved
+
+// A save that failed. Its record may have been stored all the same.
+pub data NotSaved { reason: Text }
+
+NotSaved is Shown {
+  fn text(self) -> Text { "the stack was not saved ({@reason})" }
+}
+
+// Every record is saved through this. Claims name it, since they can't name a later function.
+pub fn save(saver: Saver, record: Record) fails NotSaved {
+  text = records.encode(record)
+
+  // One that's cut short may return as usual with nothing stored.
+  if cancels.observe(() => saver(record.load.id, text)) is :cut_short(_) {
+    fail NotSaved { reason: "it was cut short" }
+  }
+}

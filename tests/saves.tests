@@ -1,0 +1,184 @@
+// Takes a stack with a saver through failed saves and restarts. N is 2, and the patterns are
+// README.md's, so a third layer of A needs a sheet and one of B locks.
+
+import tasks
+import tiesheet {
+  Action, Actions, BadReport, Carton, Clearance, Doubt, FailedAction, Fault, Held, NotSaved, Pallet,
+  Pattern, Product, Stack,
+}
+
+// An action succeeds unless the test has given it a fault.
+port Cell {
+  act(name: Str) -> Fault?
+  store(id: Str, record: Str) -> Bool
+}
+
+// An `unsure` disk stores the record, and still says that it failed.
+type DiskState = working | full | unsure
+
+shared type FakeCell { disk: DiskState = :working, stored: Text = "" }
+
+FakeCell is Cell {
+  fn act(self, _name: Str) -> Fault? { none }
+
+  fn store(edit self, _id: Str, record: Str) -> Bool {
+    if @disk is not :full { @stored = record }
+    @disk is :working
+  }
+}
+
+with Cell = FakeCell {}
+
+const disk_full = NotSaved { reason: "disk full" }
+
+fn save(id: Str, record: Str) {
+  if not Cell.store(id, record) { fail disk_full }
+}
+
+fn action(name: Str) -> Action {
+  Action { name, run: _ => if Cell.act(name) is some(fault) { fail fault } }
+}
+
+fn actions() -> Actions {
+  Actions {
+    before_sheet: [action("slow")],
+    lay_sheet: action("lay"),
+    when_empty: [action("pause"), action("page")],
+  }
+}
+
+fn fired() -> Text { Cell.act.calls.map(call => call.args.name).join(", ") }
+
+fn saves() -> Int { Cell.store.calls.size }
+
+fn lookup(_product: Str, name: Str) -> Pattern? {
+  cartons: List<Carton> = [
+    Carton { x: 0, y: 0, length: 400, width: 800 },
+    Carton { x: 400, y: 0, length: 800, width: 400 },
+    Carton { x: 400, y: 400, length: 800, width: 400 },
+  ]
+
+  match name {
+    "A" => Pattern.new(:front_left, cartons)
+    "B" => Pattern.new(:front_right, cartons)
+    else => none
+  }
+}
+
+const soap = Product { name: "soap", pallet: Pallet { length: 1200, width: 800 }, column_limit: 2 }
+
+fn stack_of_two() -> Stack {
+  var stack = Stack.new("pallet 7", soap, actions(), save)
+  for layer in 1..=2 { _ = stack.report_layer(layer, "A", lookup) }
+  stack
+}
+
+// Reports layer 3 of A. The actions that run get these outcomes, in order.
+fn report(edit stack: Stack, outcomes: [Fault?] = []) -> Clearance {
+  for outcome in outcomes { Cell.act.answer_next(outcome) }
+  stack.report_layer(3, "A", lookup)
+}
+
+// The same, when the layer has to be held.
+fn hold(edit stack: Stack, outcomes: [Fault?] = []) -> Held {
+  _ = report(edit stack, outcomes) catch Held(held) { return held }
+  panic("the layer was cleared")
+}
+
+// The layers, the count, and whether there's a sheet on top.
+fn state(stack: Stack) -> (Int, Int, Bool) {
+  (stack.layers, stack.unlocked, stack.has_sheet_on_top)
+}
+
+const no_reply: Fault = :in_doubt("no reply")
+const on_sheet = Clearance { layer: 3, is_locked: false, is_on_sheet: true }
+
+fn in_doubt(name: Str, fault: Fault, number: Int) -> FailedAction {
+  FailedAction { name, fault, doubt: Doubt(number) }
+}
+
+test "each clearance is saved under the stack's id, and a repeat or a refusal saves nothing" {
+  tiesheet.watch(() => {
+    var stack = Stack.new("pallet 7", soap, actions(), save)
+    expect saves() == 0
+    stack.report_sheet(1)
+    first = stack.report_layer(1, "A", lookup)
+    expect Cell.store.calls.map(call => call.args.id) == ["pallet 7", "pallet 7"]
+
+    Cell.disk = :full
+    expect stack.report_layer(1, "A", lookup) == first
+    stack.report_sheet(1)
+    expect stack.report_layer(3, "A", lookup) fails BadReport.wrong_layer(2)
+    expect stack.report_layer(2, "Z", lookup) fails BadReport.unknown_pattern("Z")
+    expect stack.report_sheet(3) fails BadReport.wrong_layer(2)
+    expect stack.resolve(Doubt(1), true) fails BadReport.doubt_not_open(_)
+    expect saves() == 2
+  })
+}
+
+test "a layer or a sheet that can't be saved isn't taken" {
+  tiesheet.watch(() => {
+    var stack = stack_of_two()
+    Cell.disk = each(:full, :unsure)
+    expect stack.report_layer(3, "B", lookup) fails NotSaved { reason: "disk full" }
+    expect stack.report_sheet(3) fails NotSaved { reason: "disk full" }
+    expect state(stack) == (2, 2, false)
+    expect stack.report_layer(2, "A", lookup).layer == 2
+
+    Cell.disk = :working
+    expect stack.report_layer(3, "B", lookup)
+      == Clearance { layer: 3, is_locked: true, is_on_sheet: false }
+  })
+}
+
+test "an answer, a hold or a clearance that can't be saved leaves the doubt open" {
+  tiesheet.watch(() => {
+    var stack = stack_of_two()
+    first = hold(edit stack, [none, no_reply])
+    Cell.disk = each(:full, :unsure)
+    expect stack.resolve(Doubt(1), each(true, false)) fails NotSaved { .. }
+    expect report(edit stack) fails NotSaved { .. }
+    expect stack.report_layer(3, "B", lookup) fails NotSaved { .. }
+    expect state(stack) == (2, 2, false)
+
+    Cell.disk = :working
+    expect hold(edit stack) == first and first.cause == in_doubt("lay", no_reply, 1)
+    stack.resolve(Doubt(1), took_effect: true)
+    expect report(edit stack) == on_sheet and fired() == "slow, lay"
+  })
+}
+
+// It takes 2 s, and doesn't look at how its wait ends.
+fn save_carelessly(id: Str, record: Str) {
+  if tasks.sleep(2s) is :woke { save(id, record) }
+}
+
+test "a save that's cut short has failed, even if the saver returns as usual" {
+  tiesheet.watch(() => {
+    var stack = Stack.new("pallet 7", soap, actions(), save_carelessly)
+    tasks.limit_waits(each(0s, 1s), () => {
+      expect stack.report_layer(1, "A", lookup) fails NotSaved { reason: "it was cut short" }
+    })
+
+    tasks.cancel_when(
+      () => {
+        expect stack.report_sheet(1) fails NotSaved { reason: "it was cut short" }
+      },
+      () => { _ = tasks.sleep(1s) },
+    )
+
+    expect state(stack) == (0, 0, false) and saves() == 0
+    expect stack.report_layer(1, "A", lookup).layer == 1 and saves() == 1
+  })
+}
+
+test "a record doesn't grow with the layers, apart from the digits that count them" {
+  tiesheet.watch(() => {
+    var stack = stack_of_two()
+    size = Cell.stored.size
+    for layer in 3..=200 { _ = stack.report_layer(layer, "A", lookup) }
+    expect Cell.stored.size == size + 2
+  })
+}
+
+expect "{disk_full}" == "the stack was not saved (disk full)"
