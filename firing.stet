@@ -2,7 +2,8 @@
 
 import tasks
 import ./cancels
-import ./records { Progress }
+import ./records { Progress, Record }
+import ./saving { Journal, NotSaved }
 
 // What an action is told. A stack's id and a layer's number identify one sheet, across retries.
 pub data Request { stack: Text, product: Text, layer: Int }
@@ -110,13 +111,13 @@ pub fn Firing.progress(self) -> Progress {
 }
 
 // Carries on from the first action that hasn't succeeded, and returns once the sheet is laid.
-pub fn Firing.fire(edit self, request: Request) fails Held {
+pub fn Firing.fire(edit self, request: Request, journal: Journal?) fails Held | NotSaved {
   claim @has_recorded_calls(old self, request.layer) and @has_changed_only_by_runs(old self)
   claim @owes_alerts == (old @owes_alerts or found_empty(old self))
   claim if succeeds { run never failed _ }
   claim if not (old self).is_sheet_laid() { succeeds == (run(index: @lay_index) returned _) }
-  claim if fails and @owes_alerts { tried_alerts(old self, @statuses.size) }
-  claim if fails held { @is_explained_by(held) }
+  claim if fails Held and @owes_alerts { tried_alerts(old self, @statuses.size) }
+  claim if fails Held(held) { @is_explained_by(held) }
 
   for index in 0..=@lay_index {
     invariant every later in index..@statuses.size {
@@ -126,16 +127,19 @@ pub fn Firing.fire(edit self, request: Request) fails Held {
     invariant @has_recorded_calls(old self, request.layer) and @has_changed_only_by_runs(old self)
     invariant not found_empty(old self) and @owes_alerts == old @owes_alerts
 
-    cause = @fire_once(index, request) else continue
+    cause = @fire_once(index, request, journal) else continue
     if cause.fault is :magazine_empty { @owes_alerts = true }
     if not @owes_alerts { fail Held { layer: request.layer, cause } }
-    fail Held { layer: request.layer, cause, failed_alerts: @fire_alerts(request) }
+    fail Held { layer: request.layer, cause, failed_alerts: @fire_alerts(request, journal) }
   }
 }
 
-fn Firing.fire_alerts(edit self, request: Request) -> List<FailedAction> {
+fn Firing.fire_alerts(edit self, request: Request, journal: Journal?) -> List<FailedAction>
+    fails NotSaved {
   claim @has_recorded_calls(old self, request.layer) and @has_changed_only_by_runs(old self)
-  claim tried_alerts(old self, @statuses.size) and @are_alerts_shown(result, @statuses.size)
+  claim if succeeds {
+    tried_alerts(old self, @statuses.size) and @are_alerts_shown(result, @statuses.size)
+  }
 
   var failed = List<FailedAction>()
   for index in @lay_index + 1..@statuses.size {
@@ -146,24 +150,32 @@ fn Firing.fire_alerts(edit self, request: Request) -> List<FailedAction> {
     invariant @has_recorded_calls(old self, request.layer) and @has_changed_only_by_runs(old self)
     invariant tried_alerts(old self, index) and @are_alerts_shown(failed, index)
 
-    if @fire_once(index, request) is some(failure) { failed.push(failure) }
+    if @fire_once(index, request, journal) is some(failure) { failed.push(failure) }
   }
 
   failed
 }
 
 // Returns none if the action has succeeded, whether now or earlier.
-fn Firing.fire_once(edit self, index: Size, request: Request) -> FailedAction? {
+fn Firing.fire_once(edit self, index: Size, request: Request, journal: Journal?) -> FailedAction?
+    fails NotSaved {
   proved require index < @actions.size
   proved require index > @lay_index or @have_succeeded_before(index)
 
-  claim every run failed fault { result is some(failure) and failure.fault == fault }
+  claim every run failed fault {
+    succeeds and result is some(failure) and failure.fault == fault
+  }
 
   name = @actions[index].name
   match @statuses[index] {
     :done => return none
     :in_doubt(doubt, reason) => return FailedAction { name, fault: :in_doubt(reason), doubt }
     :waiting => {}
+  }
+
+  // Its outcome goes in the next record, which is saved before anything else is done or said.
+  if journal is some(Journal { saver, load }) {
+    saving.save(saver, Record { load, progress: @progress(), started: index })
   }
 
   run(@actions, index, request) catch fault {

@@ -6,7 +6,8 @@ import ./firing { Status }
 import ./patterns { Carton, Corner }
 import ./tiesheet { Product }
 
-pub data Record { load: Load, progress: Progress }
+// `started` is the index of the action that was about to run, if there was one.
+pub data Record { load: Load, progress: Progress, started: Size? = none }
 
 pub Record is Json { is_saved = true }
 

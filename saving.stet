@@ -1,7 +1,7 @@
 // Hands a stack's record to the engineer's saver.
 
 import ./cancels
-import ./records { Record }
+import ./records { Load, Record }
 
 // It's given a stack's id and a record, and returns once that's stored in place of the last one.
 pub type Saver = later fn(Str, Str) fails NotSaved
@@ -12,6 +12,9 @@ pub data NotSaved { reason: Text }
 NotSaved is Shown {
   fn text(self) -> Text { "the stack was not saved ({@reason})" }
 }
+
+// What it takes to save a stack while its actions fire. The load can't change until they're done.
+pub data Journal { saver: Saver, load: Load }
 
 // Every record is saved through this. Claims name it, since they can't name a later function.
 pub fn save(saver: Saver, record: Record) fails NotSaved {

@@ -9,7 +9,7 @@ import ./cancels
 import ./firing { Firing }
 import ./patterns
 import ./records { Load, Record, TopLayer }
-import ./saving
+import ./saving { Journal }
 
 pub type Millimeters = patterns.Millimeters
 pub type Pallet = patterns.Pallet
@@ -381,7 +381,8 @@ fn Stack.add_layer(edit self, pattern_name: Str, take pattern: Pattern) -> Clear
   layer = @layers + 1
   is_locked = @locks(pattern)
   if not is_locked and @unlocked == @product.column_limit {
-    @firing.fire(Request { stack: @id, product: @product.name, layer }) catch held {
+    request = Request { stack: @id, product: @product.name, layer }
+    @firing.fire(request, @journal()) catch Held(held) {
       @save()
       fail held
     }
@@ -434,6 +435,8 @@ fn Stack.save_or_revert(edit self, take backup: Stack?) fails NotSaved {
 fn Stack.save(self) fails NotSaved {
   if @saver is some(saver) { saving.save(saver, @record()) }
 }
+
+fn Stack.journal(self) -> Journal? { Journal { saver: try @saver, load: @load() } }
 
 fn Stack.record(self) -> Record { Record { load: @load(), progress: @firing.progress() } }
 

@@ -16,10 +16,14 @@ port Cell {
 // An `unsure` disk stores the record, and still says that it failed.
 type DiskState = working | full | unsure
 
-shared type FakeCell { disk: DiskState = :working, stored: Text = "" }
+// The disk becomes full as the action `full_from` starts.
+shared type FakeCell { disk: DiskState = :working, stored: Text = "", full_from: Text? = none }
 
 FakeCell is Cell {
-  fn act(self, _name: Str) -> Fault? { none }
+  fn act(edit self, name: Str) -> Fault? {
+    if @full_from == name { @disk = :full }
+    none
+  }
 
   fn store(edit self, _id: Str, record: Str) -> Bool {
     if @disk is not :full { @stored = record }
@@ -116,10 +120,11 @@ test "each clearance is saved under the stack's id, and a repeat or a refusal sa
   })
 }
 
-test "a layer or a sheet that can't be saved isn't taken" {
+test "while saves fail, nothing runs and no layer or sheet is taken" {
   tiesheet.watch(() => {
     var stack = stack_of_two()
     Cell.disk = each(:full, :unsure)
+    expect report(edit stack) fails NotSaved { reason: "disk full" }
     expect stack.report_layer(3, "B", lookup) fails NotSaved { reason: "disk full" }
     expect stack.report_sheet(3) fails NotSaved { reason: "disk full" }
     expect state(stack) == (2, 2, false)
@@ -128,6 +133,7 @@ test "a layer or a sheet that can't be saved isn't taken" {
     Cell.disk = :working
     expect stack.report_layer(3, "B", lookup)
       == Clearance { layer: 3, is_locked: true, is_on_sheet: false }
+    expect fired() == ""
   })
 }
 
@@ -145,6 +151,34 @@ test "an answer, a hold or a clearance that can't be saved leaves the doubt open
     expect hold(edit stack) == first and first.cause == in_doubt("lay", no_reply, 1)
     stack.resolve(Doubt(1), took_effect: true)
     expect report(edit stack) == on_sheet and fired() == "slow, lay"
+  })
+}
+
+test "what the actions did is remembered through a failed save, and no more of them start" {
+  tiesheet.watch(() => {
+    var stack = stack_of_two()
+    (name, so_far, expected) =
+      each(("slow", "slow", (2, 2, false)), ("lay", "slow, lay", (2, 0, true)))
+    Cell.full_from = name
+    expect report(edit stack) fails NotSaved { reason: "disk full" }
+    expect fired() == so_far and state(stack) == expected
+
+    Cell.disk = :working
+    expect report(edit stack) == on_sheet
+    expect stack.unlocked == 1 and fired() == "slow, lay"
+  })
+}
+
+test "a failed save delays the alerts, and loses none" {
+  tiesheet.watch(() => {
+    var stack = stack_of_two()
+    Cell.full_from = "pause"
+    expect report(edit stack, [none, :magazine_empty]) fails NotSaved { .. }
+    expect fired() == "slow, lay, pause"
+
+    Cell.disk = :working
+    expect hold(edit stack, [:not_done("paused")]).failed_alerts.is_empty()
+    expect fired() == "slow, lay, pause, lay, page"
   })
 }
 
