@@ -100,6 +100,29 @@ pub fn Firing.new(take actions: Actions) -> Firing {
   Firing { statuses: List.filled(all.size, Status.waiting), actions: all, lay_index }
 }
 
+// Picks up from a record. Returns none if that was of other actions.
+pub fn Firing.restore(take actions: Actions, progress: Progress, started: Size?) -> Firing? {
+  fresh = Firing.new(actions)
+  if fresh.progress().names != progress.names or fresh.lay_index != progress.lay_index {
+    return none
+  }
+
+  var firing = Firing {
+    ..fresh,
+    statuses: progress.statuses,
+    owes_alerts: progress.owes_alerts,
+    doubts: progress.doubts,
+  }
+
+  if started is some(index) {
+    firing.doubts += 1
+    firing.statuses[index] =
+      :in_doubt(Doubt(firing.doubts), "it was interrupted, and its outcome wasn't saved")
+  }
+
+  firing
+}
+
 pub fn Firing.progress(self) -> Progress {
   Progress {
     names: @actions.map(action => action.name),

@@ -28,6 +28,7 @@ pub type Held = firing.Held
 
 pub type Saver = saving.Saver
 pub type NotSaved = saving.NotSaved
+pub type BadRecord = records.BadRecord
 
 // N. It can't be 0, since even the layer on a sheet counts as one.
 pub type ColumnLimit = Int where it >= 1
@@ -102,6 +103,33 @@ pub fn Stack.new(
   claim result.firing.holds(old actions) and result.firing.is_fresh()
 
   Stack { id, product, firing: Firing.new(actions), saver }
+}
+
+// Picks a pallet up from the last record that its saver stored. It runs nothing, and saves nothing.
+// An action that had started, with no outcome saved, is in doubt under the next number.
+pub fn Stack.restore(record: [u8], take actions: Actions, take saver: Saver) -> Stack
+    fails BadRecord uses nothing {
+  Record { load, progress, started } = records.decode(record) else fail :damaged
+  top = load.top.map(saved => Layer {
+    pattern_name: saved.pattern_name,
+    pattern: Pattern.new(saved.corner, saved.cartons) catch _ { fail BadRecord.damaged },
+    clearance: Clearance {
+      layer: load.layers,
+      is_locked: saved.is_locked,
+      is_on_sheet: saved.is_on_sheet,
+    },
+  })
+
+  Stack {
+    id: load.id,
+    product: load.product,
+    layers: load.layers,
+    unlocked: load.unlocked,
+    has_sheet_on_top: load.has_sheet_on_top,
+    top,
+    firing: Firing.restore(actions, progress, started) else fail :other_actions,
+    saver,
+  }
 }
 
 // Call this before each layer is placed, and place it only if the call returns. If a sheet is due,

@@ -1,10 +1,11 @@
 // Takes a stack with a saver through failed saves and restarts. N is 2, and the patterns are
 // README.md's, so a third layer of A needs a sheet and one of B locks.
 
+import sim
 import tasks
 import tiesheet {
-  Action, Actions, BadReport, Carton, Clearance, Doubt, FailedAction, Fault, Held, NotSaved, Pallet,
-  Pattern, Product, Stack,
+  Action, Actions, BadRecord, BadReport, Carton, Clearance, Doubt, FailedAction, Fault, Held,
+  NotSaved, Pallet, Pattern, Product, Stack,
 }
 
 // An action succeeds unless the test has given it a fault.
@@ -215,4 +216,169 @@ test "a record doesn't grow with the layers, apart from the digits that count th
   })
 }
 
+// Returns the stack that a controller would have after it lost power.
+fn restart() -> Stack {
+  Cell.disk = :working
+  Cell.full_from = none
+  (runs, writes) = (fired(), saves())
+  stack = Stack.restore(Cell.stored, actions(), save)
+  expect fired() == runs and saves() == writes
+  stack
+}
+
+// Reports layer 3, and keeps only what was stored by the time that `name` was running.
+fn lose_power_in(name: Str, take stack: Stack, outcomes: [Fault?] = []) {
+  Cell.full_from = name
+  expect report(edit stack, outcomes) fails NotSaved { .. }
+}
+
+const interrupted: Fault = :in_doubt("it was interrupted, and its outcome wasn't saved")
+
+test "a restored stack repeats its last clearance, and carries on" {
+  tiesheet.watch(() => {
+    _ = stack_of_two()
+    var stack = restart()
+    expect stack.id == "pallet 7" and stack.product == soap and state(stack) == (2, 2, false)
+    expect stack.report_layer(2, "A", lookup)
+      == Clearance { layer: 2, is_locked: false, is_on_sheet: false }
+    expect fired() == "" and saves() == 2
+    expect report(edit stack) == on_sheet and stack.unlocked == 1
+
+    stack = restart()
+    expect report(edit stack) == on_sheet and fired() == "slow, lay"
+    expect stack.report_layer(4, "B", lookup).is_locked and stack.unlocked == 0
+  })
+}
+
+test "an action that was running when the power failed is in doubt" {
+  tiesheet.watch(() => {
+    lose_power_in("lay", stack_of_two())
+    _ = restart()
+    var stack = restart()
+    expect hold(edit stack) == Held { layer: 3, cause: in_doubt("lay", interrupted, 1) }
+    stack.resolve(Doubt(1), took_effect: true)
+
+    stack = restart()
+    expect state(stack) == (2, 0, true)
+    expect stack.resolve(Doubt(1), each(true, false)) fails BadReport.doubt_not_open(_)
+    expect report(edit stack) == on_sheet
+    expect stack.unlocked == 1 and fired() == "slow, lay"
+  })
+}
+
+test "an answer from before a restart can't settle the doubt that the restart raised" {
+  tiesheet.watch(() => {
+    var stack = stack_of_two()
+    expect hold(edit stack, [none, no_reply]).cause == in_doubt("lay", no_reply, 1)
+    stack.resolve(Doubt(1), took_effect: false)
+    lose_power_in("lay", stack)
+
+    stack = restart()
+    expect stack.resolve(Doubt(1), took_effect: false) fails BadReport.doubt_not_open(_)
+    stack.resolve(Doubt(2), took_effect: false)
+    expect report(edit stack) == on_sheet and fired() == "slow, lay, lay, lay"
+  })
+}
+
+test "the alerts are still owed after a restart, and none goes out twice" {
+  tiesheet.watch(() => {
+    lose_power_in("page", stack_of_two(), [none, :magazine_empty])
+    var stack = restart()
+    cause = FailedAction { name: "lay", fault: :not_done("paused") }
+    expect hold(edit stack, [cause.fault])
+      == Held { layer: 3, cause, failed_alerts: [in_doubt("page", interrupted, 1)] }
+    expect fired() == "slow, lay, pause, page, lay"
+    stack.resolve(Doubt(1), took_effect: false)
+
+    stack = restart()
+    expect hold(edit stack, [cause.fault]) == Held { layer: 3, cause }
+    expect fired() == "slow, lay, pause, page, lay, lay, page"
+  })
+}
+
+test "a restored stack judges by the cartons that were placed, whatever the product data says now" {
+  tiesheet.watch(() => {
+    var stack = stack_of_two()
+    stack.report_sheet(under_layer: 3)
+    stack = restart()
+    expect state(stack) == (2, 0, true)
+    expect stack.report_layer(3, "A", (product, _) => lookup(product, "B"))
+      == Clearance { layer: 3, is_locked: true, is_on_sheet: true }
+    expect stack.unlocked == 0 and fired() == ""
+  })
+}
+
+test "a hold replaces an answer that was stored but not accepted" {
+  tiesheet.watch(() => {
+    var stack = stack_of_two()
+    first = hold(edit stack, [none, no_reply])
+    Cell.disk = :unsure
+    expect stack.resolve(Doubt(1), took_effect: false) fails NotSaved { .. }
+    Cell.disk = :working
+    expect hold(edit stack) == first
+
+    stack = restart()
+    expect hold(edit stack) == first and fired() == "slow, lay"
+  })
+}
+
+test "an action that panics is in doubt once its stack is restored" {
+  sim.allow_panics(1)
+  tiesheet.watch(() => { _ = stack_of_two() })
+  record = copy Cell.stored
+  expect tasks.isolated(() => tiesheet.watch(() => {
+    lay_sheet = Action { name: "lay", run: _ => panic("a bug in the action") }
+    var stack = Stack.restore(record, Actions { ..actions(), lay_sheet }, save)
+    stack.report_layer(3, "A", lookup)
+  })) fails tasks.StopReport { .. }
+
+  tiesheet.watch(() => {
+    var stack = restart()
+    expect hold(edit stack).cause == in_doubt("lay", interrupted, 1) and fired() == "slow"
+  })
+}
+
+test "a record that's cut short, or has any byte changed, is refused as damaged" {
+  tiesheet.watch(() => {
+    _ = stack_of_two()
+    var record = copy Cell.stored.bytes
+    given = actions()
+    for at in 0..record.size {
+      expect Stack.restore(record[..at], given, save) fails :damaged
+      for change in 1..=255 {
+        record[at] ^= u8(change)
+        expect Stack.restore(record, given, save) fails :damaged
+        record[at] ^= u8(change)
+      }
+    }
+
+    expect Stack.restore(record, given, save).layers == 2
+    expect fired() == "" and saves() == 2
+  })
+}
+
+test "a record is refused for actions that differ in name, role or order" {
+  tiesheet.watch(() => {
+    _ = stack_of_two()
+    (before, lay, alerts) = each(
+      ("", "lay", "pause page"),
+      ("slow", "lay", "page pause"),
+      ("slow", "lay", "pause page call"),
+      ("slow", "place", "pause page"),
+      ("", "slow", "lay pause page"),
+      ("slow lay", "pause", "page"),
+    )
+
+    other = Actions {
+      before_sheet: before.words().map(name => action(name)),
+      lay_sheet: action(lay),
+      when_empty: alerts.words().map(name => action(name)),
+    }
+
+    expect Stack.restore(Cell.stored, other, save) fails :other_actions
+    expect fired() == "" and saves() == 2
+  })
+}
+
+expect "{BadRecord.damaged}" == "the record is damaged"
 expect "{disk_full}" == "the stack was not saved (disk full)"
