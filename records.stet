@@ -67,17 +67,45 @@ pub fn decode(text: [u8]) -> Record? {
 
 fn checksum(body: [u8]) -> Text { Int(crc.crc32(0, body)).hex(8) }
 
+// A stack would take centuries to count this far, and has as far again to go before it overflows.
+const max_count = 1 << 55
+
+// Whether its counts, its top layer and its actions' progress agree with each other.
 pub fn Record.is_possible(self) -> Bool {
-  @load.is_possible()
-    and @progress.is_possible()
-    and (@load.has_sheet_on_top or @progress.statuses[@progress.lay_index] is not :done)
-    and if @started is some(index) { @progress.could_start(index) } else { true }
+  if not @load.is_possible() or not @progress.is_possible() { return false }
+  if @load.layers > max_count or @progress.doubts > max_count { return false }
+
+  // Actions only fire on a column of N, though a sheet may have been laid on that since.
+  limit = @load.product.column_limit
+  if @progress.doubts > 0 and @load.layers < limit { return false }
+  if @progress.statuses[@progress.lay_index] is :done and not @load.has_sheet_on_top {
+    return false
+  }
+
+  if @started is some(index) {
+    return @load.unlocked == limit and @progress.could_start(index)
+  }
+
+  if @progress.is_fresh() { return true }
+  if @load.has_sheet_on_top { @load.could_count(limit) } else { @load.unlocked == limit }
 }
 
 fn Load.is_possible(self) -> Bool {
-  (@top is none) == (@layers == 0)
-    and @unlocked <= min(@layers, @product.column_limit)
-    and (@unlocked == 0 or not @has_sheet_on_top)
+  if (@top is none) != (@layers == 0) { return false }
+  if not @has_sheet_on_top { return @could_count(@unlocked) }
+
+  // If any count could be under the sheet, then one of these could.
+  @unlocked == 0 and (@could_count(0) or @could_count(1) or @could_count(2))
+}
+
+// Whether this could have been the count just after the top layer was cleared.
+fn Load.could_count(self, count: Int) -> Bool {
+  top = @top else return count == 0
+  if top.is_locked { return count == 0 and @layers > 1 }
+  if top.is_on_sheet or @layers == 1 { return count == 1 }
+
+  // It added one to the layer below, and the first layer always counts.
+  (if @layers == 2 { 2 } else { 1 }) <= count <= min(@layers, @product.column_limit)
 }
 
 pub fn Progress.is_possible(self) -> Bool {
@@ -90,6 +118,10 @@ pub fn Progress.is_possible(self) -> Bool {
   }
 
   true
+}
+
+fn Progress.is_fresh(self) -> Bool {
+  not @owes_alerts and @statuses.all(status => status is :waiting)
 }
 
 fn Progress.could_start(self, index: Size) -> Bool {

@@ -1,0 +1,161 @@
+// Restores records that no stack wrote, though each has the right checksum.
+
+import ./samples { across, brick, find_pattern, pallet }
+import ./tiesheet { Action, Actions, Doubt, Stack }
+
+fn action(name: Str) -> Action {
+  Action { name, run: _ => {} }
+}
+
+fn restore(text: Str) -> Stack {
+  actions = Actions {
+    before_sheet: [action("slow")],
+    lay_sheet: action("lay"),
+    when_empty: [action("pause"), action("page")],
+  }
+
+  Stack.restore(text, actions, (_, _) => {})
+}
+
+fn is_accepted(record: Record) -> Bool {
+  tiesheet.watch(() => { _ = restore(encode(record)) }) catch e {
+    expect e == :damaged
+    return false
+  }
+
+  true
+}
+
+fn doubt(number: Int) -> Status { :in_doubt(Doubt(number), "no reply") }
+
+fn top(is_locked: Bool = false, is_on_sheet: Bool = false) -> TopLayer {
+  cartons = brick(:front_left).cartons
+  TopLayer { pattern_name: "left", corner: :front_left, cartons, is_locked, is_on_sheet }
+}
+
+// N is 2.
+fn load(layers: Size, unlocked: Size, top_layer: TopLayer? = top()) -> Load {
+  product = Product { name: "soap", pallet, column_limit: 2 }
+  Load { id: "pallet 7", product, layers, unlocked, has_sheet_on_top: false, top: top_layer }
+}
+
+fn Load.with_sheet(self) -> Load { Load { ..self, has_sheet_on_top: true } }
+
+fn progress(statuses: [Status] = [:waiting, :waiting, :waiting, :waiting]) -> Progress {
+  names: List<Text> = ["slow", "lay", "pause", "page"]
+  Progress { names, statuses, lay_index: 1, owes_alerts: false, doubts: 0 }
+}
+
+// The sheet is in doubt, "pause" has gone out, and "page" hasn't.
+fn held() -> Progress {
+  Progress { ..progress([:done, doubt(2), :done, :waiting]), owes_alerts: true, doubts: 2 }
+}
+
+test "the records that the others are made from are accepted" {
+  expect is_accepted(
+    each(
+      Record { load: load(0, 0, none).with_sheet(), progress: progress() },
+      Record { load: load(5, 1), progress: progress() },
+      Record { load: load(5, 2), progress: held(), started: 3 },
+      Record { load: load(5, 0).with_sheet(), progress: held() },
+    )
+  )
+}
+
+test "a record whose count doesn't fit its layers is refused" {
+  impossible = each(
+    load(5, 3),
+    load(1, 2),
+    load(2, 1),
+    load(5, 0),
+    load(0, 0),
+    load(0, 1, none),
+    load(5, 0, none),
+    load(5, 1).with_sheet(),
+    load(5, 1, top(is_locked: true)),
+    load(1, 0, top(is_locked: true)),
+    load(1, 0, top(is_locked: true)).with_sheet(),
+    load(5, 2, top(is_on_sheet: true)),
+    load(5, 1, TopLayer { ..top(), cartons: [] }),
+    load(5, 1, TopLayer { ..top(), cartons: [across(0, 0), across(100, 0)] }),
+    load(1 << 56, 1),
+  )
+
+  expect not is_accepted(Record { load: impossible, progress: progress() })
+}
+
+test "a record whose actions couldn't have got that far is refused" {
+  impossible = each(
+    progress([]),
+    progress([:waiting, :waiting, :waiting, :waiting, :waiting]),
+    Progress { ..progress(), lay_index: 4 },
+    progress([:done, :done, :waiting, :waiting]),
+    Progress { ..held(), owes_alerts: false },
+    Progress { ..held(), statuses: [:waiting, doubt(2), :done, :waiting] },
+    Progress { ..held(), statuses: [:done, doubt(2), doubt(2), :waiting] },
+    Progress { ..held(), statuses: [:done, doubt(0), :done, :waiting] },
+    Progress { ..held(), doubts: 1 },
+    Progress { ..held(), doubts: 1 << 56 },
+  )
+
+  expect not is_accepted(Record { load: load(5, 2), progress: impossible })
+  expect not is_accepted(Record { load: load(5, 2), progress: impossible, started: 3 })
+}
+
+test "a record of actions that fired when no sheet was due is refused" {
+  expect not is_accepted(
+    each(
+      Record { load: load(5, 1), progress: held() },
+      Record { load: load(5, 1), progress: progress(), started: 0 },
+      Record { load: load(5, 0).with_sheet(), progress: progress(), started: 0 },
+      Record { load: load(5, 0, top(is_locked: true)).with_sheet(), progress: held() },
+      Record { load: load(1, 1), progress: Progress { ..progress(), doubts: 1 } },
+    )
+  )
+}
+
+test "a record of an action that started out of turn is refused" {
+  expect not is_accepted(Record { load: load(5, 2), progress: held(), started: each(0, 1, 2, 4) })
+  expect not is_accepted(Record { load: load(5, 2), progress: progress(), started: each(1, 2) })
+}
+
+test "a record with a value that its type doesn't allow is refused" {
+  body = json.encode(Record { load: load(5, 2), progress: progress() })
+  (right, wrong) = each(
+    (`"column_limit":2`, `"column_limit":0`),
+    (`"min_overlap":25`, `"min_overlap":0`),
+    (`"layers":5`, `"layers":-5`),
+    (`"layers":5`, `"layers":99999999999999999999`),
+    (`"layers":5,`, ""),
+    ("front_left", "middle"),
+  )
+
+  forged = body.replace(right, wrong)
+  expect tiesheet.watch(() => { _ = restore("{checksum(forged)} {forged}") }) fails :damaged
+}
+
+test "any text in a record reads back, and the record is one line" (text: Text) {
+  record = Record {
+    load: Load { ..load(5, 2, TopLayer { ..top(), pattern_name: text }), id: "{text}\n\0 " },
+    progress: Progress { ..held(), statuses: [:in_doubt(Doubt(1), text), :waiting, :done, :done] },
+  }
+
+  expect decode(encode(record)) == record and encode(record).bytes.all(byte => byte >= ' ')
+}
+
+test "no record makes a stack panic, as it's restored or afterward" {
+  choices: List<Status> = [:waiting, :done, doubt(1)]
+  statuses: List<Status> = [each(choices), each(choices), each(choices), :waiting]
+  count = Size(each(2, max_count, 1 << 56))
+  text = encode(Record {
+    load: each(load(count, 2), load(count, 0).with_sheet()),
+    progress: Progress { ..progress(statuses), owes_alerts: each(true, false), doubts: count },
+    started: each(none, 0, 1, 3, 4),
+  })
+
+  tiesheet.watch(() => {
+    var stack = restore(text) catch :damaged { return }
+    _ = stack.report_layer(count + 1, "left", find_pattern) catch tiesheet.Held(_) { return }
+    expect stack.layers == count + 1 and stack.unlocked == 1
+  })
+}
