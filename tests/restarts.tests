@@ -1,0 +1,260 @@
+// Runs random builds in which saves fail and the power is cut at any point. The rules are judged by
+// what physically happens, and by what the caller was told.
+
+import tiesheet {
+  Action, Actions, BadReport, Carton, Clearance, Doubt, Fault, Held, NotSaved, Pallet, Pattern,
+  Product, Stack,
+}
+
+type Side = left | right
+type Duty = slow | lay | pause | page
+
+// How a save or an action goes. A save that jams or is empty works.
+type Luck =
+  | works
+  | jams
+  | empty
+  | request_lost
+  | reply_lost
+  | power_fails_before
+  | power_fails_after
+
+// `look` picks one of the doubts that the caller knows of, and answers it truthfully.
+type Call = layer(Side) | column | sheet_by_hand | look(u8) | restart
+type Limit = Int where 1 <= it <= 3
+
+port Cell {
+  act(duty: Duty, layer: Int) -> Luck
+  store(record: Str) -> Bool
+}
+
+// Once the power has failed, nothing that the old stack goes on to do reaches the cell.
+shared type FakeCell {
+  luck: List<Luck> = [],
+  has_power: Bool = true,
+  stored: Text? = none,
+  tries: List<(Duty, Int)> = [],
+  effects: List<(Duty, Int)> = [],
+}
+
+FakeCell is Cell {
+  fn act(edit self, duty: Duty, layer: Int) -> Luck {
+    if not @has_power { return :jams }
+    luck = @luck.pop() else :works
+    @tries.push((duty, layer))
+    if luck is :works | :reply_lost | :power_fails_after { @effects.push((duty, layer)) }
+    @has_power = luck is not :power_fails_before | :power_fails_after
+    luck
+  }
+
+  fn store(edit self, record: Str) -> Bool {
+    if not @has_power { return false }
+    luck = @luck.pop() else :works
+    if luck is not :request_lost | :power_fails_before { @stored = record }
+    @has_power = luck is not :power_fails_before | :power_fails_after
+    luck is :works | :jams | :empty
+  }
+}
+
+with Cell = FakeCell {}
+
+fn save(_id: Str, record: Str) {
+  if not Cell.store(record) { fail NotSaved { reason: "no reply" } }
+}
+
+fn perform(duty: Duty, layer: Int) fails Fault {
+  match Cell.act(duty, layer) {
+    :works => {}
+    :jams => fail :not_done("jam")
+    :empty => fail :magazine_empty
+    else => fail :in_doubt("no reply")
+  }
+}
+
+fn action(duty: Duty) -> Action {
+  Action { name: duty.name, run: request => perform(duty, request.layer) }
+}
+
+// The two sides' patterns are mirror images, so a layer locks just when the side changes.
+fn lookup(_product: Str, name: Str) -> Pattern? {
+  Pattern.new(if name == "left" { :front_left } else { :front_right }, [
+    Carton { x: 0, y: 0, length: 200, width: 400 },
+    Carton { x: 200, y: 0, length: 400, width: 200 },
+    Carton { x: 200, y: 200, length: 400, width: 200 },
+  ])
+}
+
+fn start(column_limit: Limit) -> Stack {
+  Cell.has_power = true
+  actions = Actions {
+    before_sheet: [action(:slow)],
+    lay_sheet: action(:lay),
+    when_empty: [action(:pause), action(:page)],
+  }
+
+  if Cell.stored is some(record) { return Stack.restore(record, actions, save) }
+  product = Product { name: "soap", pallet: Pallet { length: 600, width: 400 }, column_limit }
+  Stack.new("pallet 7", product, actions, save)
+}
+
+// A doubt is about one try of an action, which is known by how many tries there had been.
+data Subject { duty: Duty, layer: Int, tries: Int }
+
+// What the people at the cell have done and been told. It outlasts every restart.
+type Crew {
+  placed: List<Side> = [],
+  last_clearance: Clearance? = none,
+  sheets_by_hand: Set<Int> = Set(),
+  accepted_sheets: Set<Int> = Set(),
+  doubts: Map<Doubt, Subject> = Map(),
+  // The doubts of the next layer that haven't been answered, even by a call that wasn't saved.
+  unanswered: Set<Doubt> = Set(),
+  accepted_answers: Set<Doubt> = Set(),
+}
+
+fn Crew.next(self) -> Int { @placed.size + 1 }
+
+fn Crew.has_sheet_under(self, layer: Int) -> Bool {
+  @sheets_by_hand.has(layer) or Cell.effects.has((:lay, layer))
+}
+
+// Counts down from the top, to an interlock, a sheet or the pallet.
+fn Crew.unlocked(self) -> Int {
+  var count = 0
+  for at in reverse 0..@placed.size {
+    if @has_sheet_under(at + 2) or (at > 0 and @placed[at] != @placed[at - 1]) { break }
+    count += 1
+  }
+
+  count
+}
+
+fn Crew.place(edit self, side: Side, clearance: Clearance) {
+  expect clearance.layer == @next() and (@has_sheet_under(@next()) or not clearance.is_on_sheet)
+  expect clearance.is_on_sheet or not @accepted_sheets.has(@next())
+  @placed.push(side)
+  @last_clearance = clearance
+  @unanswered = Set()
+}
+
+fn Crew.hear(edit self, held: Held) {
+  var shown = Set<Doubt>()
+  for failure in [held.cause].list() + held.failed_alerts {
+    doubt = failure.doubt else continue
+    duty = Duty.from_name(failure.name) else panic("no such action")
+    tries = Cell.tries.count(each => each == (duty, held.layer))
+    subject = Subject { duty, layer: held.layer, tries }
+    if not @doubts.has(doubt) { @unanswered.add(doubt) }
+    expect @doubts.get_or_insert(doubt, subject) == subject
+    shown.add(doubt)
+  }
+
+  expect shown.has_all(@unanswered)
+}
+
+fn Crew.report(edit self, edit stack: Stack, side: Side) {
+  clearance = stack.report_layer(@next(), side.name, lookup) catch Held(held) {
+    @hear(held)
+    return
+  }
+
+  @place(side, clearance)
+}
+
+fn Crew.answer(edit self, edit stack: Stack, doubt: Doubt) {
+  subject = @doubts[doubt]
+  was_unanswered = @unanswered.has(doubt)
+  @unanswered.retain(other => other != doubt)
+  took_effect = Cell.effects.has((subject.duty, subject.layer))
+  stack.resolve(doubt, took_effect) catch BadReport(_) {
+    expect not was_unanswered
+    return
+  }
+
+  @accepted_answers.add(doubt)
+  if subject.duty is :lay and took_effect { @accepted_sheets.add(subject.layer) }
+}
+
+fn Crew.make(edit self, edit stack: Stack, call: Call) {
+  match call {
+    :layer(side) => @report(edit stack, side)
+    :column => @report(edit stack, @placed.last() else :left)
+    :sheet_by_hand => {
+      @sheets_by_hand.add(@next())
+      stack.report_sheet(@next())
+      @accepted_sheets.add(@next())
+    }
+    :look(pick) => if @doubts.keys().reversed().get(pick % 3) is some(doubt) {
+      @answer(edit stack, doubt)
+    }
+    :restart => Cell.has_power = false
+  }
+}
+
+// A clearance may have been stored that nobody heard of. A repeat of its report fetches it.
+fn Crew.catch_up(edit self, edit stack: Stack) {
+  for side in Side.all {
+    if stack.layers != @next() { return }
+    @place(side, stack.report_layer(@next(), side.name, lookup) catch BadReport(_) { continue })
+  }
+}
+
+fn Crew.check(self, edit stack: Stack) {
+  expect Set.of(Cell.effects).size == Cell.effects.size
+  expect @unlocked() <= stack.unlocked <= stack.product.column_limit
+  expect stack.layers == @placed.size
+  expect stack.has_sheet_on_top or not @accepted_sheets.has(@next())
+  if @placed.last() is some(side) {
+    expect stack.report_layer(stack.layers, side.name, lookup) == @last_clearance
+  }
+
+  for doubt in @accepted_answers {
+    expect stack.resolve(doubt, took_effect: false) fails BadReport.doubt_not_open(_)
+  }
+}
+
+fn build(limit: Limit, steps: [(Call, List<Luck>)]) {
+  tiesheet.watch(() => {
+    var stack = start(limit), crew = Crew {}
+    for (call, luck) in steps {
+      Cell.luck = luck.reversed()
+      crew.make(edit stack, call) catch NotSaved(_) {}
+      if not Cell.has_power {
+        stack = start(limit)
+        crew.catch_up(edit stack)
+      }
+
+      crew.check(edit stack)
+    }
+
+    // Once everything works again, the pallet can go on.
+    Cell.luck = []
+    height = crew.placed.size
+    for _ in 0..2 {
+      crew.make(edit stack, :column)
+      for doubt in crew.doubts.keys() { crew.answer(edit stack, doubt) }
+      crew.check(edit stack)
+    }
+
+    expect crew.placed.size > height
+  })
+}
+
+test "wherever a save or the power fails, the rules hold and nothing that was told is forgotten" (
+  limit: Limit,
+  steps: List<(Call, List<Luck>)>,
+) {
+  build(limit, steps)
+}
+
+const mishaps: List<Luck> = [:request_lost, :reply_lost, :power_fails_before, :power_fails_after]
+
+// Random luck seldom gets as far as the alerts. Here the magazine is empty, and a mishap falls on
+// each of that report's five saves and four actions in turn.
+test "the same holds for a mishap at every point of a report, and another in the next call" {
+  var first: List<Luck> = [:works, :works, :works, :empty, :works, :works, :works, :works, :works]
+  first[each(0..9)] = each(mishaps)
+  second: List<Luck> = List.filled(each(0..3), Luck.works) + [each(mishaps)]
+  call = each(Call.column, Call.layer(:right), Call.sheet_by_hand, Call.look(0))
+  build(1, [(:column, []), (:column, first), (call, second), (:restart, [])])
+}
