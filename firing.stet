@@ -102,6 +102,9 @@ pub fn Firing.new(take actions: Actions) -> Firing {
 
 // Picks up from a record. Returns none if that was of other actions.
 pub fn Firing.restore(take actions: Actions, progress: Progress, started: Size?) -> Firing? {
+  proved require progress.is_possible() and progress.doubts <= records.max_count
+  proved require if started is some(index) { progress.could_start(index) }
+
   fresh = Firing.new(actions)
   if fresh.progress().names != progress.names or fresh.lay_index != progress.lay_index {
     return none
@@ -138,9 +141,11 @@ pub fn Firing.fire(edit self, request: Request, journal: Journal?) fails Held | 
   claim @has_recorded_calls(old self, request.layer) and @has_changed_only_by_runs(old self)
   claim @owes_alerts == (old @owes_alerts or found_empty(old self))
   claim if succeeds { run never failed _ }
+  claim succeeds == @is_sheet_laid()
   claim if not (old self).is_sheet_laid() { succeeds == (run(index: @lay_index) returned _) }
   claim if fails Held and @owes_alerts { tried_alerts(old self, @statuses.size) }
   claim if fails Held(held) { @is_explained_by(held) }
+  claim (fails NotSaved) == (saving.save failed _)
 
   for index in 0..=@lay_index {
     invariant every later in index..@statuses.size {
@@ -149,6 +154,7 @@ pub fn Firing.fire(edit self, request: Request, journal: Journal?) fails Held | 
 
     invariant @has_recorded_calls(old self, request.layer) and @has_changed_only_by_runs(old self)
     invariant not found_empty(old self) and @owes_alerts == old @owes_alerts
+    invariant saving.save never failed _
 
     cause = @fire_once(index, request, journal) else continue
     if cause.fault is :magazine_empty { @owes_alerts = true }
@@ -164,6 +170,8 @@ fn Firing.fire_alerts(edit self, request: Request, journal: Journal?) -> List<Fa
     tried_alerts(old self, @statuses.size) and @are_alerts_shown(result, @statuses.size)
   }
 
+  claim fails == (saving.save failed _)
+
   var failed = List<FailedAction>()
   for index in @lay_index + 1..@statuses.size {
     invariant every later in index..@statuses.size {
@@ -172,6 +180,7 @@ fn Firing.fire_alerts(edit self, request: Request, journal: Journal?) -> List<Fa
 
     invariant @has_recorded_calls(old self, request.layer) and @has_changed_only_by_runs(old self)
     invariant tried_alerts(old self, index) and @are_alerts_shown(failed, index)
+    invariant saving.save never failed _
 
     if @fire_once(index, request, journal) is some(failure) { failed.push(failure) }
   }

@@ -68,7 +68,7 @@ pub fn decode(text: [u8]) -> Record? {
 fn checksum(body: [u8]) -> Text { Int(crc.crc32(0, body)).hex(8) }
 
 // A stack would take centuries to count this far, and has as far again to go before it overflows.
-const max_count = 1 << 55
+pub const max_count = 1 << 55
 
 // Whether its counts, its top layer and its actions' progress agree with each other.
 pub fn Record.is_possible(self) -> Bool {
@@ -124,7 +124,7 @@ fn Progress.is_fresh(self) -> Bool {
   not @owes_alerts and @statuses.all(status => status is :waiting)
 }
 
-fn Progress.could_start(self, index: Size) -> Bool {
+pub fn Progress.could_start(self, index: Size) -> Bool {
   @statuses.get(index) is some(:waiting) and @is_turn_of(index)
 }
 

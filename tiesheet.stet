@@ -174,14 +174,17 @@ pub fn Stack.report_layer<E>(
     }
   }
 
+  // It fails as not saved just when a save fails. The next three claims allow for that.
+  claim (fails NotSaved) == (saving.save failed _)
+
   // A layer that needs no sheet is cleared, and fires nothing.
   claim before firing.run { found_sheet_due(old self) }
   claim every look_up returned found {
     if found is some(pattern) {
       if (old self).needs_sheet(pattern) {
-        if succeeds { result.is_on_sheet } else { fails Held { .. } }
+        if succeeds { result.is_on_sheet } else { fails Held | NotSaved }
       } else {
-        succeeds and result.is_on_sheet == old @has_sheet_on_top
+        if succeeds { result.is_on_sheet == old @has_sheet_on_top } else { fails NotSaved }
       }
     }
   }
@@ -189,11 +192,12 @@ pub fn Stack.report_layer<E>(
   // One that needs a sheet is cleared just when `lay_sheet` succeeds, and is held only by an action
   // that fails or is in doubt.
   claim not found_sheet_due(old self)
-    or succeeds == (firing.run(index: @firing.lay_index) returned _)
+    or succeeds == (firing.run(index: @firing.lay_index) returned _ and saving.save never failed _)
   claim not found_sheet_due(old self)
     or succeeds
     or (old @firing).is_held_by_doubt()
     or firing.run failed _
+    or saving.save failed _
 
   // A layer is counted only once, and in its turn.
   claim @layers == old @layers + Int(succeeds and layer == old @layers + 1)
@@ -202,7 +206,12 @@ pub fn Stack.report_layer<E>(
   }
 
   claim if @layers == old @layers {
-    @unlocked == old @unlocked and @has_sheet_on_top == old @has_sheet_on_top and @top == old @top
+    @top == old @top
+      and if firing.run(index: @firing.lay_index) returned _ {
+        @unlocked == 0 and @has_sheet_on_top
+      } else {
+        @unlocked == old @unlocked and @has_sheet_on_top == old @has_sheet_on_top
+      }
   } else {
     succeeds
       and not @has_sheet_on_top
@@ -243,7 +252,7 @@ pub fn Stack.report_layer<E>(
   }
 
   // An empty magazine holds the layer, and is remembered until the layer is cleared.
-  claim if firing.found_empty(old @firing) { fails Held }
+  claim if firing.found_empty(old @firing) { fails Held | NotSaved }
   claim @firing.owes_alerts
     == (@layers == old @layers and ((old @firing).owes_alerts or firing.found_empty(old @firing)))
 
@@ -257,7 +266,7 @@ pub fn Stack.report_layer<E>(
 
   // The alerts come last, and only in a report that holds the layer.
   claim every alert in @firing.lay_index + 1..@firing.statuses.size {
-    fails Held or firing.run(index: alert) never called
+    fails Held | NotSaved or firing.run(index: alert) never called
   }
 
   claim before firing.run(_, index, _) {
@@ -335,8 +344,13 @@ spec fn found_sheet_due(stack: Stack) -> Bool {
 // will stand on it, or a late report would reset the count higher up, where there's no sheet.
 pub fn Stack.report_sheet(edit self, under_layer: Int) fails BadReport | NotSaved uses tasks {
   claim identical(@firing, old @firing) and @top == old @top
+  claim (fails NotSaved) == (saving.save failed _)
   claim if under_layer == old @layers + 1 {
-    succeeds and @unlocked == 0 and @has_sheet_on_top and @layers == old @layers
+    if saving.save failed _ {
+      identical(self, old self)
+    } else {
+      succeeds and @unlocked == 0 and @has_sheet_on_top and @layers == old @layers
+    }
   } else {
     identical(self, old self)
       and succeeds == (@top is some(top) and under_layer == @layers and top.clearance.is_on_sheet)
@@ -354,7 +368,8 @@ pub fn Stack.report_sheet(edit self, under_layer: Int) fails BadReport | NotSave
 // action runs again only if it didn't. A late or repeated answer is refused.
 pub fn Stack.resolve(edit self, doubt: Doubt, took_effect: Bool) fails BadReport | NotSaved
     uses tasks {
-  claim succeeds == (old @firing).is_open(doubt)
+  claim succeeds == ((old @firing).is_open(doubt) and saving.save never failed _)
+  claim (fails NotSaved) == (saving.save failed _)
   claim if fails { identical(self, old self) } else { not @firing.is_open(doubt) }
   claim @layers == old @layers
     and @top == old @top
@@ -399,9 +414,10 @@ fn Stack.add_layer(edit self, pattern_name: Str, take pattern: Pattern) -> Clear
     result.is_locked == is_interlock and @top is some(top) and top.pattern == old pattern
   }
 
-  claim if not is_due { succeeds and firing.run never called }
+  claim (fails NotSaved) == (saving.save failed _)
+  claim if not is_due { not fails Held and firing.run never called }
   claim if is_due {
-    succeeds == (firing.run(index: @firing.lay_index) returned _)
+    succeeds == (firing.run(index: @firing.lay_index) returned _ and saving.save never failed _)
   }
 
   claim if succeeds { firing.run never failed _ } else { @layers == old @layers }
