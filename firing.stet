@@ -105,6 +105,10 @@ pub fn Firing.restore(take actions: Actions, progress: Progress, started: Size?)
   proved require progress.is_possible() and progress.doubts <= records.max_count
   proved require if started is some(index) { progress.could_start(index) }
 
+  claim if result is some(firing) {
+    firing.holds(old actions) and firing.resumes(progress, started)
+  }
+
   fresh = Firing.new(actions)
   if fresh.progress().names != progress.names or fresh.lay_index != progress.lay_index {
     return none
@@ -127,6 +131,8 @@ pub fn Firing.restore(take actions: Actions, progress: Progress, started: Size?)
 }
 
 pub fn Firing.progress(self) -> Progress {
+  claim @is_saved_as(result)
+
   Progress {
     names: @actions.map(action => action.name),
     statuses: @statuses,
@@ -272,6 +278,45 @@ pub spec fn Firing.holds(self, actions: Actions) -> Bool {
 
 pub spec fn Firing.has_actions_of(self, earlier: Firing) -> Bool {
   identical(@actions, earlier.actions) and @lay_index == earlier.lay_index
+}
+
+spec fn Firing.has_names_of(self, progress: Progress) -> Bool {
+  @lay_index == progress.lay_index
+    and @actions.size == progress.names.size
+    and every index, name in progress.names { name == @actions[index].name }
+}
+
+pub spec fn Firing.is_saved_as(self, progress: Progress) -> Bool {
+  @has_names_of(progress)
+    and @statuses == progress.statuses
+    and @owes_alerts == progress.owes_alerts
+    and @doubts == progress.doubts
+}
+
+// Whether it's as it was saved, but for the action that had started, which has the next doubt.
+pub spec fn Firing.resumes(self, progress: Progress, started: Size?) -> Bool {
+  @has_names_of(progress)
+    and @owes_alerts == progress.owes_alerts
+    and @doubts == progress.doubts + Int(started is not none)
+    and @statuses.size == progress.statuses.size
+    and every index, status in @statuses {
+      if started == index {
+        status.has_doubt(Doubt(@doubts))
+      } else {
+        status == progress.statuses[index]
+      }
+    }
+}
+
+// Whether `progress` still has what `start` recorded, and what this call's actions have done.
+pub spec fn omits_nothing(progress: Progress, start: Firing) -> Bool {
+  progress.statuses.size == start.statuses.size
+    and progress.doubts >= start.doubts
+    and every index, status in progress.statuses {
+      (start.is_waiting(index) or status == start.statuses[index])
+        and (status is :done or run(index: index) never returned _)
+        and (status is not :waiting or run(index: index) never failed :in_doubt(_))
+    }
 }
 
 pub spec fn Firing.is_fresh(self) -> Bool {

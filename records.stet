@@ -130,9 +130,7 @@ pub fn Progress.could_start(self, index: Size) -> Bool {
 
 // Whether the firing has got as far as this action.
 fn Progress.is_turn_of(self, index: Size) -> Bool {
-  if index > @lay_index {
-    @owes_alerts
-  } else {
-    @statuses.first_items(index).all(status => status is :done)
-  }
+  proved require index < @statuses.size
+
+  if index > @lay_index { @owes_alerts } else { @statuses[..index].all(status => status is :done) }
 }

@@ -66,6 +66,7 @@ pub unique type Stack {
   claim every pub method {
     @id == old @id and @product == old @product and @firing.has_actions_of(old @firing)
   }
+  claim every pub method { identical(@saver, old @saver) }
   // A doubt's number never passes to another action, and a doubt that's closed never opens again.
   claim every pub method { @firing.reuses_no_doubt_of(old @firing) }
 
@@ -101,6 +102,7 @@ pub fn Stack.new(
   claim result.layers == 0 and result.unlocked == 0 and not result.has_sheet_on_top
   claim result.id == old id and result.product == old product and result.top is none
   claim result.firing.holds(old actions) and result.firing.is_fresh()
+  claim identical(result.saver, old saver)
 
   Stack { id, product, firing: Firing.new(actions), saver }
 }
@@ -109,6 +111,15 @@ pub fn Stack.new(
 // An action that had started, with no outcome saved, is in doubt under the next number.
 pub fn Stack.restore(record: [u8], take actions: Actions, take saver: Saver) -> Stack
     fails BadRecord uses nothing {
+  claim if succeeds {
+    result.firing.holds(old actions)
+      and result.saver is some(own)
+      and identical(own, old saver)
+      and any records.decode returned some(saved) {
+        result.has_load(saved.load) and result.firing.resumes(saved.progress, saved.started)
+      }
+  }
+
   Record { load, progress, started } = records.decode(record) else fail :damaged
   top = load.top.map(saved => Layer {
     pattern_name: saved.pattern_name,
@@ -294,6 +305,33 @@ pub fn Stack.report_layer<E>(
   // The number that an action's doubt is given is the one that settles it.
   claim @firing.has_told_doubts(@layers + 1)
 
+  // A repeat or a refusal saves nothing, and nor does a stack with no saver.
+  claim before saving.save { old @saver is not none and look_up returned some(_) }
+
+  // No action starts after a failed save, or until a record that says so has been saved.
+  claim before firing.run(_, index, _) {
+    saving.save never failed _
+      and (old @saver is none
+        or (last saving.save(_, record) returned _ and record.started == index))
+  }
+
+  // A clearance or a hold is given only once the stack has been saved as it now is.
+  claim if is_next and (succeeds or fails Held) { @is_saved() }
+
+  // Any record may be the last, even if its save fails. So each has all that the actions have done,
+  // or else counts a layer that may be placed.
+  claim before saving.save(_, record) {
+    if record.load.layers == old @layers {
+      (old self).has_load(record.load)
+        and firing.omits_nothing(record.progress, old @firing)
+        and record.progress.owes_alerts
+          == ((old @firing).owes_alerts or firing.found_empty(old @firing))
+    } else {
+      record.load.layers == layer
+        and (not found_sheet_due(old self) or firing.run(index: (old @firing).lay_index) returned _)
+    }
+  }
+
   if @top is some(top) and layer == @layers and pattern_name == top.pattern_name {
     return top.clearance
   }
@@ -340,11 +378,40 @@ spec fn found_sheet_due(stack: Stack) -> Bool {
   any look_up returned found { found is some(pattern) and stack.needs_sheet(pattern) }
 }
 
+spec fn Stack.has_load(self, load: Load) -> Bool {
+  load.id == @id
+    and load.product == @product
+    and load.layers == @layers
+    and load.unlocked == @unlocked
+    and load.has_sheet_on_top == @has_sheet_on_top
+    and if @top is some(top) {
+      load.top is some(saved)
+        and saved.pattern_name == top.pattern_name
+        and saved.corner == top.pattern.corner
+        and saved.cartons == top.pattern.cartons
+        and saved.is_locked == top.clearance.is_locked
+        and saved.is_on_sheet == top.clearance.is_on_sheet
+    } else {
+      load.top is none
+    }
+}
+
+// Whether this call's last save succeeded, and was of the stack as it is now, if it has a saver.
+spec fn Stack.is_saved(self) -> Bool {
+  @saver is none
+    or (last saving.save(_, record) returned _
+      and record.started is none
+      and @has_load(record.load)
+      and @firing.is_saved_as(record.progress))
+}
+
 // Records a sheet that was laid by hand or by the robot's own recipe. It has to name the layer that
 // will stand on it, or a late report would reset the count higher up, where there's no sheet.
 pub fn Stack.report_sheet(edit self, under_layer: Int) fails BadReport | NotSaved uses tasks {
   claim identical(@firing, old @firing) and @top == old @top
   claim (fails NotSaved) == (saving.save failed _)
+  claim if @saver is none or under_layer != old @layers + 1 { saving.save never called }
+  claim if succeeds and under_layer == old @layers + 1 { @is_saved() }
   claim if under_layer == old @layers + 1 {
     if saving.save failed _ {
       identical(self, old self)
@@ -370,7 +437,8 @@ pub fn Stack.resolve(edit self, doubt: Doubt, took_effect: Bool) fails BadReport
     uses tasks {
   claim succeeds == ((old @firing).is_open(doubt) and saving.save never failed _)
   claim (fails NotSaved) == (saving.save failed _)
-  claim if fails { identical(self, old self) } else { not @firing.is_open(doubt) }
+  claim if @saver is none or not (old @firing).is_open(doubt) { saving.save never called }
+  claim if fails { identical(self, old self) } else { not @firing.is_open(doubt) and @is_saved() }
   claim @layers == old @layers
     and @top == old @top
     and @firing.owes_alerts == old @firing.owes_alerts
@@ -421,6 +489,7 @@ fn Stack.add_layer(edit self, pattern_name: Str, take pattern: Pattern) -> Clear
   }
 
   claim if succeeds { firing.run never failed _ } else { @layers == old @layers }
+  claim @firing.has_told_doubts(@layers + 1)
 
   layer = @layers + 1
   is_locked = @locks(pattern)
