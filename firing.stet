@@ -118,11 +118,10 @@ pub fn Firing.restore(take actions: Actions, progress: Progress, started: Size?)
     ..fresh,
     statuses: progress.statuses,
     owes_alerts: progress.owes_alerts,
-    doubts: progress.doubts,
+    doubts: progress.doubts + Int(started is not none),
   }
 
   if started is some(index) {
-    firing.doubts += 1
     firing.statuses[index] =
       :in_doubt(Doubt(firing.doubts), "it was interrupted, and its outcome wasn't saved")
   }
@@ -200,6 +199,7 @@ fn Firing.fire_once(edit self, index: Size, request: Request, journal: Journal?)
   proved require index < @actions.size
   proved require index > @lay_index or @have_succeeded_before(index)
 
+  claim before saving.save(_, record) { (old self).is_saved_as(record.progress) }
   claim every run failed fault {
     succeeds and result is some(failure) and failure.fault == fault
   }

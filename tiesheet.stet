@@ -111,6 +111,7 @@ pub fn Stack.new(
 // An action that had started, with no outcome saved, is in doubt under the next number.
 pub fn Stack.restore(record: [u8], take actions: Actions, take saver: Saver) -> Stack
     fails BadRecord uses nothing {
+  claim never panics
   claim if succeeds {
     result.firing.holds(old actions)
       and result.saver is some(own)
