@@ -62,6 +62,18 @@ test "the records that the others are made from are accepted" {
   )
 }
 
+// Records like this are in users' files, so every later version has to read it.
+const first_format = `9d219876 {"load":{"id":"pallet 7","product":{"name":"soap","pallet":`
+  + `{"length":600,"width":400},"column_limit":2,"min_overlap":25},"layers":5,"unlocked":2,`
+  + `"has_sheet_on_top":false,"top":{"pattern_name":"left","corner":"front_left","cartons":[`
+  + `{"x":0,"y":0,"length":200,"width":400},{"x":200,"y":0,"length":400,"width":200},`
+  + `{"x":200,"y":200,"length":400,"width":200}],"is_locked":false,"is_on_sheet":false}},`
+  + `"progress":{"names":["slow","lay","pause","page"],"statuses":["done",`
+  + `{"in_doubt":[2,"no reply"]},"done","waiting"],"lay_index":1,"owes_alerts":true,"doubts":2},`
+  + `"started":3}`
+
+expect decode(first_format) == Record { load: load(5, 2), progress: held(), started: 3 }
+
 test "a record whose count doesn't fit its layers is refused" {
   impossible = each(
     load(5, 3),
