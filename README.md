@@ -89,7 +89,8 @@ be open at once. It runs again only after you answer that it had no effect, and 
 from being cleared.
 
 If the task that reports is canceled, or passes its deadline:
-- No more actions start. They fail with `:not_done`.
+- No more actions start. They fail with `:not_done`. If the stack has a saver and that's cut short too,
+  the report fails with `NotSaved` in place of its hold.
 - An action that was cut short is in doubt, even if it returned as usual or said that it had no
   effect. To give one 5 s more, put its work in `as_cleanup`. If it ends later, it's in doubt too.
 - If the lookup was cut short, its answer isn't used, and the report fails with
@@ -98,25 +99,112 @@ If the task that reports is canceled, or passes its deadline:
 Actions may use ports and wait. Make them and their stacks inside `tiesheet.watch`, and provide their
 ports outside it, with a `shared type` if the provider changes its own state.
 
+## Saving and restoring
+Give a new stack a saver, and you can pick its pallet up after a power cut or a panic. The saver is
+handed the stack's id and a record, and returns once that's stored in place of the last one. A record
+is one line of text, which doesn't grow with the layers. Keep it byte for byte, since it has a checksum.
+
+```stet
+import io
+import plant/tiesheet { Action, Actions, Carton, NotSaved, Pallet, Pattern, Product, Stack }
+
+fn find_pattern(_product: Str, _name: Str) -> Pattern? {
+  Pattern.new(:front_left, [Carton { x: 0, y: 0, length: 1200, width: 800 }])
+}
+
+fn file_of(id: Str) -> Path { "./{id}.stack" }
+
+// After a power cut, `io.save` leaves the old record or the new one, and never a part.
+fn save(id: Str, record: Str) {
+  io.save(file_of(id), record) catch e { fail NotSaved { reason: "{e}" } }
+}
+
+fn open_stack(id: Str) -> Stack {
+  actions = Actions {
+    lay_sheet: Action { name: "lay", run: request => Console.print("sheet under {request.layer}") },
+  }
+
+  // Only a missing file means a new pallet. Any other failure is for an engineer to look at.
+  record = io.read(file_of(id)) catch io.Error { reason: :missing, .. } {
+    product = Product { name: "tile", pallet: Pallet { length: 1200, width: 800 }, column_limit: 2 }
+    return Stack.new(id, product, actions, saver: save)
+  }
+
+  Stack.restore(record, actions, saver: save)
+}
+
+// One run of the controller. It starts at the first layer that isn't on the pallet.
+fn run_controller(first: Int, last: Int) {
+  tiesheet.watch(() => {
+    var stack = open_stack("pallet 7")
+    for layer in first..=last {
+      clearance = stack.report_layer(layer, "slab", find_pattern)
+      Console.print("place layer {clearance.layer}")
+    }
+  })
+}
+
+fn main() {
+  run_controller(1, 3)
+  Console.print("the power fails before layer 3 is placed")
+  run_controller(3, 4)
+  io.remove(file_of("pallet 7"))  // The pallet is finished.
+}
+```
+
+That clears layer 3 twice, and lays its sheet once. To run it, add `may edit ./*.stack` to the `limits`
+block in your package.stet.
+
+The stack is saved before each action starts, and before a call gives a clearance or a hold, or accepts
+a sheet or an answer. Making a stack saves nothing, and nor does a refused call or a repeat of the last
+cleared report.
+
+**If a save fails, the call fails with `NotSaved`,** which has the reason. That goes for `report_layer`,
+`report_sheet` and `resolve`, and for a save that a cancel or a deadline cut short. No more actions
+start, no layer is counted, and no sheet or answer is taken, so just make the call again. What its
+actions did is remembered. A failing saver stops even a layer that needs no sheet, and delays the alerts.
+
+`Stack.restore` runs nothing and saves nothing. The product's settings and the top layer's cartons come
+from the record, and the doubts keep their numbers. An action that had started, with no outcome saved,
+is in doubt under the next number. Report the layer to see its hold, and answer as usual.
+
+| `Stack.restore` fails with | The record |
+|-|-|
+| `BadRecord.damaged` | is damaged, is cut short, or describes an impossible stack. |
+| `BadRecord.other_actions` | was saved with actions that differ in name, role or order. |
+
 ## Limits
+**Restore from the latest record only.** An older one doesn't know what has run since, and the library
+can't tell that it's old. So a saver mustn't let a write that it gave up on land after a later one.
+
+**Keep one live stack for a pallet.** Two would each fire the actions, and overwrite each other's record.
+
+**The last layer cleared may not have been placed yet.** You may not even have heard that it was
+cleared, since a save that failed may have been stored. So after a restore, look at the pallet, and
+report the first layer that isn't on it. If that's the one that was cleared, it gets the same
+clearance, or is refused if it was cleared with another pattern.
+
 **Two towers side by side count as locked** if each one locks within itself, though no carton ties
 one to the other. They get no sheet, so check your patterns for that, and lay one by the recipe.
 
-**A new stack doesn't know what the old one fired.** A stack is kept in memory only, so it doesn't
-survive a restart, or a panic in an action or the lookup. To carry on with a pallet, report its
-layers again in order, with `report_sheet` before each one that has a sheet under it, and for a sheet
-on top. To keep the stack through an action's panic, have the action do its work in
+**A new stack doesn't know what the old one fired.** A stack with no saver is kept in memory only, so it
+doesn't survive a restart, or a panic in an action or the lookup. To carry on with its pallet, report
+the layers again in order, with `report_sheet` before each one that has a sheet under it, and for a
+sheet on top. To keep the stack through an action's panic, have the action do its work in
 `tasks.isolated`, and fail with `:in_doubt` on a `tasks.StopReport`.
 
-**Every stack numbers its doubts from 1.** Give an answer only to the `Stack` whose hold it's about.
-Drop any that's still on its way after a restart or a change of pallet, since it could settle the new
-stack's doubt with that number.
+**Every new stack numbers its doubts from 1.** Give an answer only to the pallet whose hold it's about.
+Drop any that's still on its way when you call `Stack.new`, since it could settle the new stack's doubt
+with that number. A restored stack carries the numbers on, so it's safe to resend an answer to that.
 
 **A cleared layer can't be taken back.** It counts from the moment that it's cleared. If the robot
 then places another pattern, the count may be too low, so start a new stack and report what's really
 on the pallet.
 
 ## What's proved
+Where these say that a layer is cleared, that an alert is tried or that `resolve` succeeds, they mean
+unless a save fails.
+
 **The count**
 - The count of unlocked layers never passes N. It's zero after a sheet or an interlocking layer, and
   each unlocked layer adds exactly one.
@@ -133,7 +221,8 @@ on the pallet.
   `lay_sheet` runs only once all of those have succeeded for the layer, or you've confirmed them.
 - `when_empty` fires only once one of those has found the magazine empty for the layer. From then on,
   each report that holds that layer ends by trying each alert once, in order, unless it has succeeded
-  or is in doubt. No other report runs an alert, and none is owed for the next layer.
+  or is in doubt. No other report runs an alert, unless it's stopped by a failed save, and none is owed
+  for the next layer.
 - A hold's cause is the first of `before_sheet` and `lay_sheet` that hasn't succeeded. After an empty
   magazine it lists every alert that hasn't succeeded and no other, and before that it lists none.
   Each action that it names has its own doubt's number, if it's in doubt.
@@ -147,6 +236,21 @@ on the pallet.
   no other. If it's refused, it changes nothing.
 - Whatever calls you make on one stack, at most one answer to a doubt is accepted.
 
+**Saving and restoring**
+- A stack keeps its saver. With one, an action starts only just after a record that names it has been
+  saved, and never after a failed save in the same call.
+- A new clearance, a hold, or the acceptance of an answer or of a sheet on top is given only once the
+  stack has been saved just as it then is. A repeat of the last report saves nothing, and nor does a
+  refused call.
+- A call fails with `NotSaved` just when a save fails. It then counts no layer, and takes no sheet or
+  answer. An action that succeeded or ended in doubt in that call is still remembered.
+- Each record that a report hands to the saver, even if that save fails, either counts the new layer or
+  has every success, open doubt and empty magazine so far for that layer. It counts a layer that needs a
+  sheet only once `lay_sheet` has succeeded.
+- A restored stack has the actions and the saver that you gave, with the names and roles that were
+  saved. It's just as its record says, but that an action which had started is in doubt under the next
+  number. All the rules above hold for it, and no record makes `Stack.restore` panic.
+
 **Patterns and locking**
 - `Pattern.new` refuses a pattern just when it has no cartons or two of them overlap, and the two
   that it names do overlap.
@@ -157,28 +261,32 @@ on the pallet.
   sticks out past it by less than `min_overlap`.
 
 **Where the proofs stop**
-- They rely on actions, and callers of `report_sheet` and `resolve`, telling the truth.
-- They're about one `Stack`, and say nothing of a new one for the same pallet. The compiler refuses
-  code that copies a stack, or changes one from inside `tasks.isolated`, where it could outlive a
-  panic.
-- A claim can't name your functions, so these are about the two helpers that call them, `look_up` and
-  `firing.run`. That those call the function they should, that nothing else does, and that they pass
+- They rely on actions, the saver, and callers of `report_sheet` and `resolve`, telling the truth.
+- They're about one `Stack`, from when it's made or restored. That the rules hold over a whole pallet,
+  across restarts, is only tested. The compiler refuses code that copies a stack, or changes one from
+  inside `tasks.isolated`, where it could outlive a panic.
+- They're about a record's contents. That its text reads back as it was written, that every record a
+  stack saves is accepted, and that a damaged or impossible one is refused, is only tested.
+- A claim can't name your functions, so these are about the helpers that call them: `look_up`,
+  `firing.run` and `saving.save`. That those call the function they should, that nothing else does, and that they pass
   on its answer unless it was cut short, is only tested.
-- They cover a lookup that may wait, fail or give any answer. They take it that neither it nor an
-  action reports layers itself.
+- They cover a lookup that may wait, fail or give any answer. They take it that neither it, an
+  action nor the saver reports layers itself.
 
-Also only tested: what a cancel or a deadline does to an action or the lookup, what a panic does,
+Also only tested: what a cancel or a deadline does to an action, the lookup or a save, what a panic does,
 that doubts are numbered in order with no gaps, the order of a `Held`'s alerts and the reasons that it
 gives, how a failed lookup is reported, and the wording of messages.
 Random builds are run against a model cell, and over a simulated link that loses and delays calls.
 Careless actions and lookups are generated too, and interrupted at random times.
-`sh slow/readme.sh` runs the example above in a new program.
+Other builds have saves fail and the power cut at every point, or crash on a simulated disk.
+`sh slow/readme.sh` runs the examples above in a new program.
 
 ## What's checked at run time
 `stet add` says that the package has 2 unproved guards that could panic. They're the counters of layers
 and of doubts, `@layers += 1` in `Stack.add_layer` and `@doubts += 1` in `Firing.fire_once`, which would
 overflow after 2^56 on one stack. No number that you pass can set them off, since each only goes up by
-one, for a layer that's cleared or an action that ends in doubt.
+one, for a layer that's cleared or an action that ends in doubt. A record that counts more than 2^55 of
+either is refused as damaged.
 
 N and every length have to be at least 1. That's checked at run time, by a panic, so pass numbers
 from outside through `ColumnLimit.of` and `Millimeters.of`, which return none for a bad one.

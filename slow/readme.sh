@@ -16,12 +16,31 @@ cat added.txt
 grep -q 'has 2 unproved guards' added.txt
 
 echo '  may use tasks' >> package.stet
-sed -n '/^```stet$/,/^```$/p' "$package/README.md" | grep -v '^```' > src/main.stet
-stet run > printed.txt
-diff - printed.txt <<END
+
+# Runs README.md's example number $1, and compares what it prints with standard input.
+check_example() {
+  awk -v wanted="$1" '/^```/ { on = /stet/ && ++seen == wanted; next } on' "$package/README.md" \
+    > src/main.stet
+  stet run < /dev/null > printed.txt
+  diff - printed.txt
+}
+
+check_example 1 <<END
 place layer 1
 place layer 2
 sheet under 3
+place layer 3
+place layer 4
+END
+
+awk '1; /^limits / { print "  may edit ./*.stack" }' package.stet > granted.txt
+mv granted.txt package.stet
+check_example 2 <<END
+place layer 1
+place layer 2
+sheet under 3
+place layer 3
+the power fails before layer 3 is placed
 place layer 3
 place layer 4
 END
