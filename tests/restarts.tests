@@ -98,7 +98,7 @@ fn start(column_limit: Limit) -> Stack {
 }
 
 // A doubt is about one try of an action, which is known by how many tries there had been.
-data Subject { duty: Duty, layer: Int, tries: Int }
+data Subject { duty: Duty, layer: Int, tries: Int, fault: Fault }
 
 // What the people at the cell have done and been told. It outlasts every restart.
 type Crew {
@@ -107,7 +107,7 @@ type Crew {
   sheets_by_hand: Set<Int> = Set(),
   accepted_sheets: Set<Int> = Set(),
   doubts: Map<Doubt, Subject> = Map(),
-  // The doubts of the next layer that haven't been answered, even by a call that wasn't saved.
+  // The doubts that a hold has shown, and that no call has tried to answer since.
   unanswered: Set<Doubt> = Set(),
   accepted_answers: Set<Doubt> = Set(),
 }
@@ -143,8 +143,8 @@ fn Crew.hear(edit self, held: Held) {
     doubt = failure.doubt else continue
     duty = Duty.from_name(failure.name) else panic("no such action")
     tries = Cell.tries.count(each => each == (duty, held.layer))
-    subject = Subject { duty, layer: held.layer, tries }
-    if not @doubts.has(doubt) { @unanswered.add(doubt) }
+    subject = Subject { duty, layer: held.layer, tries, fault: failure.fault }
+    @unanswered.add(doubt)
     expect @doubts.get_or_insert(doubt, subject) == subject
     shown.add(doubt)
   }
