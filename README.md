@@ -159,10 +159,11 @@ The stack is saved before each action starts, and before a call gives a clearanc
 a sheet or an answer. Making a stack saves nothing, and nor does a refused call or a repeat of the last
 cleared report.
 
-**If a save fails, the call fails with `NotSaved`,** which has the reason. That goes for `report_layer`,
-`report_sheet` and `resolve`, and for a save that a cancel or a deadline cut short. No more actions
-start, no layer is counted, and no sheet or answer is taken, so just make the call again. What its
-actions did is remembered. A failing saver stops even a layer that needs no sheet, and delays the alerts.
+**If a save fails, the call fails with `NotSaved`,** which has the reason. That goes for
+`report_layer`, `report_sheet` and `resolve`, and for a save that a cancel or a deadline cut short. No
+more actions start, no layer is counted, and no sheet or answer is taken, so just make the call again.
+What its actions did is remembered. A failing saver stops even a layer that needs no sheet, and delays
+the alerts.
 
 `Stack.restore` runs nothing and saves nothing. The product's settings and the top layer's cartons come
 from the record, and the doubts keep their numbers. An action that had started, with no outcome saved,
@@ -177,7 +178,8 @@ is in doubt under the next number. Report the layer to see its hold, and answer 
 **Restore from the latest record only.** An older one doesn't know what has run since, and the library
 can't tell that it's old. So a saver mustn't let a write that it gave up on land after a later one.
 
-**Keep one live stack for a pallet.** Two would each fire the actions, and overwrite each other's record.
+**Keep one live stack for a pallet.** Two would each fire the actions, and overwrite each other's
+record.
 
 **The last layer cleared may not have been placed yet.** You may not even have heard that it was
 cleared, since a save that failed may have been stored. So after a restore, look at the pallet, and
@@ -268,14 +270,14 @@ unless a save fails.
 - They're about a record's contents. That its text reads back as it was written, that every record a
   stack saves is accepted, and that a damaged or impossible one is refused, is only tested.
 - A claim can't name your functions, so these are about the helpers that call them: `look_up`,
-  `firing.run` and `saving.save`. That those call the function they should, that nothing else does, and that they pass
-  on its answer unless it was cut short, is only tested.
+  `firing.run` and `saving.save`. That those call the function they should, that nothing else does,
+  and that they pass on its answer unless it was cut short, is only tested.
 - They cover a lookup that may wait, fail or give any answer. They take it that neither it, an
   action nor the saver reports layers itself.
 
-Also only tested: what a cancel or a deadline does to an action, the lookup or a save, what a panic does,
-that doubts are numbered in order with no gaps, the order of a `Held`'s alerts and the reasons that it
-gives, how a failed lookup is reported, and the wording of messages.
+Also only tested: what a cancel or a deadline does to an action, the lookup or a save, what a panic
+does, that doubts are numbered in order with no gaps, the order of a `Held`'s alerts and the reasons
+that it gives, how a failed lookup is reported, and the wording of messages.
 Random builds are run against a model cell, and over a simulated link that loses and delays calls.
 Careless actions and lookups are generated too, and interrupted at random times.
 Other builds have saves fail and the power cut at every point, or crash on a simulated disk.
