@@ -1,16 +1,22 @@
 # Notes
 
 ## Open questions
-1. **Should a saver be given a number that puts its records in order?** A save that timed out could
-   still reach a database after a later one, and replace it. A stack that's restored from that could
-   run an action twice. For now it's the saver's job to prevent that, as README.md says.
+1. **Should a take-back undo what the layer's actions did?** The ticket has the stack go back to how it
+   was before the layer was reported. But a sheet that was laid for the layer is still on the pallet,
+   and forgetting it would break rules 3 and 16. So it stays on top, with a count of 0, and the stack
+   remembers each action that succeeded or is in doubt.
+2. **May a layer be taken back while `lay_sheet` is in doubt for the next one?** There may be a sheet on
+   top, so the real count isn't known (rule 16). For now it's refused until that doubt is answered.
+3. **May a repeated report save?** A take-back whose save failed may have been stored. If the layer
+   were then cleared again and placed, a restart would forget it (rule 14). So in that one case a repeat
+   saves first, and can fail as not saved.
 
 ## What must always hold
 1. No layer is cleared for placing if it would make more than N unlocked layers in a row. The sheet
    goes in first.
 2. The count is zero after a sheet or an interlocking layer, and each unlocked layer adds exactly one.
 3. No action, alerts included, takes effect twice for one layer of a stack, however often it fails and
-   the layer is reported again.
+   the layer is reported again, even after a take-back.
 4. A layer that needs no sheet fires nothing, and only a failed save holds it up once its pattern is
    found.
 5. Whether a layer locks doesn't depend on the corner that either pattern is numbered from.
@@ -25,13 +31,17 @@
     failed save it waits for the next report.
 11. Rules 1 and 3 hold wherever a restart or a failed save falls, whether or not that save was stored.
 12. With a saver, no action starts until a record that says so has been saved. No clearance or hold is
-    given, and no sheet or answer accepted, until all that led to it has been saved.
+    given, and no sheet, answer or take-back accepted, until all that led to it has been saved.
 13. A call whose save fails starts no further action, counts no layer, and takes no reported sheet or
-    answer. What its actions did is remembered.
+    answer. It takes no layer back. What its actions did is remembered.
 14. A restored stack never forgets a clearance, sheet, doubt or answer that the caller was told of, and
-    no doubt's number passes to another doubt.
+    no doubt's number passes to another doubt. Only a clearance that the caller has since asked to take
+    back may be gone.
 15. A record that's damaged, describes an impossible stack or has other actions is refused, and never
     with a panic.
+16. After a take-back, the next layer is judged against the layer that's really below it, with the count
+    that the pallet really has.
+17. A restart never undoes a take-back that was accepted.
 
 ## Other rules
 The owner has settled these as they stand:
@@ -45,9 +55,12 @@ The owner has settled these as they stand:
   restart.
 - Sending an answer to the right pallet is the caller's job.
 - Each program that imports the package grants it `tasks`, so that it can notice a cancel.
-- A layer counts from the moment that it's cleared, and can't be taken back.
+- A layer counts from the moment that it's cleared, until it's taken back. Only the last one cleared can
+  be taken back, and not if it has a sheet on top. Another take-back needs another clearance first, and
+  so does one after restoring a record from before there were take-backs.
+- Keeping a stack's records in order is the saver's job.
 - A held layer may be reported again with another pattern. If that one locks, the layer is cleared
-  with no sheet, and any doubt about its actions is dropped.
+  with no sheet, and any doubt about its actions is closed.
 - An action that has succeeded isn't repeated for the layer, even if someone has since undone it, as
   by restarting a paused line. A magazine that's found empty again doesn't page again.
 - A repeated report of the sheet under the top layer is accepted, and changes nothing.
@@ -55,10 +68,15 @@ The owner has settled these as they stand:
   isn't refused.
 - An action that's cut short hasn't found the magazine empty, even if it says so. It's in doubt, and
   sets off no alerts.
-
-The owner hasn't ruled on these:
 - Every hold is saved, even one that repeats the last, and so is every report of a sheet on top. A
   repeated report of the sheet under the top layer saves nothing.
 - If `lay_sheet` succeeds and the save after it fails, the stack shows a sheet on top and a count of 0.
 - A record that's both impossible and for other actions is refused as damaged.
 - A record that counts more than 2^55 layers or doubts is impossible, since no stack lives that long.
+
+The owner hasn't ruled on these:
+- Only the next layer's doubts are open. One that was closed without an answer, by a clearance or a
+  take-back, opens again under its own number when its layer is next again.
+- A layer can be taken back while the one above it is held. What the actions did for that one is kept
+  for when it's next again, and so are the alerts that it's owed.
+- A take-back that's sent again is refused, unless the layer has been cleared again in between.
