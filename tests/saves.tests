@@ -1,106 +1,16 @@
-// Takes a stack with a saver through failed saves and restarts. N is 2, and the patterns are
-// README.md's, so a third layer of A needs a sheet and one of B locks.
+// Takes a stack with a saver through failed saves and restarts.
 
 import sim
 import tasks
 import tiesheet {
-  Action, Actions, BadRecord, BadReport, Carton, Clearance, Doubt, FailedAction, Fault, Held,
-  NotSaved, Pallet, Pattern, Product, Stack,
+  Action, Actions, BadRecord, BadReport, Clearance, Doubt, FailedAction, Held, NotSaved, Stack,
 }
-
-// An action succeeds unless the test has given it a fault.
-port Cell {
-  act(name: Str) -> Fault?
-  store(id: Str, record: Str) -> Bool
-}
-
-// An `unsure` disk stores the record, and still says that it failed.
-type DiskState = working | full | unsure
-
-// The disk becomes full as the action `full_from` starts.
-shared type FakeCell { disk: DiskState = :working, stored: Text = "", full_from: Text? = none }
-
-FakeCell is Cell {
-  fn act(edit self, name: Str) -> Fault? {
-    if @full_from == name { @disk = :full }
-    none
-  }
-
-  fn store(edit self, _id: Str, record: Str) -> Bool {
-    if @disk is not :full { @stored = record }
-    @disk is :working
-  }
+import ./cell {
+  Cell, FakeCell, action, actions, disk_full, fired, hold, in_doubt, interrupted, lookup,
+  lose_power_in, no_reply, on_sheet, report, restart, save, saves, soap, stack_of_two, state,
 }
 
 with Cell = FakeCell {}
-
-const disk_full = NotSaved { reason: "disk full" }
-
-fn save(id: Str, record: Str) {
-  if not Cell.store(id, record) { fail disk_full }
-}
-
-fn action(name: Str) -> Action {
-  Action { name, run: _ => if Cell.act(name) is some(fault) { fail fault } }
-}
-
-fn actions() -> Actions {
-  Actions {
-    before_sheet: [action("slow")],
-    lay_sheet: action("lay"),
-    when_empty: [action("pause"), action("page")],
-  }
-}
-
-fn fired() -> Text { Cell.act.calls.map(call => call.args.name).join(", ") }
-
-fn saves() -> Int { Cell.store.calls.size }
-
-fn lookup(_product: Str, name: Str) -> Pattern? {
-  cartons: List<Carton> = [
-    Carton { x: 0, y: 0, length: 400, width: 800 },
-    Carton { x: 400, y: 0, length: 800, width: 400 },
-    Carton { x: 400, y: 400, length: 800, width: 400 },
-  ]
-
-  match name {
-    "A" => Pattern.new(:front_left, cartons)
-    "B" => Pattern.new(:front_right, cartons)
-    else => none
-  }
-}
-
-const soap = Product { name: "soap", pallet: Pallet { length: 1200, width: 800 }, column_limit: 2 }
-
-fn stack_of_two() -> Stack {
-  var stack = Stack.new("pallet 7", soap, actions(), save)
-  for layer in 1..=2 { _ = stack.report_layer(layer, "A", lookup) }
-  stack
-}
-
-// Reports layer 3 of A. The actions that run get these outcomes, in order.
-fn report(edit stack: Stack, outcomes: [Fault?] = []) -> Clearance {
-  for outcome in outcomes { Cell.act.answer_next(outcome) }
-  stack.report_layer(3, "A", lookup)
-}
-
-// The same, when the layer has to be held.
-fn hold(edit stack: Stack, outcomes: [Fault?] = []) -> Held {
-  _ = report(edit stack, outcomes) catch Held(held) { return held }
-  panic("the layer was cleared")
-}
-
-// The layers, the count, and whether there's a sheet on top.
-fn state(stack: Stack) -> (Int, Int, Bool) {
-  (stack.layers, stack.unlocked, stack.has_sheet_on_top)
-}
-
-const no_reply: Fault = :in_doubt("no reply")
-const on_sheet = Clearance { layer: 3, is_locked: false, is_on_sheet: true }
-
-fn in_doubt(name: Str, fault: Fault, number: Int) -> FailedAction {
-  FailedAction { name, fault, doubt: Doubt(number) }
-}
 
 test "each clearance is saved under the stack's id, and a repeat or a refusal saves nothing" {
   tiesheet.watch(() => {
@@ -215,24 +125,6 @@ test "a record doesn't grow with the layers, apart from the digits that count th
     expect Cell.stored.size == size + 2
   })
 }
-
-// Returns the stack that a controller would have after it lost power.
-fn restart() -> Stack {
-  Cell.disk = :working
-  Cell.full_from = none
-  (runs, writes) = (fired(), saves())
-  stack = Stack.restore(Cell.stored, actions(), save)
-  expect fired() == runs and saves() == writes
-  stack
-}
-
-// Reports layer 3, and keeps only what was stored by the time that `name` was running.
-fn lose_power_in(name: Str, take stack: Stack, outcomes: [Fault?] = []) {
-  Cell.full_from = name
-  expect report(edit stack, outcomes) fails NotSaved { .. }
-}
-
-const interrupted: Fault = :in_doubt("it was interrupted, and its outcome wasn't saved")
 
 test "a restored stack repeats its last clearance, and carries on" {
   tiesheet.watch(() => {
