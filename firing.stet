@@ -68,6 +68,9 @@ Held is Shown {
 
 pub type Status = waiting | in_doubt(Doubt, Text) | done
 
+// How far the actions had got for a layer that isn't next now, but may be again.
+pub data Aside { statuses: List<Status>, owes_alerts: Bool = false }
+
 // A stack's actions in the order that they fire, and how far each has got for the next layer.
 // Those after `lay_index` are the alerts.
 pub type Firing {
@@ -79,6 +82,9 @@ pub type Firing {
   pub readonly owes_alerts: Bool = false,
   // How many doubts there have been, over all of the stack's layers.
   pub readonly doubts: Size = 0,
+  // It's for the layer that was next before this one: the top layer, or after a take-back, the one
+  // above the layer that was taken back.
+  pub readonly aside: Aside,
 }
   claim @lay_index < @actions.size and @statuses.size == @actions.size
   // Up to `lay_sheet`, an action has got somewhere only if all those before it have succeeded. So
@@ -97,7 +103,8 @@ pub fn Firing.new(take actions: Actions) -> Firing {
   var all = take actions.before_sheet
   all.push(actions.lay_sheet)
   all.append(actions.when_empty)
-  Firing { statuses: List.filled(all.size, Status.waiting), actions: all, lay_index }
+  statuses = List.filled(all.size, Status.waiting)
+  Firing { actions: all, statuses, lay_index, aside: Aside { statuses } }
 }
 
 // Picks up from a record. Returns none if that was of other actions.
@@ -260,9 +267,19 @@ pub fn Firing.resolve(edit self, doubt: Doubt, took_effect: Bool) -> Bool {
 
 pub fn Firing.is_sheet_laid(self) -> Bool { @statuses[@lay_index] is :done }
 
-pub fn Firing.start_next_layer(edit self) {
-  for edit status in @statuses { status = :waiting }
-  @owes_alerts = false
+pub fn Firing.sheet_doubt(self) -> Doubt? {
+  if @statuses[@lay_index] is :in_doubt(doubt, _) { doubt } else { none }
+}
+
+// Sets the next layer's progress aside, and picks up the one that was there.
+pub fn Firing.switch_layers(edit self) {
+  swap(edit @statuses, edit @aside.statuses)
+  swap(edit @owes_alerts, edit @aside.owes_alerts)
+}
+
+pub fn Firing.forget_aside(edit self) {
+  for edit status in @aside.statuses { status = :waiting }
+  @aside.owes_alerts = false
 }
 
 pub spec fn Status.has_doubt(self, doubt: Doubt) -> Bool {

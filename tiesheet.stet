@@ -46,6 +46,9 @@ pub data Clearance { layer: Int, is_locked: Bool, is_on_sheet: Bool }
 // The pattern is kept, so that a later change to the product data can't alter what's on the pallet.
 data Layer { pattern_name: Text, pattern: Pattern, clearance: Clearance }
 
+// What the top layer was put on. If that included a sheet, the top layer's clearance says so.
+data Below { top: Layer?, unlocked: Size }
+
 // It's unique, since a copy could fire a layer's actions a second time.
 pub unique type Stack {
   pub readonly id: Text,
@@ -55,6 +58,8 @@ pub unique type Stack {
   pub readonly unlocked: Size = 0,
   pub readonly has_sheet_on_top: Bool = false,
   top: Layer? = none,
+  // It's kept from a clearance until a take-back.
+  below: Below? = none,
   firing: Firing,
   saver: Saver?,
 }
@@ -84,6 +89,24 @@ BadReport is Shown {
       :unknown_pattern(name) => "the product has no pattern named {name}"
       :lookup_cut_short => "a cancel or a deadline cut the pattern's lookup short"
       :doubt_not_open(doubt) => "doubt {Int(doubt)} isn't open"
+    }
+  }
+}
+
+// A take-back that was refused, and changed nothing.
+pub type BadTakeBack =
+  | nothing_to_take_back
+  | not_last_layer(Int)
+  | sheet_on_top
+  | sheet_in_doubt(Doubt)
+
+BadTakeBack is Shown {
+  fn text(self) -> Text {
+    match self {
+      :nothing_to_take_back => "no layer can be taken back until another has been cleared"
+      :not_last_layer(last) => "the layer that was cleared last is number {last}"
+      :sheet_on_top => "the layer has a sheet on top, so it must have been placed"
+      :sheet_in_doubt(doubt) => "the layer may have a sheet on top (doubt {Int(doubt)})"
     }
   }
 }
@@ -470,6 +493,25 @@ pub fn Stack.resolve(edit self, doubt: Doubt, took_effect: Bool) fails BadReport
   @save_or_revert(backup)
 }
 
+// Takes back the layer that was cleared last, if it wasn't placed. It can then be reported again,
+// with any pattern. A sheet that was under it stays on top, and no action that may have taken
+// effect, for it or for the layer above, is forgotten.
+pub fn Stack.take_back(edit self, layer: Int) fails BadTakeBack | NotSaved uses tasks {
+  (some(top), some(below)) = (@top, @below) else fail BadTakeBack.nothing_to_take_back
+  if layer != @layers { fail BadTakeBack.not_last_layer(@layers) }
+  if @has_sheet_on_top { fail BadTakeBack.sheet_on_top }
+  if @firing.sheet_doubt() is some(doubt) { fail BadTakeBack.sheet_in_doubt(doubt) }
+
+  backup = @backup()
+  @layers -= 1
+  @unlocked = below.unlocked
+  @has_sheet_on_top = top.clearance.is_on_sheet
+  @top = below.top
+  @below = none
+  @firing.switch_layers()
+  @save_or_revert(backup)
+}
+
 fn Stack.check_is_next(self, layer: Int) fails BadReport {
   if layer != @layers + 1 { fail :wrong_layer(@layers + 1) }
 }
@@ -508,11 +550,15 @@ fn Stack.add_layer(edit self, pattern_name: Str, take pattern: Pattern) -> Clear
   // This comes after the actions, since a failed save mustn't undo the record of what they did.
   backup = @backup()
   clearance = Clearance { layer, is_locked, is_on_sheet: @has_sheet_on_top }
+
+  // The old top layer is now out of reach. After a take-back, what's aside is for the layer above.
+  if @below is not none { @firing.forget_aside() }
+  @firing.switch_layers()
+  @below = Below { top: @top.take(), unlocked: @unlocked }
   @layers += 1
   @unlocked = if is_locked { 0 } else { @unlocked + 1 }
   @has_sheet_on_top = false
   @top = Layer { pattern_name, pattern, clearance }
-  @firing.start_next_layer()
   @save_or_revert(backup)
   clearance
 }
@@ -532,6 +578,7 @@ fn Stack.backup(self) -> Stack? {
     unlocked: @unlocked,
     has_sheet_on_top: @has_sheet_on_top,
     top: @top,
+    below: @below,
     firing: @firing,
     saver: @saver,
   }

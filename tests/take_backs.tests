@@ -1,0 +1,177 @@
+// Takes layers back. N is 2, so a third layer of A needs a sheet and one of B locks.
+
+import tiesheet { BadReport, BadTakeBack, Clearance, Doubt, Fault, NotSaved, Stack }
+import ./cell {
+  Cell, FakeCell, actions, fired, hold, in_doubt, lookup, no_reply, on_sheet, report, save, saves,
+  soap, stack_of_two, state,
+}
+
+with Cell = FakeCell {}
+
+// Clears the next layers, which have these patterns.
+fn clear(edit stack: Stack, names: Str) {
+  for name in names.words() { _ = stack.report_layer(stack.layers + 1, name, lookup) }
+}
+
+fn stack_of(names: Str) -> Stack {
+  var stack = Stack.new("pallet 7", soap, actions(), save)
+  clear(edit stack, names)
+  stack
+}
+
+// Tries a take-back, which has to be refused, and to change and save nothing.
+fn refusal(edit stack: Stack, layer: Int) -> BadTakeBack {
+  before = (state(stack), saves())
+  stack.take_back(layer) catch BadTakeBack(reason) {
+    expect (state(stack), saves()) == before
+    return reason
+  }
+
+  panic("the layer was taken back")
+}
+
+fn locked(layer: Int) -> Clearance { Clearance { layer, is_locked: true, is_on_sheet: false } }
+fn unlocked(layer: Int) -> Clearance { Clearance { layer, is_locked: false, is_on_sheet: false } }
+
+test "a layer that's taken back can be reported with another pattern, with or without a saver" {
+  tiesheet.watch(() => {
+    var stack = if each(true, false) {
+      stack_of("")
+    } else {
+      Stack.new("pallet 7", soap, actions())
+    }
+
+    clear(edit stack, "A A")
+    stack.take_back(2)
+    expect state(stack) == (1, 1, false)
+    expect stack.report_layer(2, "B", lookup) == locked(2)
+    expect stack.unlocked == 0 and fired() == ""
+  })
+}
+
+test "taking back an interlock brings back the count and the clearance under it" {
+  tiesheet.watch(() => {
+    var stack = stack_of("A A B")
+    expect stack.unlocked == 0
+    stack.take_back(3)
+    expect state(stack) == (2, 2, false) and saves() == 4
+    expect stack.report_layer(2, "A", lookup) == unlocked(2) and saves() == 4
+    expect report(edit stack) == on_sheet
+    expect stack.unlocked == 1 and fired() == "slow, lay"
+  })
+}
+
+test "only the last layer can be taken back, and only one for each clearance" {
+  tiesheet.watch(() => {
+    var stack = stack_of("A B")
+    for layer in [0, 1, 3, Int.min_value(), Int.max_value()] {
+      expect refusal(edit stack, layer) == :not_last_layer(2)
+    }
+
+    stack.take_back(2)
+    for layer in [2, 1] { expect refusal(edit stack, layer) == :nothing_to_take_back }
+    expect stack.report_layer(2, "A", lookup) == unlocked(2) and stack.unlocked == 2
+    stack.take_back(2)
+    expect state(stack) == (1, 1, false)
+  })
+}
+
+test "taking back the first layer leaves an empty pallet" {
+  tiesheet.watch(() => {
+    var stack = stack_of("")
+    for layer in [0, 1] { expect refusal(edit stack, layer) == :nothing_to_take_back }
+    clear(edit stack, "A")
+    stack.take_back(1)
+    expect state(stack) == (0, 0, false)
+    expect stack.report_layer(1, "B", lookup) == unlocked(1) and stack.unlocked == 1
+  })
+}
+
+test "a layer with a sheet on top can't be taken back" {
+  tiesheet.watch(() => {
+    var stack = stack_of("A B")
+    stack.report_sheet(under_layer: 3)
+    expect refusal(edit stack, 2) == :sheet_on_top and stack.has_sheet_on_top
+    expect stack.report_layer(3, "B", lookup) == on_sheet
+    expect stack.unlocked == 1 and fired() == ""
+  })
+}
+
+test "a layer still counts if its take-back can't be saved" {
+  tiesheet.watch(() => {
+    var stack = stack_of("A B")
+    Cell.disk = each(:full, :unsure)
+    expect stack.take_back(2) fails NotSaved { reason: "disk full" }
+    expect state(stack) == (2, 0, false)
+
+    Cell.disk = :working
+    stack.take_back(2)
+    expect state(stack) == (1, 1, false)
+  })
+}
+
+test "the sheet under a layer that's taken back stays, and isn't laid again" {
+  tiesheet.watch(() => {
+    var stack = stack_of_two()
+    is_by_hand = each(true, false)
+    if is_by_hand { stack.report_sheet(under_layer: 3) }
+    for _ in 0..2 {
+      expect report(edit stack) == on_sheet and stack.unlocked == 1
+      stack.take_back(3)
+      expect state(stack) == (2, 0, true)
+    }
+
+    expect fired() == if is_by_hand { "" } else { "slow, lay" }
+    clear(edit stack, "A A A")
+    expect fired() == if is_by_hand { "slow, lay" } else { "slow, lay, slow, lay" }
+  })
+}
+
+test "a held layer that's cleared by an interlock and taken back is held as it was" {
+  tiesheet.watch(() => {
+    var stack = stack_of_two()
+    first = hold(edit stack, [none, no_reply])
+    clear(edit stack, "B")
+    expect stack.resolve(Doubt(1), true) fails BadReport.doubt_not_open(_)
+    stack.take_back(3)
+    expect state(stack) == (2, 2, false) and hold(edit stack) == first
+
+    took_effect = each(true, false)
+    stack.resolve(Doubt(1), took_effect)
+    expect report(edit stack) == on_sheet
+    expect fired() == if took_effect { "slow, lay" } else { "slow, lay, lay" }
+  })
+}
+
+const jam: Fault = :not_done("jam")
+
+test "what was done for a held layer is kept when the one under it is taken back" {
+  tiesheet.watch(() => {
+    var stack = stack_of_two()
+    first = hold(edit stack, [none, :magazine_empty, no_reply, jam])
+    for name in [each("A", "B"), "A"] {
+      stack.take_back(2)
+      expect state(stack) == (1, 1, false)
+      expect stack.resolve(Doubt(1), false) fails BadReport.doubt_not_open(_)
+      clear(edit stack, name)
+    }
+
+    expect hold(edit stack, [jam]).failed_alerts == first.failed_alerts[..1]
+    expect report(edit stack) == on_sheet
+    expect fired() == "slow, lay, pause, page, lay, page, lay"
+  })
+}
+
+test "a layer that may have a sheet on top can be taken back only once that's ruled out" {
+  tiesheet.watch(() => {
+    var stack = stack_of_two()
+    expect hold(edit stack, [none, no_reply]).cause == in_doubt("lay", no_reply, 1)
+    expect refusal(edit stack, 2) == :sheet_in_doubt(Doubt(1))
+    took_effect = each(true, false)
+    stack.resolve(Doubt(1), took_effect)
+    if took_effect { expect refusal(edit stack, 2) == :sheet_on_top } else { stack.take_back(2) }
+  })
+}
+
+expect "{BadTakeBack.not_last_layer(2)}" == "the layer that was cleared last is number 2"
+expect "{BadTakeBack.sheet_in_doubt(Doubt(7))}" == "the layer may have a sheet on top (doubt 7)"
