@@ -126,6 +126,7 @@ pub fn Firing.restore(take actions: Actions, progress: Progress, started: Size?)
     statuses: progress.statuses,
     owes_alerts: progress.owes_alerts,
     doubts: progress.doubts + Int(started is not none),
+    aside: progress.aside else fresh.aside,
   }
 
   if started is some(index) {
@@ -145,6 +146,7 @@ pub fn Firing.progress(self) -> Progress {
     lay_index: @lay_index,
     owes_alerts: @owes_alerts,
     doubts: @doubts,
+    aside: @aside,
   }
 }
 

@@ -2,7 +2,7 @@
 
 import crc
 import json { Json }
-import ./firing { Status }
+import ./firing { Aside, Doubt, Status }
 import ./patterns { Carton, Corner }
 import ./tiesheet { Product }
 
@@ -19,7 +19,11 @@ pub data Load {
   unlocked: Size,
   has_sheet_on_top: Bool,
   top: TopLayer?,
+  // It's there if the top layer can be taken back.
+  below: LoadBelow? = none,
 }
+
+pub data LoadBelow { top: TopLayer?, unlocked: Size }
 
 pub data TopLayer {
   pattern_name: Text,
@@ -36,6 +40,8 @@ pub data Progress {
   lay_index: Size,
   owes_alerts: Bool,
   doubts: Size,
+  // It's none in a record from before layers could be taken back.
+  aside: Aside? = none,
 }
 
 // Why a stack can't be restored. A `damaged` record may be cut short, or describe an impossible
@@ -75,19 +81,58 @@ pub fn Record.is_possible(self) -> Bool {
   if not @load.is_possible() or not @progress.is_possible() { return false }
   if @load.layers > max_count or @progress.doubts > max_count { return false }
 
-  // Actions only fire on a column of N, though a sheet may have been laid on that since.
+  // Actions only fire on a column of N, though its top layer may have been taken back since.
   limit = @load.product.column_limit
-  if @progress.doubts > 0 and @load.layers < limit { return false }
-  if @progress.statuses[@progress.lay_index] is :done and not @load.has_sheet_on_top {
+  may_have_taken_back = @load.below is none and @progress.aside is not none
+  if @progress.doubts > 0 and @load.layers + Int(may_have_taken_back) < limit { return false }
+  if @started is some(index) and not (@load.unlocked == limit and @progress.could_start(index)) {
     return false
   }
 
-  if @started is some(index) {
-    return @load.unlocked == limit and @progress.could_start(index)
+  if not @load.allows(@progress) { return false }
+  aside = @progress.switched() else return @load.below is none
+  if @load.below is none {
+    // It's for the layer above one that was taken back, and that had no sheet on top.
+    return aside.is_fresh() or (aside.lay_status() is :waiting and @load.could_fill_column())
   }
 
-  if @progress.is_fresh() { return true }
-  if @load.has_sheet_on_top { @load.could_count(limit) } else { @load.unlocked == limit }
+  @load.taken_back() is some(before) and before.is_possible() and before.allows(aside)
+}
+
+// Whether the actions could have got this far for the next layer.
+fn Load.allows(self, progress: Progress) -> Bool {
+  proved require progress.lay_index < progress.statuses.size
+
+  limit = @product.column_limit
+  if progress.lay_status() is :done and not @has_sheet_on_top { return false }
+  if progress.is_fresh() { return true }
+
+  // They fired on a column of N, though a sheet may have been laid on that since.
+  if @has_sheet_on_top and @could_count(limit) { return true }
+  if @unlocked == limit { return true }
+
+  // Or else the top layer has taken the place of the one that they fired on.
+  if progress.aside is none or progress.lay_status() is not :waiting { return false }
+  if @taken_back() is some(before) { before.could_fill_column() } else { @layers >= limit }
+}
+
+// Whether one more layer could have made a column of N, before any sheet that's now on top.
+fn Load.could_fill_column(self) -> Bool {
+  limit = @product.column_limit
+  if @has_sheet_on_top { @layers + 1 >= limit } else { @unlocked + 1 == limit }
+}
+
+// The load as it would be after a take-back, if there can be one.
+fn Load.taken_back(self) -> Load? {
+  below = try @below
+  Load {
+    ..self,
+    layers: try Size.of(@layers - 1),
+    unlocked: below.unlocked,
+    has_sheet_on_top: try @top?.is_on_sheet,
+    top: below.top,
+    below: none,
+  }
 }
 
 fn Load.is_possible(self) -> Bool {
@@ -95,13 +140,15 @@ fn Load.is_possible(self) -> Bool {
   if not @has_sheet_on_top { return @could_count(@unlocked) }
 
   // If any count could be under the sheet, then one of these could.
-  @unlocked == 0 and (@could_count(0) or @could_count(1) or @could_count(2))
+  in_column = if @below is some(below) { below.unlocked + 1 } else { 2 }
+  @unlocked == 0 and (@could_count(0) or @could_count(1) or @could_count(in_column))
 }
 
 // Whether this could have been the count just after the top layer was cleared.
 fn Load.could_count(self, count: Int) -> Bool {
   top = @top else return count == 0
   if top.is_locked { return count == 0 and @layers > 1 }
+  if @below is some(below) and count != below.unlocked + 1 { return false }
   if top.is_on_sheet or @layers == 1 { return count == 1 }
 
   // It added one to the layer below, and the first layer always counts.
@@ -109,15 +156,39 @@ fn Load.could_count(self, count: Int) -> Bool {
 }
 
 pub fn Progress.is_possible(self) -> Bool {
+  if not @are_statuses_possible() { return false }
+  aside = @switched() else return true
+  aside.are_statuses_possible() and aside.statuses.all(status => {
+    not (status is :in_doubt(doubt, _) and has_doubt(@statuses, doubt))
+  })
+}
+
+fn Progress.are_statuses_possible(self) -> Bool {
   if @lay_index >= @names.size or @statuses.size != @names.size { return false }
   for index, status in @statuses {
     if status is not :waiting and not @is_turn_of(index) { return false }
     :in_doubt(doubt, _) = status else continue
     if not 1 <= Int(doubt) <= @doubts { return false }
-    if @statuses[..index].any(other => other is :in_doubt(own, _) and own == doubt) { return false }
+    if has_doubt(@statuses[..index], doubt) { return false }
   }
 
   true
+}
+
+fn has_doubt(statuses: [Status], doubt: Doubt) -> Bool {
+  statuses.any(status => status is :in_doubt(own, _) and own == doubt)
+}
+
+// The same, with the progress that's aside in place of the next layer's.
+fn Progress.switched(self) -> Progress? {
+  aside = try @aside
+  Progress { ..self, statuses: aside.statuses, owes_alerts: aside.owes_alerts }
+}
+
+fn Progress.lay_status(self) -> Status {
+  proved require @lay_index < @statuses.size
+
+  @statuses[@lay_index]
 }
 
 fn Progress.is_fresh(self) -> Bool {

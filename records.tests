@@ -131,6 +131,79 @@ test "a record of an action that started out of turn is refused" {
   expect not is_accepted(Record { load: load(5, 2), progress: progress(), started: each(1, 2) })
 }
 
+// The top layer can be taken back, which would leave this count.
+fn Load.over(self, unlocked: Size, top_layer: TopLayer? = top()) -> Load {
+  Load { ..self, below: LoadBelow { top: top_layer, unlocked } }
+}
+
+fn Progress.with_aside(self, other: Progress = progress()) -> Progress {
+  aside = Aside { statuses: other.statuses, owes_alerts: other.owes_alerts }
+  Progress { ..self, aside, doubts: max(@doubts, other.doubts) }
+}
+
+fn interlock() -> TopLayer { TopLayer { ..top(is_locked: true), corner: :front_right } }
+
+// "slow" has succeeded, and "lay" has had no effect.
+fn slowed() -> Progress { progress([:done, :waiting, :waiting, :waiting]) }
+
+fn laid() -> Progress { progress([:done, :done, :waiting, :waiting]) }
+
+test "the records that a take-back needs or leaves are accepted" {
+  (possible, next, aside) = each(
+    (load(1, 1).over(0, none), progress(), progress()),
+    (load(5, 2).over(1), held(), slowed()),
+    (load(5, 0).over(1).with_sheet(), held(), progress()),
+    (load(5, 0, interlock()).over(2), progress(), held()),
+    (load(5, 1, top(is_on_sheet: true)).over(0), progress(), laid()),
+    (load(5, 0, interlock()).over(1), slowed(), progress()),
+    (load(1, 1), progress(), Progress { ..slowed(), doubts: 1 }),
+  )
+
+  expect is_accepted(Record { load: possible, progress: next.with_aside(aside) })
+}
+
+test "a record whose top layer doesn't fit the one below it is refused" {
+  impossible = each(
+    load(0, 0, none).over(0, none),
+    load(1, 1).over(0),
+    load(2, 2).over(1, none),
+    load(5, 2).over(2),
+    load(5, 0).over(2).with_sheet(),
+    load(5, 1).over(0),
+    load(5, 1).over(1),
+    load(5, 1, top(is_on_sheet: true)).over(1),
+    load(5, 0, interlock()).over(3),
+    load(5, 0, interlock()).over(1 << 56),
+    load(5, 0, top(is_locked: true)).over(1),
+    load(5, 2).over(1, TopLayer { ..top(), corner: :front_right }),
+    load(5, 2).over(1, TopLayer { ..top(), cartons: [] }),
+  )
+
+  expect not is_accepted(Record { load: impossible, progress: progress().with_aside() })
+}
+
+test "a record whose actions couldn't have got that far around a take-back is refused" {
+  paging = Progress { ..held(), statuses: [:done, :waiting, :done, doubt(2)] }
+  (possible, impossible) = each(
+    (load(5, 2).over(1), progress()),
+    (load(5, 2).over(1), progress().with_aside(progress([]))),
+    (load(5, 2).over(1), progress().with_aside(held())),
+    (load(5, 2).over(1), held().with_aside(paging)),
+    (load(5, 2).over(1), Progress { ..progress().with_aside(paging), doubts: 1 }),
+    (load(5, 0, interlock()).over(2), progress().with_aside(laid())),
+    (load(5, 0, interlock()).over(2), slowed().with_aside()),
+    (load(5, 0, interlock()).over(1), held().with_aside()),
+    (load(5, 1), slowed()),
+    (load(5, 1), progress().with_aside(held())),
+    (load(5, 1), progress().with_aside(laid())),
+    (load(5, 2), progress().with_aside(slowed())),
+    (load(1, 1), slowed().with_aside()),
+    (load(0, 0, none), Progress { ..progress().with_aside(), doubts: 1 }),
+  )
+
+  expect not is_accepted(Record { load: possible, progress: impossible })
+}
+
 test "a record with a value that its type doesn't allow is refused" {
   body = json.encode(Record { load: load(5, 2), progress: progress() })
   (right, wrong) = each(

@@ -8,7 +8,7 @@ import runs
 import ./cancels
 import ./firing { Firing }
 import ./patterns
-import ./records { Load, Record, TopLayer }
+import ./records { Load, LoadBelow, Record, TopLayer }
 import ./saving { Journal }
 
 pub type Millimeters = patterns.Millimeters
@@ -145,15 +145,17 @@ pub fn Stack.restore(record: [u8], take actions: Actions, take saver: Saver) -> 
   }
 
   Record { load, progress, started } = records.decode(record) else fail :damaged
-  top = load.top.map(saved => Layer {
-    pattern_name: saved.pattern_name,
-    pattern: Pattern.new(saved.corner, saved.cartons) catch _ { fail BadRecord.damaged },
-    clearance: Clearance {
-      layer: load.layers,
-      is_locked: saved.is_locked,
-      is_on_sheet: saved.is_on_sheet,
-    },
+  top = restore_layer(load.top, load.layers)
+  below = load.below.map(saved => Below {
+    top: restore_layer(saved.top, load.layers - 1),
+    unlocked: saved.unlocked,
   })
+
+  if top is some(upper) and below?.top is some(lower) {
+    is_locked =
+      upper.pattern.locks_into(lower.pattern, load.product.pallet, load.product.min_overlap)
+    if upper.clearance.is_locked != is_locked { fail :damaged }
+  }
 
   Stack {
     id: load.id,
@@ -162,8 +164,18 @@ pub fn Stack.restore(record: [u8], take actions: Actions, take saver: Saver) -> 
     unlocked: load.unlocked,
     has_sheet_on_top: load.has_sheet_on_top,
     top,
+    below,
     firing: Firing.restore(actions, progress, started) else fail :other_actions,
     saver,
+  }
+}
+
+fn restore_layer(top: TopLayer?, layer: Int) -> Layer? fails BadRecord {
+  saved = try top
+  Layer {
+    pattern_name: saved.pattern_name,
+    pattern: Pattern.new(saved.corner, saved.cartons) catch _ { fail BadRecord.damaged },
+    clearance: Clearance { layer, is_locked: saved.is_locked, is_on_sheet: saved.is_on_sheet },
   }
 }
 
@@ -608,12 +620,18 @@ fn Stack.load(self) -> Load {
     layers: @layers,
     unlocked: @unlocked,
     has_sheet_on_top: @has_sheet_on_top,
-    top: @top.map(top => TopLayer {
-      pattern_name: top.pattern_name,
-      corner: top.pattern.corner,
-      cartons: top.pattern.cartons,
-      is_locked: top.clearance.is_locked,
-      is_on_sheet: top.clearance.is_on_sheet,
-    }),
+    top: saved_layer(@top),
+    below: @below.map(below => LoadBelow { top: saved_layer(below.top), unlocked: below.unlocked }),
+  }
+}
+
+fn saved_layer(layer: Layer?) -> TopLayer? {
+  top = try layer
+  TopLayer {
+    pattern_name: top.pattern_name,
+    corner: top.pattern.corner,
+    cartons: top.pattern.cartons,
+    is_locked: top.clearance.is_locked,
+    is_on_sheet: top.clearance.is_on_sheet,
   }
 }

@@ -120,8 +120,11 @@ test "a save that's cut short has failed, even if the saver returns as usual" {
 test "a record doesn't grow with the layers, apart from the digits that count them" {
   tiesheet.watch(() => {
     var stack = stack_of_two()
+
+    // A record has the top two layers. Like layers 199 and 200, 3 is on a sheet and 4 isn't.
+    for layer in 3..=4 { _ = stack.report_layer(layer, "A", lookup) }
     size = Cell.stored.size
-    for layer in 3..=200 { _ = stack.report_layer(layer, "A", lookup) }
+    for layer in 5..=200 { _ = stack.report_layer(layer, "A", lookup) }
     expect Cell.stored.size == size + 2
   })
 }

@@ -1,9 +1,9 @@
 // Takes layers back. N is 2, so a third layer of A needs a sheet and one of B locks.
 
-import tiesheet { BadReport, BadTakeBack, Clearance, Doubt, Fault, NotSaved, Stack }
+import tiesheet { Actions, BadReport, BadTakeBack, Clearance, Doubt, Fault, NotSaved, Stack }
 import ./cell {
-  Cell, FakeCell, actions, fired, hold, in_doubt, lookup, no_reply, on_sheet, report, save, saves,
-  soap, stack_of_two, state,
+  Cell, FakeCell, actions, fired, hold, in_doubt, lookup, no_reply, on_sheet, report, restart, save,
+  saves, soap, stack_of_two, state,
 }
 
 with Cell = FakeCell {}
@@ -170,6 +170,77 @@ test "a layer that may have a sheet on top can be taken back only once that's ru
     took_effect = each(true, false)
     stack.resolve(Doubt(1), took_effect)
     if took_effect { expect refusal(edit stack, 2) == :sheet_on_top } else { stack.take_back(2) }
+  })
+}
+
+test "a restored stack takes its last layer back, and a restart doesn't undo that" {
+  tiesheet.watch(() => {
+    _ = stack_of("A B")
+    var stack = restart()
+    stack.take_back(2)
+
+    stack = restart()
+    expect state(stack) == (1, 1, false)
+    expect refusal(edit stack, 1) == :nothing_to_take_back
+
+    // The product data has changed, so that both names now give B's pattern.
+    expect stack.report_layer(2, each("A", "B"), (product, _) => lookup(product, "B")) == locked(2)
+    expect stack.unlocked == 0
+  })
+}
+
+test "a restored stack remembers the sheet and the actions of a layer that it takes back" {
+  tiesheet.watch(() => {
+    var stack = stack_of_two()
+    first = hold(edit stack, [none, no_reply])
+    clear(edit stack, "B")
+    stack = restart()
+    stack.take_back(3)
+    stack = restart()
+    expect hold(edit stack) == first
+    stack.resolve(Doubt(1), took_effect: true)
+    expect report(edit stack) == on_sheet
+
+    stack = restart()
+    stack.take_back(3)
+    stack = restart()
+    expect state(stack) == (2, 0, true)
+    expect report(edit stack) == on_sheet and fired() == "slow, lay"
+  })
+}
+
+test "a restored stack remembers what was done for the layer above one that was taken back" {
+  tiesheet.watch(() => {
+    var stack = stack_of_two()
+    first = hold(edit stack, [none, :magazine_empty, none, no_reply])
+    for name in ["B", "A"] {
+      stack.take_back(2)
+      stack = restart()
+      clear(edit stack, name)
+      stack = restart()
+    }
+
+    expect hold(edit stack, [:magazine_empty]) == first
+    expect fired() == "slow, lay, pause, page, lay"
+  })
+}
+
+// The version before take-backs saved this, after layer 1 of A and layer 2 of B.
+const earlier_record = `7702b7c1 {"load":{"id":"pallet 7","product":{"name":"soap",`
+  + `"pallet":{"length":1200,"width":800},"column_limit":2,"min_overlap":25},"layers":2,`
+  + `"unlocked":0,"has_sheet_on_top":false,"top":{"pattern_name":"B","corner":"front_right",`
+  + `"cartons":[{"x":0,"y":0,"length":400,"width":800},{"x":400,"y":0,"length":800,"width":400},`
+  + `{"x":400,"y":400,"length":800,"width":400}],"is_locked":true,"is_on_sheet":false}},`
+  + `"progress":{"names":["slow","lay"],"statuses":["waiting","waiting"],"lay_index":1,`
+  + `"owes_alerts":false,"doubts":0}}`
+
+test "a record from before take-backs allows one only once another layer has been cleared" {
+  tiesheet.watch(() => {
+    var stack = Stack.restore(earlier_record, Actions { ..actions(), when_empty: [] }, save)
+    expect refusal(edit stack, 2) == :nothing_to_take_back
+    expect stack.report_layer(3, "A", lookup) == locked(3) and stack.unlocked == 0
+    stack.take_back(3)
+    expect state(stack) == (2, 0, false)
   })
 }
 
