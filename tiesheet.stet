@@ -62,6 +62,8 @@ pub unique type Stack {
   below: Below? = none,
   firing: Firing,
   saver: Saver?,
+  // Whether the stored record may lack the top layer, since a take-back's save failed.
+  has_stray_take_back: Bool = false,
 }
   claim @unlocked <= @product.column_limit and @unlocked <= @layers
   claim if @has_sheet_on_top { @unlocked == 0 }
@@ -369,7 +371,11 @@ pub fn Stack.report_layer<E>(
   }
 
   if @top is some(top) and layer == @layers and pattern_name == top.pattern_name {
-    return top.clearance
+    clearance = top.clearance
+
+    // Without this save, a restart could forget a layer that was placed on this answer.
+    if @has_stray_take_back { @save() }
+    return clearance
   }
 
   @check_is_next(layer)
@@ -521,7 +527,10 @@ pub fn Stack.take_back(edit self, layer: Int) fails BadTakeBack | NotSaved uses 
   @top = below.top
   @below = none
   @firing.switch_layers()
-  @save_or_revert(backup)
+  @save_or_revert(backup) catch e {
+    @has_stray_take_back = true
+    fail e
+  }
 }
 
 fn Stack.check_is_next(self, layer: Int) fails BadReport {
@@ -593,6 +602,7 @@ fn Stack.backup(self) -> Stack? {
     below: @below,
     firing: @firing,
     saver: @saver,
+    has_stray_take_back: @has_stray_take_back,
   }
 }
 
@@ -605,8 +615,9 @@ fn Stack.save_or_revert(edit self, take backup: Stack?) fails NotSaved {
 }
 
 // It saves even if nothing has changed, since an earlier save that failed may have been stored.
-fn Stack.save(self) fails NotSaved {
+fn Stack.save(edit self) fails NotSaved {
   if @saver is some(saver) { saving.save(saver, @record()) }
+  @has_stray_take_back = false
 }
 
 fn Stack.journal(self) -> Journal? { Journal { saver: try @saver, load: @load() } }

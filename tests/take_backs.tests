@@ -225,6 +225,24 @@ test "a restored stack remembers what was done for the layer above one that was 
   })
 }
 
+test "a clearance that's repeated after a take-back failed to save outlasts a restart" {
+  tiesheet.watch(() => {
+    var stack = stack_of("A B")
+    Cell.disk = each(:full, :unsure)
+    expect stack.take_back(2) fails NotSaved { .. }
+    expect stack.report_sheet(3) fails NotSaved { .. }
+    if each(true, false) { expect stack.take_back(2) fails NotSaved { .. } }
+    Cell.disk = :full
+    expect stack.report_layer(2, "B", lookup) fails NotSaved { .. }
+
+    // Only the first repeat has to save.
+    Cell.disk = :working
+    before = saves()
+    for _ in 0..2 { expect stack.report_layer(2, "B", lookup) == locked(2) }
+    expect saves() == before + 1 and state(restart()) == (2, 0, false)
+  })
+}
+
 // The version before take-backs saved this, after layer 1 of A and layer 2 of B.
 const earlier_record = `7702b7c1 {"load":{"id":"pallet 7","product":{"name":"soap",`
   + `"pallet":{"length":1200,"width":800},"column_limit":2,"min_overlap":25},"layers":2,`
