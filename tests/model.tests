@@ -14,7 +14,7 @@ const alerts: List<Duty> = [:pause, :page]
 type Luck = works | jams | empty | request_lost | reply_lost
 
 // `look` picks one of the open doubts, and answers it truthfully.
-type Step = layer(Side, List<Luck>) | repeat_last | sheet_by_hand | look(u8)
+type Step = layer(Side, List<Luck>) | repeat_last | sheet_by_hand | look(u8) | take_back
 type Limit = Int where 1 <= it <= 3
 
 port Cell {
@@ -105,6 +105,12 @@ fn Logbook.record(edit self, tries: [(Duty, Luck)]) {
   }
 }
 
+// Nothing that's known about a layer is ever thrown away.
+fn Logbook.turn_to(edit self, layer: Int, edit logs: Map<Int, Logbook>) {
+  logs[@layer] = self
+  self = Logbook { ..logs.get_or_insert(layer, Logbook { layer }), doubts: @doubts }
+}
+
 // Those of `duties` that aren't known to have succeeded, each with its doubt if it has one.
 fn Logbook.unfinished(self, duties: [Duty]) -> List<(Duty, Doubt?)> {
   duties
@@ -122,10 +128,7 @@ fn try_layer(edit stack: Stack, layer: Int, side: Side) -> Held? {
   none
 }
 
-test "whatever fails, no column passes the limit, no action takes effect twice and no alert is lost" (
-  limit: Limit,
-  steps: List<Step>,
-) {
+fn build(limit: Limit, steps: [Step]) {
   tiesheet.watch(() => {
     product = Product {
       name: "soap",
@@ -139,7 +142,7 @@ test "whatever fails, no column passes the limit, no action takes effect twice a
       when_empty: [action(:pause), action(:page)],
     })
 
-    var load = Load {}, log = Logbook {}
+    var load = Load {}, log = Logbook {}, logs = Map<Int, Logbook>(), can_take_back = false
     for step in steps {
       next = load.sides.size + 1
       match step {
@@ -169,7 +172,8 @@ test "whatever fails, no column passes the limit, no action takes effect twice a
             expect tried == for_sheet
             if is_due and Cell.effects(:lay, next) > 0 { load.sheets.add(next) }
             load.sides.push(side)
-            log = Logbook { layer: next + 1, doubts: log.doubts }
+            log.turn_to(next + 1, edit logs)
+            can_take_back = true
           }
         }
         :repeat_last => if load.sides.last() is some(side) {
@@ -187,6 +191,14 @@ test "whatever fails, no column passes the limit, no action takes effect twice a
           _ = log.open.swap_remove(duty)
           if duty is :lay and took_effect { load.sheets.add(next) }
         }
+        :take_back => if can_take_back and not load.sheets.has(next) and not log.open.has(:lay) {
+          stack.take_back(next - 1)
+          _ = load.sides.pop()
+          log.turn_to(next - 1, edit logs)
+          can_take_back = false
+        } else {
+          expect stack.take_back(next - 1) fails tiesheet.BadTakeBack(_)
+        }
       }
 
       // An answer may arrive at any time, for a doubt that has been closed or was never raised.
@@ -203,4 +215,21 @@ test "whatever fails, no column passes the limit, no action takes effect twice a
       expect Cell.take_tries().is_empty()
     }
   })
+}
+
+test "whatever fails, no column passes the limit, no action takes effect twice and no alert is lost" (
+  limit: Limit,
+  steps: List<Step>,
+) {
+  build(limit, steps)
+}
+
+// Random steps seldom take a layer back around a hold, and then return to it.
+test "the same holds for any three steps between a hold and the reports that follow" {
+  luck: List<Luck> =
+    each([:reply_lost], [:works, :reply_lost], [:works, :empty, :reply_lost, :jams])
+  left = Step.layer(:left, [])
+  choices: List<Step> = [left, :layer(:right, []), :sheet_by_hand, :look(0), :take_back]
+  between: List<Step> = [each(choices), each(choices), each(choices)]
+  build(2, [left, left, :layer(:left, luck)].list() + between + [left, :look(0), left, left])
 }

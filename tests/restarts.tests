@@ -2,8 +2,8 @@
 // what physically happens, and by what the caller was told.
 
 import tiesheet {
-  Action, Actions, BadReport, Carton, Clearance, Doubt, Fault, Held, NotSaved, Pallet, Pattern,
-  Product, Stack,
+  Action, Actions, BadReport, BadTakeBack, Carton, Clearance, Doubt, Fault, Held, NotSaved, Pallet,
+  Pattern, Product, Stack,
 }
 
 type Side = left | right
@@ -20,7 +20,7 @@ type Luck =
   | power_fails_after
 
 // `look` picks one of the doubts that the caller knows of, and answers it truthfully.
-type Call = layer(Side) | column | sheet_by_hand | look(u8) | restart
+type Call = layer(Side) | column | repeat | sheet_by_hand | look(u8) | take_back | restart
 type Limit = Int where 1 <= it <= 3
 
 port Cell {
@@ -103,7 +103,10 @@ data Subject { duty: Duty, layer: Int, tries: Int, fault: Fault }
 // What the people at the cell have done and been told. It outlasts every restart.
 type Crew {
   placed: List<Side> = [],
-  last_clearance: Clearance? = none,
+  clearances: List<Clearance> = [],
+  can_take_back: Bool = false,
+  // Whether a take-back has failed to save, and the top layer hasn't been cleared again since.
+  awaits_take_back: Bool = false,
   sheets_by_hand: Set<Int> = Set(),
   accepted_sheets: Set<Int> = Set(),
   doubts: Map<Doubt, Subject> = Map(),
@@ -133,8 +136,42 @@ fn Crew.place(edit self, side: Side, clearance: Clearance) {
   expect clearance.layer == @next() and (@has_sheet_under(@next()) or not clearance.is_on_sheet)
   expect clearance.is_on_sheet or not @accepted_sheets.has(@next())
   @placed.push(side)
-  @last_clearance = clearance
-  @unanswered = Set()
+  @clearances.push(clearance)
+  @can_take_back = true
+  @awaits_take_back = false
+}
+
+fn Crew.lift(edit self) {
+  expect @can_take_back and not Cell.effects.has((:lay, @next()))
+  expect not @accepted_sheets.has(@next())
+  _ = @placed.pop()
+  _ = @clearances.pop()
+  @can_take_back = false
+  @awaits_take_back = false
+}
+
+fn Crew.take_back(edit self, edit stack: Stack) {
+  stack.take_back(@placed.size) catch e {
+    match e {
+      NotSaved(_) => @awaits_take_back = true
+      BadTakeBack(:sheet_on_top) => expect @has_sheet_under(@next())
+      BadTakeBack(:sheet_in_doubt(doubt)) => if @doubts.get(doubt) is some(subject) {
+        expect subject.duty is :lay and subject.layer == @next()
+      }
+      BadTakeBack(_) => expect not @can_take_back
+    }
+
+    return
+  }
+
+  @lift()
+}
+
+fn Crew.repeat(edit self, edit stack: Stack) {
+  side = @placed.last() else return
+  clearance = stack.report_layer(stack.layers, side.name, lookup)
+  expect clearance == @clearances.last()
+  @awaits_take_back = false
 }
 
 fn Crew.hear(edit self, held: Held) {
@@ -149,7 +186,7 @@ fn Crew.hear(edit self, held: Held) {
     shown.add(doubt)
   }
 
-  expect shown.has_all(@unanswered)
+  expect @unanswered.all(doubt => shown.has(doubt) or @doubts[doubt].layer != held.layer)
 }
 
 fn Crew.report(edit self, edit stack: Stack, side: Side) {
@@ -163,7 +200,7 @@ fn Crew.report(edit self, edit stack: Stack, side: Side) {
 
 fn Crew.answer(edit self, edit stack: Stack, doubt: Doubt) {
   subject = @doubts[doubt]
-  was_unanswered = @unanswered.has(doubt)
+  was_unanswered = @unanswered.has(doubt) and subject.layer == @next()
   @unanswered.retain(other => other != doubt)
   took_effect = Cell.effects.has((subject.duty, subject.layer))
   stack.resolve(doubt, took_effect) catch BadReport(_) {
@@ -179,6 +216,8 @@ fn Crew.make(edit self, edit stack: Stack, call: Call) {
   match call {
     :layer(side) => @report(edit stack, side)
     :column => @report(edit stack, @placed.last() else :left)
+    :repeat => @repeat(edit stack)
+    :take_back => @take_back(edit stack)
     :sheet_by_hand => {
       @sheets_by_hand.add(@next())
       stack.report_sheet(@next())
@@ -191,23 +230,23 @@ fn Crew.make(edit self, edit stack: Stack, call: Call) {
   }
 }
 
-// A clearance may have been stored that nobody heard of. A repeat of its report fetches it.
+// A take-back or a clearance may have been stored that nobody heard of. A repeat of its report
+// fetches a clearance.
 fn Crew.catch_up(edit self, edit stack: Stack) {
+  if @awaits_take_back and stack.layers == @placed.size - 1 { @lift() }
+  @awaits_take_back = false
   for side in Side.all {
     if stack.layers != @next() { return }
     @place(side, stack.report_layer(@next(), side.name, lookup) catch BadReport(_) { continue })
   }
 }
 
-fn Crew.check(self, edit stack: Stack) {
+fn Crew.check(edit self, edit stack: Stack) {
   expect Set.of(Cell.effects).size == Cell.effects.size
   expect @unlocked() <= stack.unlocked <= stack.product.column_limit
   expect stack.layers == @placed.size
   expect stack.has_sheet_on_top or not @accepted_sheets.has(@next())
-  if @placed.last() is some(side) {
-    expect stack.report_layer(stack.layers, side.name, lookup) == @last_clearance
-  }
-
+  if not @awaits_take_back { @repeat(edit stack) }
   for doubt in @accepted_answers {
     expect stack.resolve(doubt, took_effect: false) fails BadReport.doubt_not_open(_)
   }
@@ -257,4 +296,19 @@ test "the same holds for a mishap at every point of a report, and another in the
   second: List<Luck> = List.filled(each(0..3), Luck.works) + [each(mishaps)]
   call = each(Call.column, Call.layer(:right), Call.sheet_by_hand, Call.look(0))
   build(1, [(:column, []), (:column, first), (call, second), (:restart, [])])
+}
+
+// Here layer 3 is held with an alert in doubt.
+test "the same holds for a mishap in a take-back, whatever comes before and after it" {
+  hold: List<Luck> = [:works, :works, :works, :empty, :works, :reply_lost]
+  var steps: List<(Call, List<Luck>)> = [(:column, []), (:column, []), (:column, hold)]
+  steps.push((each(Call.repeat, Call.column, Call.layer(:right), Call.look(0)), []))
+  steps.push((:take_back, [each(mishaps + [Luck.works])]))
+  steps.push(
+    (
+      each(Call.repeat, Call.column, Call.layer(:right), Call.take_back),
+      [each(mishaps + [Luck.works])],
+    )
+  )
+  build(2, steps + [(:restart, []), (:column, []), (:restart, [])])
 }
