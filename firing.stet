@@ -97,6 +97,19 @@ pub type Firing {
         and every other in 0..index { not @statuses[other].has_doubt(doubt) }
     }
   }
+  // The same goes for what's aside, and none of its doubts is open.
+  claim @aside.statuses.size == @actions.size
+  claim every index in 0..=@lay_index {
+    @aside.statuses[index] is :waiting
+      or every earlier in 0..index { @aside.statuses[earlier] is :done }
+  }
+  claim every index, status in @aside.statuses {
+    if status is :in_doubt(doubt, _) {
+      1 <= Int(doubt) <= @doubts
+        and not @is_open(doubt)
+        and every other in 0..index { not @aside.statuses[other].has_doubt(doubt) }
+    }
+  }
 
 pub fn Firing.new(take actions: Actions) -> Firing {
   lay_index = actions.before_sheet.size
@@ -154,7 +167,12 @@ pub fn Firing.progress(self) -> Progress {
 pub fn Firing.fire(edit self, request: Request, journal: Journal?) fails Held | NotSaved {
   claim @has_recorded_calls(old self, request.layer) and @has_changed_only_by_runs(old self)
   claim @owes_alerts == (old @owes_alerts or found_empty(old self))
-  claim if succeeds { run never failed _ }
+  claim if succeeds {
+    run never failed _
+      and Firing.fire_once never returned some(_)
+      and has_only_successes(@statuses, old self)
+  }
+
   claim succeeds == @is_sheet_laid()
   claim if not (old self).is_sheet_laid() { succeeds == (run(index: @lay_index) returned _) }
   claim if fails Held and @owes_alerts { tried_alerts(old self, @statuses.size) }
@@ -168,7 +186,7 @@ pub fn Firing.fire(edit self, request: Request, journal: Journal?) fails Held | 
 
     invariant @has_recorded_calls(old self, request.layer) and @has_changed_only_by_runs(old self)
     invariant not found_empty(old self) and @owes_alerts == old @owes_alerts
-    invariant saving.save never failed _
+    invariant saving.save never failed _ and Firing.fire_once never returned some(_)
 
     cause = @fire_once(index, request, journal) else continue
     if cause.fault is :magazine_empty { @owes_alerts = true }
@@ -280,6 +298,8 @@ pub fn Firing.switch_layers(edit self) {
 }
 
 pub fn Firing.forget_aside(edit self) {
+  claim @aside.is_fresh()
+
   for edit status in @aside.statuses { status = :waiting }
   @aside.owes_alerts = false
 }
@@ -310,6 +330,7 @@ pub spec fn Firing.is_saved_as(self, progress: Progress) -> Bool {
     and @statuses == progress.statuses
     and @owes_alerts == progress.owes_alerts
     and @doubts == progress.doubts
+    and progress.aside == @aside
 }
 
 // Whether it's as it was saved, but for the action that had started, which has the next doubt.
@@ -317,6 +338,7 @@ pub spec fn Firing.resumes(self, progress: Progress, started: Size?) -> Bool {
   @has_names_of(progress)
     and @owes_alerts == progress.owes_alerts
     and @doubts == progress.doubts + Int(started is not none)
+    and (if progress.aside is some(aside) { @aside == aside } else { @aside.is_fresh() })
     and @statuses.size == progress.statuses.size
     and every index, status in @statuses {
       if started == index {
@@ -331,6 +353,7 @@ pub spec fn Firing.resumes(self, progress: Progress, started: Size?) -> Bool {
 pub spec fn omits_nothing(progress: Progress, start: Firing) -> Bool {
   progress.statuses.size == start.statuses.size
     and progress.doubts >= start.doubts
+    and progress.aside == start.aside
     and every index, status in progress.statuses {
       (start.is_waiting(index) or status == start.statuses[index])
         and (status is :done or run(index: index) never returned _)
@@ -340,6 +363,22 @@ pub spec fn omits_nothing(progress: Progress, start: Firing) -> Bool {
 
 pub spec fn Firing.is_fresh(self) -> Bool {
   not @owes_alerts and every status in @statuses { status is :waiting }
+}
+
+pub spec fn Aside.is_fresh(self) -> Bool {
+  not @owes_alerts and every status in @statuses { status is :waiting }
+}
+
+// Whether the next layer's progress is just what `aside` has.
+pub spec fn Firing.is_at(self, aside: Aside) -> Bool {
+  @statuses == aside.statuses and @owes_alerts == aside.owes_alerts
+}
+
+// Whether `statuses` are those that `start` had, with this call's successes added.
+pub spec fn has_only_successes(statuses: [Status], start: Firing) -> Bool {
+  statuses.size == start.statuses.size and every index, status in statuses {
+    status == if run(index: index) returned _ { :done } else { start.statuses[index] }
+  }
 }
 
 pub spec fn Firing.is_waiting(self, index: Int) -> Bool {
@@ -386,6 +425,7 @@ pub spec fn Firing.reuses_no_doubt_of(self, earlier: Firing) -> Bool {
 // Whether it still has what `start` recorded, and has added this call's successes and doubts.
 spec fn Firing.has_recorded_calls(self, start: Firing, layer: Int) -> Bool {
   @remembers(start)
+    and @aside == start.aside
     and @reuses_no_doubt_of(start)
     and @has_told_doubts(layer)
     and (every run(_, index, request) returned _ {

@@ -183,7 +183,7 @@ pub fn report_with_any_lookup(edit stack: Stack, layer: Int, pattern_name: Str) 
   })
 }
 
-pub type Report = layer(Int, Text) | sheet(Int) | resolution(Doubt, Bool)
+pub type Report = layer(Int, Text) | sheet(Int) | resolution(Doubt, Bool) | take_back(Int)
 
 spec fn had_no_effect(failure: firing.FailedAction) -> Bool {
   failure.fault is not :in_doubt(_)
@@ -217,17 +217,14 @@ pub fn any_build(edit stack: Stack, reports: [Report]) {
     }
 
     invariant after firing.Firing.fire_once(_, index, request) returned some(failure) {
-      request.layer <= stack.layers
-        or (request.layer == stack.layers + 1 and stack.has_succeeded(index))
-        or (request.layer == stack.layers + 1
-          and failure.doubt is some(doubt)
-          and stack.has_doubt(index, doubt))
+      stack.is_final(request.layer)
+        or stack.status(request.layer, index) is :done
+        or (failure.doubt is some(doubt) and stack.status(request.layer, index).has_doubt(doubt))
         or had_no_effect(failure)
     }
 
     invariant every firing.run(_, index, request) returned _ {
-      request.layer <= stack.layers
-        or (request.layer == stack.layers + 1 and stack.has_succeeded(index))
+      stack.is_final(request.layer) or stack.status(request.layer, index) is :done
     }
 
     match report {
@@ -236,6 +233,7 @@ pub fn any_build(edit stack: Stack, reports: [Report]) {
       }
       :sheet(layer) => stack.report_sheet(layer) catch _ {}
       :resolution(doubt, took_effect) => stack.resolve(doubt, took_effect) catch _ {}
+      :take_back(layer) => stack.take_back(layer) catch _ {}
     }
   }
 }

@@ -69,13 +69,50 @@ pub unique type Stack {
   claim if @has_sheet_on_top { @unlocked == 0 }
   claim if @firing.is_sheet_laid() { @has_sheet_on_top }
   claim if @top is some(top) { top.clearance.layer == @layers } else { @layers == 0 }
+  // What's below the top layer is a pallet that keeps those rules, and that gave the count.
+  claim if @below is some(below) {
+    @top is some(top)
+      and below.unlocked <= @product.column_limit
+      and below.unlocked < @layers
+      and (if top.clearance.is_on_sheet {
+        below.unlocked == 0
+      } else {
+        @firing.aside.statuses[@firing.lay_index] is not :done
+      })
+      and (if below.top is some(lower) {
+        lower.clearance.layer == @layers - 1
+      } else {
+        @layers == 1
+      })
+      and (@has_sheet_on_top
+        or @unlocked == if top.clearance.is_locked { 0 } else { below.unlocked + 1 })
+  } else {
+    @firing.aside.statuses[@firing.lay_index] is :waiting
+  }
+  claim if @has_stray_take_back { @saver is not none }
   // A stack keeps what it was made with, so the action at `lay_index` is always `lay_sheet`.
   claim every pub method {
     @id == old @id and @product == old @product and @firing.has_actions_of(old @firing)
   }
   claim every pub method { identical(@saver, old @saver) }
-  // A doubt's number never passes to another action, and a doubt that's closed never opens again.
-  claim every pub method { @firing.reuses_no_doubt_of(old @firing) }
+  // A doubt's number never passes to another action, and a doubt that's closed opens again only by
+  // a clearance or a take-back. Each of those claims just which doubts it brings back.
+  claim every pub method {
+    if @layers == old @layers {
+      @firing.reuses_no_doubt_of(old @firing)
+    } else {
+      @firing.doubts >= old @firing.doubts
+    }
+  }
+  // Only a clearance or a take-back changes what a take-back would go back to.
+  claim every pub method {
+    if @layers == old @layers { @below == old @below and @firing.aside == old @firing.aside }
+  }
+  // Only a take-back can go astray, and only a save makes up for it.
+  claim every pub method except [take_back] { old @has_stray_take_back or not @has_stray_take_back }
+  claim every pub method {
+    if old @has_stray_take_back and not @has_stray_take_back { @is_saved() }
+  }
 
 // A report that was refused, and changed nothing.
 pub type BadReport =
@@ -128,6 +165,7 @@ pub fn Stack.new(
   claim result.id == old id and result.product == old product and result.top is none
   claim result.firing.holds(old actions) and result.firing.is_fresh()
   claim identical(result.saver, old saver)
+  claim result.below is none and result.firing.aside.is_fresh() and not result.has_stray_take_back
 
   Stack { id, product, firing: Firing.new(actions), saver }
 }
@@ -141,6 +179,7 @@ pub fn Stack.restore(record: [u8], take actions: Actions, take saver: Saver) -> 
     result.firing.holds(old actions)
       and result.saver is some(own)
       and identical(own, old saver)
+      and not result.has_stray_take_back
       and any records.decode returned some(saved) {
         result.has_load(saved.load) and result.firing.resumes(saved.progress, saved.started)
       }
@@ -193,16 +232,16 @@ pub fn Stack.report_layer<E>(
   lookup: readonly fn(Str, Str) -> Pattern? fails E,
 ) -> Clearance fails BadReport | Held | NotSaved | E uses tasks {
   spec is_next = layer == old @layers + 1
-  spec is_repeat =
-    old @top is some(top) and layer == old @layers and pattern_name == top.pattern_name
+  spec is_repeat = (old self).is_top(layer, pattern_name)
+  spec saves_repeat = is_repeat and old @has_stray_take_back
 
   // A repeat gets the same answer, and any other layer that's out of turn is refused.
   claim if not is_next {
-    identical(self, old self)
+    (if saves_repeat and succeeds { @has_state_of(old self) } else { identical(self, old self) })
       and look_up never called
       and firing.run never called
       and if is_repeat {
-        succeeds
+        succeeds or (saves_repeat and fails NotSaved)
       } else {
         fails BadReport.wrong_layer(next) and next == @layers + 1
       }
@@ -268,6 +307,14 @@ pub fn Stack.report_layer<E>(
         == if result.is_locked { 0 } else if result.is_on_sheet { 1 } else { old @unlocked + 1 }
   }
 
+  // What the layer was put on is kept, for a take-back.
+  claim if @layers > old @layers {
+    @below is some(below)
+      and below.top == old @top
+      and succeeds
+      and below.unlocked == if result.is_on_sheet { 0 } else { old @unlocked }
+  }
+
   // The count is never reset for a sheet that wasn't laid.
   claim if succeeds and @layers > old @layers and result.is_on_sheet {
     old @has_sheet_on_top or firing.run(index: @firing.lay_index) returned _
@@ -302,8 +349,9 @@ pub fn Stack.report_layer<E>(
 
   // An empty magazine holds the layer, and is remembered until the layer is cleared.
   claim if firing.found_empty(old @firing) { fails Held | NotSaved }
-  claim @firing.owes_alerts
-    == (@layers == old @layers and ((old @firing).owes_alerts or firing.found_empty(old @firing)))
+  claim if @layers == old @layers {
+    @firing.owes_alerts == ((old @firing).owes_alerts or firing.found_empty(old @firing))
+  }
 
   // Until then, each hold tries every alert that's waiting, whatever its cause.
   claim if fails Held and @firing.owes_alerts {
@@ -323,9 +371,14 @@ pub fn Stack.report_layer<E>(
   }
 
   // An action stops waiting only by being run, and what it did isn't carried over to the next
-  // layer.
-  claim if @layers > old @layers { @firing.is_fresh() }
-  claim @firing.has_changed_only_by_runs(old @firing)
+  // layer. That starts afresh, or after a take-back, from where it had got to.
+  claim if @layers > old @layers {
+    firing.has_only_successes(@firing.aside.statuses, old @firing)
+      and @firing.aside.owes_alerts == old @firing.owes_alerts
+      and if old @below is none { @firing.is_at(old @firing.aside) } else { @firing.is_fresh() }
+  } else {
+    @firing.has_changed_only_by_runs(old @firing)
+  }
 
   // Until the layer is cleared, one that may have taken effect stops waiting, and stays so.
   claim every firing.run(_, index, request) returned _ {
@@ -343,8 +396,11 @@ pub fn Stack.report_layer<E>(
   // The number that an action's doubt is given is the one that settles it.
   claim @firing.has_told_doubts(@layers + 1)
 
-  // A repeat or a refusal saves nothing, and nor does a stack with no saver.
-  claim before saving.save { old @saver is not none and look_up returned some(_) }
+  // A refusal saves nothing, and nor does a stack with no saver. A repeat saves only after a
+  // take-back that failed to.
+  claim before saving.save {
+    old @saver is not none and (look_up returned some(_) or saves_repeat)
+  }
 
   // No action starts after a failed save, or until a record that says so has been saved.
   claim before firing.run(_, index, _) {
@@ -354,7 +410,9 @@ pub fn Stack.report_layer<E>(
   }
 
   // A clearance or a hold is given only once the stack has been saved as it now is.
-  claim if is_next and (succeeds or fails Held) { @is_saved() }
+  claim if (is_next or saves_repeat) and (succeeds or fails Held) {
+    @is_saved() and not @has_stray_take_back
+  }
 
   // Any record may be the last, even if its save fails. So each has all that the actions have done,
   // or else counts a layer that may be placed.
@@ -395,16 +453,41 @@ fn look_up<E>(
   found
 }
 
-internal spec fn Stack.has_succeeded(self, index: Int) -> Bool { @firing.has_succeeded(index) }
-
-internal spec fn Stack.is_waiting(self, index: Int) -> Bool { @firing.is_waiting(index) }
-
-internal spec fn Stack.is_closed(self, doubt: Doubt) -> Bool {
-  Int(doubt) <= @firing.doubts and not @firing.is_open(doubt)
+// Whether this layer can never be next again.
+internal spec fn Stack.is_final(self, layer: Int) -> Bool {
+  layer < @layers or (layer == @layers and @below is none)
 }
 
-internal spec fn Stack.has_doubt(self, index: Int, doubt: Doubt) -> Bool {
-  @firing.has_doubt(index, doubt)
+spec fn Stack.aside_layer(self) -> Int {
+  if @below is none { @layers + 2 } else { @layers }
+}
+
+// How far an action has got for a layer that isn't final.
+internal spec fn Stack.status(self, layer: Int, index: Int) -> firing.Status {
+  if not 0 <= index < @firing.statuses.size { return :waiting }
+  if layer == @layers + 1 { return @firing.statuses[index] }
+  if layer == @aside_layer() { @firing.aside.statuses[index] } else { :waiting }
+}
+
+// Whether this doubt has been raised, and can never open again.
+internal spec fn Stack.is_closed(self, doubt: Doubt) -> Bool {
+  Int(doubt) <= @firing.doubts
+    and not @firing.is_open(doubt)
+    and every status in @firing.aside.statuses { not status.has_doubt(doubt) }
+}
+
+// Whether it differs from `earlier` at most in what it knows of the stored record.
+spec fn Stack.has_state_of(self, earlier: Stack) -> Bool {
+  @layers == earlier.layers
+    and @unlocked == earlier.unlocked
+    and @has_sheet_on_top == earlier.has_sheet_on_top
+    and @top == earlier.top
+    and @below == earlier.below
+    and identical(@firing, earlier.firing)
+}
+
+spec fn Stack.is_top(self, layer: Int, pattern_name: Str) -> Bool {
+  @top is some(top) and layer == @layers and pattern_name == top.pattern_name
 }
 
 spec fn Stack.is_interlock(self, pattern: Pattern) -> Bool {
@@ -426,16 +509,24 @@ spec fn Stack.has_load(self, load: Load) -> Bool {
     and load.layers == @layers
     and load.unlocked == @unlocked
     and load.has_sheet_on_top == @has_sheet_on_top
-    and if @top is some(top) {
-      load.top is some(saved)
-        and saved.pattern_name == top.pattern_name
-        and saved.corner == top.pattern.corner
-        and saved.cartons == top.pattern.cartons
-        and saved.is_locked == top.clearance.is_locked
-        and saved.is_on_sheet == top.clearance.is_on_sheet
+    and is_saved_as(@top, load.top)
+    and if @below is some(below) {
+      load.below is some(saved)
+        and saved.unlocked == below.unlocked
+        and is_saved_as(below.top, saved.top)
     } else {
-      load.top is none
+      load.below is none
     }
+}
+
+spec fn is_saved_as(layer: Layer?, record: TopLayer?) -> Bool {
+  top = layer else return record is none
+  record is some(saved)
+    and saved.pattern_name == top.pattern_name
+    and saved.corner == top.pattern.corner
+    and saved.cartons == top.pattern.cartons
+    and saved.is_locked == top.clearance.is_locked
+    and saved.is_on_sheet == top.clearance.is_on_sheet
 }
 
 // Whether this call's last save succeeded, and was of the stack as it is now, if it has a saver.
@@ -515,6 +606,47 @@ pub fn Stack.resolve(edit self, doubt: Doubt, took_effect: Bool) fails BadReport
 // with any pattern. A sheet that was under it stays on top, and no action that may have taken
 // effect, for it or for the layer above, is forgotten.
 pub fn Stack.take_back(edit self, layer: Int) fails BadTakeBack | NotSaved uses tasks {
+  spec sheet = (old @firing).statuses[(old @firing).lay_index]
+  spec is_allowed = old @below is not none
+    and layer == old @layers
+    and not old @has_sheet_on_top
+    and sheet is :waiting
+
+  claim firing.run never called and look_up never called
+  claim succeeds == (is_allowed and saving.save never failed _)
+  claim (fails NotSaved) == (saving.save failed _)
+  claim if @saver is none or not is_allowed { saving.save never called }
+
+  // A refusal changes nothing, and the reason that it gives is true.
+  claim if fails BadTakeBack(reason) {
+    identical(self, old self) and match reason {
+      :nothing_to_take_back => @below is none
+      :not_last_layer(last) => last == @layers and layer != last
+      :sheet_on_top => @has_sheet_on_top
+      :sheet_in_doubt(doubt) => sheet.has_doubt(doubt)
+    }
+  }
+
+  claim if fails NotSaved { @has_state_of(old self) and @has_stray_take_back }
+
+  // The stack goes back to what the layer was put on, and is saved like that.
+  claim if succeeds {
+    old @below is some(below)
+      and old @top is some(top)
+      and @layers == layer - 1
+      and @top == below.top
+      and @unlocked == below.unlocked
+      and @has_sheet_on_top == top.clearance.is_on_sheet
+      and @below is none
+      and @is_saved()
+      and not @has_stray_take_back
+  }
+
+  // Nothing that the actions did is forgotten, for that layer or the one above.
+  claim if succeeds {
+    @firing.is_at(old @firing.aside) and (old @firing).is_at(@firing.aside)
+  }
+
   (some(top), some(below)) = (@top, @below) else fail BadTakeBack.nothing_to_take_back
   if layer != @layers { fail BadTakeBack.not_last_layer(@layers) }
   if @has_sheet_on_top { fail BadTakeBack.sheet_on_top }
@@ -554,6 +686,9 @@ fn Stack.add_layer(edit self, pattern_name: Str, take pattern: Pattern) -> Clear
 
   claim if succeeds { firing.run never failed _ } else { @layers == old @layers }
   claim @firing.has_told_doubts(@layers + 1)
+  claim if succeeds {
+    firing.has_only_successes(@firing.aside.statuses, old @firing)
+  }
 
   layer = @layers + 1
   is_locked = @locks(pattern)
