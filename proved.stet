@@ -2,7 +2,7 @@
 
 import ./firing
 import ./patterns { Carton, Corner, Millimeters, Pallet, Pattern }
-import ./tiesheet { Clearance, Doubt, Stack }
+import ./tiesheet { BadTakeBack, Clearance, Doubt, Stack }
 
 // Whether two cartons are the same one, each measured from its own corner. From opposite sides of
 // the pallet, the two gaps and the carton add up to the whole pallet.
@@ -176,11 +176,42 @@ pub data CatalogDown {}
 // The claims of `report_layer` are proved for the lookups that it's given here. This one may wait,
 // fail, or give any answer, and a different one each time.
 pub fn report_with_any_lookup(edit stack: Stack, layer: Int, pattern_name: Str) -> Clearance {
+  claim every firing.run(_, index, request) returned _ {
+    stack.status(request.layer, index) is :done
+  }
+
+  claim every other: Int {
+    every index: Int {
+      if (old stack).status(other, index) is :done {
+        stack.is_final(other) or stack.status(other, index) is :done
+      }
+    }
+  }
+
   stack.report_layer(layer, pattern_name, (product, name) => match Catalog.find(product, name) {
     :found(pattern) => pattern
     :missing => none
     else => fail CatalogDown {}
   })
+}
+
+// A layer that's cleared and then dropped leaves nothing on the pallet but a sheet that's really
+// there.
+pub fn drop_layer(edit stack: Stack, layer: Int, pattern_name: Str) {
+  require layer == stack.layers + 1
+
+  claim if succeeds {
+    stack.has_layers_of(old stack)
+      and stack.has_sheet_on_top
+        == (old stack.has_sheet_on_top or firing.run(index: stack.lay_index()) returned _)
+      and stack.unlocked == if stack.has_sheet_on_top { 0 } else { old stack.unlocked }
+  }
+
+  // A layer that has just been cleared can always be taken back.
+  claim never fails BadTakeBack
+
+  _ = report_with_any_lookup(edit stack, layer, pattern_name)
+  stack.take_back(layer)
 }
 
 pub type Report = layer(Int, Text) | sheet(Int) | resolution(Doubt, Bool) | take_back(Int)

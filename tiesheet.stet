@@ -476,6 +476,13 @@ internal spec fn Stack.is_closed(self, doubt: Doubt) -> Bool {
     and every status in @firing.aside.statuses { not status.has_doubt(doubt) }
 }
 
+// Whether both have the same layers, and the same top one, with its cartons and clearance.
+internal spec fn Stack.has_layers_of(self, other: Stack) -> Bool {
+  @layers == other.layers and @top == other.top
+}
+
+internal spec fn Stack.lay_index(self) -> Int { @firing.lay_index }
+
 // Whether it differs from `earlier` at most in what it knows of the stored record.
 spec fn Stack.has_state_of(self, earlier: Stack) -> Bool {
   @layers == earlier.layers
