@@ -59,6 +59,7 @@ carton in it rests on two or more cartons below, overlapping each by the product
 | `stack.report_layer(layer, pattern_name, lookup)` | Fires the actions if a sheet is due, and clears the layer. Call it *before* placing. Layers go 1, 2, 3…, and repeating the last report just repeats its answer. |
 | `stack.report_sheet(under_layer)` | Records a sheet that was laid by hand, or by the robot's recipe. |
 | `stack.resolve(doubt, took_effect)` | Says whether the action with that doubt took effect. It's refused if the doubt isn't open, so an answer is safe to resend. |
+| `stack.take_back(layer)` | Takes back the layer that was cleared last, if it wasn't placed. It runs no action or lookup. |
 | `stack.layers`, `stack.unlocked` | The layers cleared so far, and the unlocked ones in a row at the top. |
 | `pattern.locks_into(below, pallet)` | The locking test by itself, for checking a recipe. |
 
@@ -75,13 +76,13 @@ skipped. The library never retries by itself.
 
 Each doubt has a number, which is in `held.cause.doubt` and in the hold's text. They go 1, 2, 3… on
 each stack, and don't start again with a new layer. A doubt is open until it's answered or its layer
-is cleared. Send `Int(doubt)` to an operator's panel, and answer with `Doubt(number)`. An answer to
-one that isn't open fails with `BadReport.doubt_not_open`, and changes nothing.
+stops being the next one. Send `Int(doubt)` to an operator's panel, and answer with `Doubt(number)`. An
+answer to one that isn't open fails with `BadReport.doubt_not_open`, and changes nothing.
 
 Once the magazine has been found empty for a layer, every report that holds that layer ends by trying
 the alerts, whatever holds it now. They go in order, skipping those that have succeeded or are in
 doubt, so a page may come late, after a refill. A report that clears the layer or is refused runs
-none, and none is owed for the next layer.
+none, and they aren't carried over to the next layer.
 
 **Look at `held.failed_alerts`,** which lists each alert that hasn't succeeded. Keep reporting the
 layer, since only a report tries them again. One that's in doubt has its own `doubt`, so several may
@@ -98,6 +99,27 @@ If the task that reports is canceled, or passes its deadline:
 
 Actions may use ports and wait. Make them and their stacks inside `tiesheet.watch`, and provide their
 ports outside it, with a `shared type` if the provider changes its own state.
+
+## A dropped layer
+If the robot drops a layer that was cleared, or now has another pattern ready for it, call
+`stack.take_back(layer)`. The layers, the count and the top layer go back to what they were. Then report
+the layer again, with any pattern. Send each take-back once, since one that arrives after the layer has
+been cleared again takes it back again.
+
+**A sheet that was under the layer stays on top,** with a count of 0, and isn't laid again. If it came
+off with the cartons, put another in its place by hand.
+
+**What the actions did isn't undone,** for that layer or for a held one above it. When either is next
+again, the actions that succeeded are skipped, its alerts are still owed, and any doubt that wasn't
+answered opens again under its own number.
+
+| `take_back` fails with | When |
+|-|-|
+| `BadTakeBack.nothing_to_take_back` | No layer has been cleared yet, or none since the last take-back. |
+| `BadTakeBack.not_last_layer(last)` | You named another layer than the last one cleared. |
+| `BadTakeBack.sheet_on_top` | The layer has a sheet on top, so it must have been placed. |
+| `BadTakeBack.sheet_in_doubt(doubt)` | It may have one, as `lay_sheet` is in doubt. Answer that first. |
+| `NotSaved` | The save failed. The layer still counts, so make the call again. |
 
 ## Saving and restoring
 Give a new stack a saver, and you can pick its pallet up after a power cut or a panic. The saver is
@@ -156,18 +178,22 @@ That clears layer 3 twice, and lays its sheet once. To run it, add `may edit ./*
 block in your package.stet.
 
 The stack is saved before each action starts, and before a call gives a clearance or a hold, or accepts
-a sheet or an answer. Making a stack saves nothing, and nor does a refused call or a repeat of the last
-cleared report.
+a sheet, an answer or a take-back. Making a stack saves nothing, and nor does a refused call. Nor does a
+repeat of the last cleared report, unless a take-back has failed to save and no call has saved the stack
+since. That take-back may have been stored, so the repeat saves over it.
 
 **If a save fails, the call fails with `NotSaved`,** which has the reason. That goes for
-`report_layer`, `report_sheet` and `resolve`, and for a save that a cancel or a deadline cut short. No
-more actions start, no layer is counted, and no sheet or answer is taken, so just make the call again.
-What its actions did is remembered. A failing saver stops even a layer that needs no sheet, and delays
-the alerts.
+`report_layer`, `report_sheet`, `resolve` and `take_back`, and for a save that a cancel or a deadline cut
+short. No more actions start, no layer is counted or taken back, and no sheet or answer is taken, so just
+make the call again. What its actions did is remembered. A failing saver stops even a layer that needs no
+sheet, and delays the alerts.
 
-`Stack.restore` runs nothing and saves nothing. The product's settings and the top layer's cartons come
-from the record, and the doubts keep their numbers. An action that had started, with no outcome saved,
-is in doubt under the next number. Report the layer to see its hold, and answer as usual.
+`Stack.restore` runs nothing and saves nothing. The product's settings and the top two layers' cartons
+come from the record, and the doubts keep their numbers. An action that had started, with no outcome
+saved, is in doubt under the next number. Report the layer to see its hold, and answer as usual.
+
+A restored stack can take back its last layer as the original could. If its record was saved by a version
+without `take_back`, it can't until another layer has been cleared.
 
 | `Stack.restore` fails with | The record |
 |-|-|
@@ -184,7 +210,8 @@ record.
 **The last layer cleared may not have been placed yet.** You may not even have heard that it was
 cleared, since a save that failed may have been stored. So after a restore, look at the pallet, and
 report the first layer that isn't on it. If that's the one that was cleared, it gets the same
-clearance, or is refused if it was cleared with another pattern.
+clearance, or is refused if it was cleared with another pattern. In that case, take it back first. A
+take-back that failed to save may have been stored too, and `stack.layers` shows whether it was.
 
 **Two towers side by side count as locked** if each one locks within itself, though no carton ties
 one to the other. They get no sheet, so check your patterns for that, and lay one by the recipe.
@@ -199,19 +226,18 @@ sheet on top. To keep the stack through an action's panic, have the action do it
 Drop any that's still on its way when you call `Stack.new`, since it could settle the new stack's doubt
 with that number. A restored stack carries the numbers on, so it's safe to resend an answer to that.
 
-**A cleared layer can't be taken back.** It counts from the moment that it's cleared. If the robot
-then places another pattern, the count may be too low, so start a new stack and report what's really
-on the pallet.
+**A take-back goes only one layer down.** If more than the top layer has fallen, start a new stack and
+report what's really on the pallet.
 
 ## What's proved
-Where these say that a layer is cleared, that an alert is tried or that `resolve` succeeds, they mean
+Where these say that a layer is cleared, that an alert is tried or that a call succeeds, they mean
 unless a save fails.
 
 **The count**
 - The count of unlocked layers never passes N. It's zero after a sheet or an interlocking layer, and
   each unlocked layer adds exactly one.
 - `report_layer` looks the next layer's pattern up once, by the product's name and the one you gave.
-  `is_locked` is the locking test's answer for that pattern on the one that was cleared before it.
+  `is_locked` is the locking test's answer for that pattern on the stack's top layer.
 - A layer that would pass N is cleared just when `lay_sheet` succeeds, and is held only if an action
   fails or is in doubt. Once its pattern is found, any other layer is cleared and fires nothing. That
   includes one whose sheet you've reported or confirmed.
@@ -223,29 +249,41 @@ unless a save fails.
   `lay_sheet` runs only once all of those have succeeded for the layer, or you've confirmed them.
 - `when_empty` fires only once one of those has found the magazine empty for the layer. From then on,
   each report that holds that layer ends by trying each alert once, in order, unless it has succeeded
-  or is in doubt. No other report runs an alert, unless it's stopped by a failed save, and none is owed
-  for the next layer.
+  or is in doubt. No other report runs an alert, unless it's stopped by a failed save, and none is
+  carried over to the next layer.
 - A hold's cause is the first of `before_sheet` and `lay_sheet` that hasn't succeeded. After an empty
   magazine it lists every alert that hasn't succeeded and no other, and before that it lists none.
   Each action that it names has its own doubt's number, if it's in doubt.
-- Whatever calls you make on one stack, an action that has succeeded for a layer never runs again for
-  it. Nor does one that's in doubt, unless you've since answered that very doubt with "no effect".
+- Whatever calls you make on one stack, take-backs included, an action that has succeeded for a layer
+  never runs again for it. Nor does one that's in doubt, unless you've since answered that very doubt
+  with "no effect".
 
 **Doubts**
-- No two doubts on a stack share a number. A doubt keeps its number until it's answered or its layer
-  is cleared, and never opens again.
+- No two doubts on a stack share a number. A doubt keeps its number, and is open until it's answered or
+  its layer stops being next. It opens again only if it wasn't answered, and a take-back has led to its
+  layer being next again.
 - `resolve` succeeds just when the doubt that it names is open. It settles that one as you say, and
   no other. If it's refused, it changes nothing.
 - Whatever calls you make on one stack, at most one answer to a doubt is accepted.
 
+**Taking a layer back**
+- `take_back` succeeds just when it names the last layer cleared, there's been no take-back since, and
+  there's no sheet on top or in doubt. A refusal gives a true reason, and changes and saves nothing. It
+  never runs an action or the lookup.
+- It brings back the layers, the top layer and the count as they were before the layer was cleared,
+  whatever calls came in between. A sheet that was reported or laid under the layer is then on top, with
+  a count of 0.
+- It keeps what the actions did, and the alerts that are owed, for that layer and the one above.
+
 **Saving and restoring**
 - A stack keeps its saver. With one, an action starts only just after a record that names it has been
   saved, and never after a failed save in the same call.
-- A new clearance, a hold, or the acceptance of an answer or of a sheet on top is given only once the
-  stack has been saved just as it then is. A repeat of the last report saves nothing, and nor does a
-  refused call.
-- A call fails with `NotSaved` just when a save fails. It then counts no layer, and takes no sheet or
-  answer. An action that succeeded or ended in doubt in that call is still remembered.
+- A new clearance, a hold, or the acceptance of an answer, a take-back or a sheet on top is given only
+  once the stack has been saved just as it then is, with all that a take-back needs. A refused call saves
+  nothing. A repeat of the last report saves only after a take-back has failed to, and isn't answered
+  until the stack has been saved since.
+- A call fails with `NotSaved` just when a save fails. It then counts no layer, takes none back, and
+  takes no sheet or answer. An action that succeeded or ended in doubt in that call is still remembered.
 - Each record that a report hands to the saver, even if that save fails, either counts the new layer or
   has every success, open doubt and empty magazine so far for that layer. It counts a layer that needs a
   sheet only once `lay_sheet` has succeeded.
@@ -263,10 +301,11 @@ unless a save fails.
   sticks out past it by less than `min_overlap`.
 
 **Where the proofs stop**
-- They rely on actions, the saver, and callers of `report_sheet` and `resolve`, telling the truth.
+- They rely on actions, the saver, and callers of `report_sheet`, `resolve` and `take_back`, telling the
+  truth.
 - They're about one `Stack`, from when it's made or restored. That the rules hold over a whole pallet,
-  across restarts, is only tested. The compiler refuses code that copies a stack, or changes one from
-  inside `tasks.isolated`, where it could outlive a panic.
+  across restarts, is only tested, and so is that no restart undoes a take-back. The compiler refuses
+  code that copies a stack, or changes one from inside `tasks.isolated`, where it could outlive a panic.
 - They're about a record's contents. That its text reads back as it was written, that every record a
   stack saves is accepted, and that a damaged or impossible one is refused, is only tested.
 - A claim can't name your functions, so these are about the helpers that call them: `look_up`,

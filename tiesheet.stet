@@ -62,7 +62,7 @@ pub unique type Stack {
   below: Below? = none,
   firing: Firing,
   saver: Saver?,
-  // Whether the stored record may lack the top layer, since a take-back's save failed.
+  // Whether a take-back whose save failed may be what's stored.
   has_stray_take_back: Bool = false,
 }
   claim @unlocked <= @product.column_limit and @unlocked <= @layers
