@@ -99,8 +99,9 @@ pub type Firing {
   }
   // The same goes for what's aside, and none of its doubts is open.
   claim @aside.statuses.size == @actions.size
-  claim every index in 0..=@lay_index {
-    @aside.statuses[index] is :waiting
+  claim every index, status in @aside.statuses {
+    index > @lay_index
+      or status is :waiting
       or every earlier in 0..index { @aside.statuses[earlier] is :done }
   }
   claim every index, status in @aside.statuses {
