@@ -695,6 +695,10 @@ fn Stack.add_layer(edit self, pattern_name: Str, take pattern: Pattern) -> Clear
   claim @firing.has_told_doubts(@layers + 1)
   claim if succeeds {
     firing.has_only_successes(@firing.aside.statuses, old @firing)
+      and @firing.aside.owes_alerts == old @firing.owes_alerts
+      and if old @below is none { @firing.is_at(old @firing.aside) } else { @firing.is_fresh() }
+  } else {
+    @firing.has_changed_only_by_runs(old @firing)
   }
 
   layer = @layers + 1
