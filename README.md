@@ -231,26 +231,28 @@ report what's really on the pallet.
 
 ## What's proved
 Where these say that a layer is cleared, that an alert is tried or that a call succeeds, they mean
-unless a save fails.
+unless a save fails. After a cancel or a deadline, an action that's tried fails without starting.
 
 **The count**
 - The count of unlocked layers never passes N. It's zero after a sheet or an interlocking layer, and
-  each unlocked layer adds exactly one.
+  each unlocked layer adds exactly one. A layer that interlocks counts as zero even on a sheet, so a
+  column of N + 1 can stand on a sheet.
 - `report_layer` looks the next layer's pattern up once, by the product's name and the one you gave.
   `is_locked` is the locking test's answer for that pattern on the stack's top layer.
 - A layer that would pass N is cleared just when `lay_sheet` succeeds, and is held only if an action
   fails or is in doubt. Once its pattern is found, any other layer is cleared and fires nothing. That
   includes one whose sheet you've reported or confirmed.
-- A repeat of the last report gets the same answer, and any other layer out of turn is refused.
-  Neither changes or fires anything, and nor does a report whose pattern isn't found.
+- A repeat of the last cleared report gets the same clearance. Its pattern isn't looked up again, so a
+  change to the product data goes unnoticed. Any other layer out of turn is refused. Neither of those
+  changes or fires anything, and nor does a report whose pattern isn't found.
 
 **The actions**
 - A stack keeps the actions that you gave it, each in its role. `before_sheet` runs in order, and
-  `lay_sheet` runs only once all of those have succeeded for the layer, or you've confirmed them.
-- `when_empty` fires only once one of those has found the magazine empty for the layer. From then on,
-  each report that holds that layer ends by trying each alert once, in order, unless it has succeeded
-  or is in doubt. No other report runs an alert, unless it's stopped by a failed save, and none is
-  carried over to the next layer.
+  `lay_sheet` runs only after all of those have succeeded for the layer, or you've confirmed them.
+- The alerts in `when_empty` fire only after one of those actions has found the magazine empty for the
+  layer. From then on, each report that holds that layer ends by trying each alert once, in order,
+  unless it has succeeded or is in doubt. Alerts run only in a report that fails with `Held` or
+  `NotSaved`, and aren't carried over to the next layer.
 - A hold's cause is the first of `before_sheet` and `lay_sheet` that hasn't succeeded. After an empty
   magazine it lists every alert that hasn't succeeded and no other, and before that it lists none.
   Each action that it names has its own doubt's number, if it's in doubt.
@@ -260,16 +262,17 @@ unless a save fails.
 
 **Doubts**
 - No two doubts on a stack share a number. A doubt keeps its number, and is open until it's answered or
-  its layer stops being next. It opens again only if it wasn't answered, and a take-back has led to its
-  layer being next again.
+  its layer stops being next. Only an unanswered one can open again, when its layer is next again after
+  a take-back.
 - `resolve` succeeds just when the doubt that it names is open. It settles that one as you say, and
   no other. If it's refused, it changes nothing.
 - Whatever calls you make on one stack, at most one answer to a doubt is accepted.
 
 **Taking a layer back**
 - `take_back` succeeds just when it names the last layer cleared, there's been no take-back since, and
-  there's no sheet on top or in doubt. A refusal gives a true reason, and changes and saves nothing. It
-  never runs an action or the lookup.
+  there's no sheet on top or in doubt. The exception is a layer that was cleared by a version without
+  `take_back`, which is always refused.
+- It never runs an action or the lookup. A refusal gives a true reason, and changes and saves nothing.
 - It brings back the layers, the top layer and the count as they were before the layer was cleared,
   whatever calls came in between. A sheet that was reported or laid under the layer is then on top, with
   a count of 0.
@@ -278,18 +281,18 @@ unless a save fails.
 **Saving and restoring**
 - A stack keeps its saver. With one, an action starts only just after a record that names it has been
   saved, and never after a failed save in the same call.
-- A new clearance, a hold, or the acceptance of an answer, a take-back or a sheet on top is given only
-  once the stack has been saved just as it then is, with all that a take-back needs. A refused call saves
-  nothing. A repeat of the last report saves only after a take-back has failed to, and isn't answered
-  until the stack has been saved since.
+- Before a call gives a new clearance or a hold, or accepts an answer, a take-back or a sheet on top, it
+  saves the stack as it then is, with all that a take-back needs. A refused call saves nothing.
+- A repeat of the last cleared report saves nothing, unless a take-back has failed to save and no call
+  has saved the stack since. Then it saves before it answers.
 - A call fails with `NotSaved` just when a save fails. It then counts no layer, takes none back, and
   takes no sheet or answer. An action that succeeded or ended in doubt in that call is still remembered.
-- Each record that a report hands to the saver, even if that save fails, either counts the new layer or
-  has every success, open doubt and empty magazine so far for that layer. It counts a layer that needs a
-  sheet only once `lay_sheet` has succeeded.
+- Each record that `report_layer` hands to the saver either counts the new layer, or has every success,
+  open doubt and empty magazine so far for that layer. It counts a layer that needs a sheet only after
+  `lay_sheet` has succeeded. That holds even if the save fails.
 - A restored stack has the actions and the saver that you gave, with the names and roles that were
-  saved. It's just as its record says, but that an action which had started is in doubt under the next
-  number. All the rules above hold for it, and no record makes `Stack.restore` panic.
+  saved. It's just as its record says, except that an action which had started is in doubt under the
+  next number. The rules above hold for it from then on, and no record makes `Stack.restore` panic.
 
 **Patterns and locking**
 - `Pattern.new` refuses a pattern just when it has no cartons or two of them overlap, and the two
@@ -302,21 +305,24 @@ unless a save fails.
 
 **Where the proofs stop**
 - They rely on actions, the saver, and callers of `report_sheet`, `resolve` and `take_back`, telling the
-  truth.
+  truth. They also take it that a record which you restore from is safely stored. One from a save that
+  never finished may still be lost in a power cut, even after the restored stack has repeated its
+  clearance.
 - They're about one `Stack`, from when it's made or restored. That the rules hold over a whole pallet,
   across restarts, is only tested, and so is that no restart undoes a take-back. The compiler refuses
   code that copies a stack, or changes one from inside `tasks.isolated`, where it could outlive a panic.
-- They're about a record's contents. That its text reads back as it was written, that every record a
-  stack saves is accepted, and that a damaged or impossible one is refused, is only tested.
+- They cover what goes into a record, and not its text. It's only tested that the text reads back as it
+  was written, that every record a stack saves is accepted, and that a damaged or impossible one is
+  refused.
 - A claim can't name your functions, so these are about the helpers that call them: `look_up`,
-  `firing.run` and `saving.save`. That those call the function they should, that nothing else does,
-  and that they pass on its answer unless it was cut short, is only tested.
+  `firing.run` and `saving.save`. It's only tested that those call the function they should, that
+  nothing else does, and that they pass on its answer unless it was cut short.
 - They cover a lookup that may wait, fail or give any answer. They take it that neither it, an
   action nor the saver reports layers itself.
 
 Also only tested: what a cancel or a deadline does to an action, the lookup or a save, what a panic
-does, that doubts are numbered in order with no gaps, the order of a `Held`'s alerts and the reasons
-that it gives, how a failed lookup is reported, and the wording of messages.
+does, that doubts are numbered in order with no gaps, a `Held`'s layer number, its reasons and the
+order of its alerts, how a failed lookup is reported, and the wording of messages.
 Random builds are run against a model cell, and over a simulated link that loses and delays calls.
 Careless actions and lookups are generated too, and interrupted at random times.
 Other builds have saves fail and the power cut at every point, or crash on a simulated disk.
