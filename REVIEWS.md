@@ -62,3 +62,55 @@ Each was tried, and does what README.md or NOTES.md says, but could hurt.
   Records that are doubled, added to or nested 200,000 deep.
 - Layers of 10,000 cartons, which take 0.1 s to report or restore, and of 40,000, which take 1 to 2 s.
 - `sh slow/readme.sh`, which passes.
+
+## 2027-01-07, a second look, at e190267
+The code is as it was for the review above, so its two bugs are still open. One more turned up, which
+is slight. A and B are README.md's patterns, and N is 2.
+
+### Bugs
+**1. Some records of an impossible stack are restored.** It takes a record that was edited and given a
+new checksum. No stack was seen to write one.
+- Input: with the actions of tests/cell.tests, clear A, B, B and B, and take back 4. In the stored record,
+  change the first of `progress.statuses`, which is "slow", from `"waiting"` to `"done"`. Work out the
+  CRC again, and restore it.
+- Right answer: `BadRecord.damaged`, by NOTES.md's rule 15. The record says that layer 3 is unlocked, on
+  no sheet, with a count of 1. So the count was 0 under it, no layer 3 could have made a column of 2, and
+  nothing can have fired for layer 4.
+- What it did: it restored the stack, with 3 layers and a count of 1. The next two layers were judged
+  rightly. Of 123,000 records with one value changed that no calls led to, about 8,500 were accepted.
+
+### For the owner to decide
+Each was tried, and could hurt, though README.md and NOTES.md can be read to allow it.
+1. **A record that's renamed or copied is saved under its old id.** With README.md's second example,
+   clear two layers of "r1", and rename r1.stack to r2.stack, as for a pallet that's relabeled. "r2" lays
+   the sheet for layer 3, and saves to r1.stack. After a restart it *lays that sheet again*. With a copy,
+   it overwrites the other pallet's newer record. Nothing warns of either. README.md doesn't say that the
+   id comes from the record, and its `open_stack` doesn't compare it with the one that was asked for.
+2. **Nobody is paged for an empty magazine while saves fail.** If the disk fills as "lay" finds it empty,
+   each report fails as not saved, and the line isn't paused. After a restart, the hold says only that
+   "lay" is in doubt, and lists no alerts. They go out only once someone answers and "lay" runs again.
+3. **A new stack for a fallen pallet doesn't outlast a restart until its first save.** Clear A, A, A and
+   B. They all fall, so start a new stack with the same id, as README.md says, and restart. The old stack
+   is back, and refuses layer 1. A caller that goes by `stack.layers + 1`, as the demo does, has three
+   layers of A cleared on the bare pallet with no sheet.
+4. **A clearance that was never given can use up the take-back.** Clear A and B. Report layer 3, whose
+   save fails but is stored, and restart. If layer 2 was dropped, it can't be taken back, either before
+   layer 3 is or after. Only a caller that reports a layer ahead would meet this.
+5. **One action in two roles runs twice for a layer.** With the same "pause" in `before_sheet` and in
+   `when_empty`, an empty magazine gives "pause, lay, pause". If that's a toggle, it restarts the line.
+   NOTES.md's rule 3 doesn't say that each role counts as another action.
+6. **Two live stacks for a pallet each lay the sheet,** as README.md warns. Neither notices the other.
+
+### What was tried, with nothing found
+- README.md's saver in a built program on a real disk: 1,300 pallets of 40 layers, with 2,600 kills at
+  random times, 750 doubts answered and 920 take-backs. Each sheet was laid once, and no layer was lost.
+- A record's file that's empty, has a newline added, is a folder or is a link out of the granted folder,
+  and ids with a slash or of 245 bytes and more. Each fails with a message. Empty and dotted ids work.
+- 23,000 interrupted reports, with 12 ways for the caller to cancel or set a deadline, such as from a
+  cleanup or a race, and 16 ways to wrap a careless action, such as in a child task. Each laid one sheet.
+- Every record that calls can lead to, with up to two doubts and a failure at each save, for N of 1, 2, 4
+  and 5, up to two to four layers past N, with none to two `before_sheet` actions or alerts. All 186,000
+  restore. So do 34,000 in or following from the older format, for N of 1 and 4.
+- 300,000 pallets in one `watch`, each with its own actions and saver. They take 5 s, and memory stays at
+  14 MB.
+- A report inside `backoff.retry_any_failure`, and a doubt's reason of 10 MB across a restart.
