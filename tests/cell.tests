@@ -78,11 +78,18 @@ pub const soap = Product {
   column_limit: 2,
 }
 
-pub fn stack_of_two() -> Stack {
+// Clears the next layers, which have these patterns.
+pub fn clear(edit stack: Stack, names: Str) {
+  for name in names.words() { _ = stack.report_layer(stack.layers + 1, name, lookup) }
+}
+
+pub fn stack_of(names: Str) -> Stack {
   var stack = Stack.new("pallet 7", soap, actions(), save)
-  for layer in 1..=2 { _ = stack.report_layer(layer, "A", lookup) }
+  clear(edit stack, names)
   stack
 }
+
+pub fn stack_of_two() -> Stack { stack_of("A A") }
 
 // Reports layer 3 of A. The actions that run get these outcomes, in order.
 pub fn report(edit stack: Stack, outcomes: [Fault?] = []) -> Clearance {
@@ -103,6 +110,12 @@ pub fn state(stack: Stack) -> (Int, Int, Bool) {
 
 pub const no_reply: Fault = :in_doubt("no reply")
 pub const on_sheet = Clearance { layer: 3, is_locked: false, is_on_sheet: true }
+
+pub fn locked(layer: Int) -> Clearance { Clearance { layer, is_locked: true, is_on_sheet: false } }
+
+pub fn unlocked(layer: Int) -> Clearance {
+  Clearance { layer, is_locked: false, is_on_sheet: false }
+}
 
 pub fn in_doubt(name: Str, fault: Fault, number: Int) -> FailedAction {
   FailedAction { name, fault, doubt: Doubt(number) }

@@ -1,23 +1,12 @@
 // Takes layers back. N is 2, so a third layer of A needs a sheet and one of B locks.
 
-import tiesheet { Actions, BadReport, BadTakeBack, Clearance, Doubt, Fault, NotSaved, Stack }
+import tiesheet { Actions, BadReport, BadTakeBack, Doubt, Fault, NotSaved, Stack }
 import ./cell {
-  Cell, FakeCell, actions, fired, hold, in_doubt, lookup, no_reply, on_sheet, report, restart, save,
-  saves, soap, stack_of_two, state,
+  Cell, FakeCell, actions, clear, fired, hold, in_doubt, locked, lookup, no_reply, on_sheet, report,
+  restart, save, saves, soap, stack_of, stack_of_two, state, unlocked,
 }
 
 with Cell = FakeCell {}
-
-// Clears the next layers, which have these patterns.
-fn clear(edit stack: Stack, names: Str) {
-  for name in names.words() { _ = stack.report_layer(stack.layers + 1, name, lookup) }
-}
-
-fn stack_of(names: Str) -> Stack {
-  var stack = Stack.new("pallet 7", soap, actions(), save)
-  clear(edit stack, names)
-  stack
-}
 
 // Tries a take-back, which has to be refused, and to change and save nothing.
 fn refusal(edit stack: Stack, layer: Int) -> BadTakeBack {
@@ -29,9 +18,6 @@ fn refusal(edit stack: Stack, layer: Int) -> BadTakeBack {
 
   panic("the layer was taken back")
 }
-
-fn locked(layer: Int) -> Clearance { Clearance { layer, is_locked: true, is_on_sheet: false } }
-fn unlocked(layer: Int) -> Clearance { Clearance { layer, is_locked: false, is_on_sheet: false } }
 
 test "a layer that's taken back can be reported with another pattern, with or without a saver" {
   tiesheet.watch(() => {
