@@ -1,6 +1,6 @@
 // A layer's pattern: where its cartons stand on the pallet.
 
-part locking
+part locking, matching
 
 pub type Millimeters = Int where 1 <= it <= 0x7fff_ffff
 

@@ -1,42 +1,8 @@
 // Laws about the locking test and about whole builds. It's only here for its proofs.
 
 import ./firing
-import ./patterns { Carton, Corner, Millimeters, Pallet, Pattern }
+import ./patterns { Carton, Corner, Millimeters, Pallet, Pattern, is_same_layer }
 import ./tiesheet { BadTakeBack, Clearance, Doubt, Stack }
-
-// Whether two cartons are the same one, each measured from its own corner. From opposite sides of
-// the pallet, the two gaps and the carton add up to the whole pallet.
-spec fn is_same_carton(
-  a: Carton,
-  from_a: Corner,
-  b: Carton,
-  from_b: Corner,
-  pallet: Pallet,
-) -> Bool {
-  a.length == b.length
-    and a.width == b.width
-    and (if from_a.is_right == from_b.is_right {
-      a.x == b.x
-    } else {
-      a.x + a.length + b.x == pallet.length
-    })
-    and (if from_a.is_back == from_b.is_back {
-      a.y == b.y
-    } else {
-      a.y + a.width + b.y == pallet.width
-    })
-}
-
-// Whether b has all of a's cartons, in any order.
-spec fn has_cartons_of(b: Pattern, a: Pattern, pallet: Pallet) -> Bool {
-  every carton in a.cartons {
-    any other in b.cartons { is_same_carton(carton, a.corner, other, b.corner, pallet) }
-  }
-}
-
-spec fn is_same_layer(a: Pattern, b: Pattern, pallet: Pallet) -> Bool {
-  has_cartons_of(a, b, pallet) and has_cartons_of(b, a, pallet)
-}
 
 // Either layer may be measured again from any corner, and its cartons numbered in any order.
 pub proof fn numbering_is_ignored(

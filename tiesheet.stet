@@ -252,6 +252,9 @@ pub fn Stack.report_layer<E>(
   claim before look_up(product, name, _) { product == (old @product).name and name == pattern_name }
   claim if is_next and not look_up returned some(_) { fails and identical(self, old self) }
 
+  // Any clearance is for the cartons that the pattern's name gives at this report.
+  claim if succeeds { found_top(self) }
+
   // That pattern is the one that's judged, and that's kept for judging the next layer.
   claim every look_up returned found {
     if succeeds and found is some(pattern) {
@@ -508,6 +511,15 @@ spec fn Stack.needs_sheet(self, pattern: Pattern) -> Bool {
 // Whether the lookup has given a pattern that needs a sheet in this call.
 spec fn found_sheet_due(stack: Stack) -> Bool {
   any look_up returned found { found is some(pattern) and stack.needs_sheet(pattern) }
+}
+
+// Whether the lookup has given the top layer's cartons in this call.
+spec fn found_top(stack: Stack) -> Bool {
+  any look_up returned found {
+    found is some(pattern)
+      and stack.top is some(top)
+      and patterns.is_same_layer(pattern, top.pattern, stack.product.pallet)
+  }
 }
 
 spec fn Stack.has_load(self, load: Load) -> Bool {
