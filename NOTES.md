@@ -42,6 +42,7 @@
 16. After a take-back, the next layer is judged against the layer that's really below it, with the count
     that the pallet really has.
 17. A restart never undoes a take-back that was accepted.
+18. A clearance is given only for the cartons that the pattern's name gives at that report.
 
 ## Other rules
 The owner has settled these as they stand:

@@ -56,12 +56,17 @@ carton in it rests on two or more cartons below, overlapping each by the product
 
 | Call | What it does |
 |-|-|
-| `stack.report_layer(layer, pattern_name, lookup)` | Fires the actions if a sheet is due, and clears the layer. Call it *before* placing. Layers go 1, 2, 3…, and repeating the last report just repeats its answer. |
+| `stack.report_layer(layer, pattern_name, lookup)` | Fires the actions if a sheet is due, and clears the layer. Call it *before* placing. Layers go 1, 2, 3…, and repeating the last report repeats its answer, unless the pattern has changed. |
 | `stack.report_sheet(under_layer)` | Records a sheet that was laid by hand, or by the robot's recipe. |
 | `stack.resolve(doubt, took_effect)` | Says whether the action with that doubt took effect. It's refused if the doubt isn't open, so an answer is safe to resend. |
 | `stack.take_back(layer)` | Takes back the layer that was cleared last, if it wasn't placed. It runs no action or lookup. |
 | `stack.layers`, `stack.unlocked` | The layers cleared so far, and the unlocked ones in a row at the top. |
 | `pattern.locks_into(below, pallet)` | The locking test by itself, for checking a recipe. |
+
+**A repeated report looks its pattern up again.** It gets the same clearance if the same cartons stand
+in the same places, whatever their corner or order. If not, it fails with `BadReport.pattern_changed`,
+so take the layer back and report it again. If the lookup fails or finds nothing, the repeat fails as a
+first report would. None of those failures changes or saves anything.
 
 ## Actions
 When a sheet is due, `before_sheet` fires in order, and then `lay_sheet`. If one fails,
@@ -210,8 +215,8 @@ record.
 **The last layer cleared may not have been placed yet.** You may not even have heard that it was
 cleared, since a save that failed may have been stored. So after a restore, look at the pallet, and
 report the first layer that isn't on it. If that's the one that was cleared, it gets the same
-clearance, or is refused if it was cleared with another pattern. In that case, take it back first. A
-take-back that failed to save may have been stored too, and `stack.layers` shows whether it was.
+clearance, or is refused if it was cleared with another pattern, or the pattern has changed since. In
+that case, take it back first. A take-back that failed to save may have been stored too, and `stack.layers` shows whether it was.
 
 **Two towers side by side count as locked** if each one locks within itself, though no carton ties
 one to the other. They get no sheet, so check your patterns for that, and lay one by the recipe.
@@ -242,9 +247,11 @@ unless a save fails. After a cancel or a deadline, an action that's tried fails 
 - A layer that would pass N is cleared just when `lay_sheet` succeeds, and is held only if an action
   fails or is in doubt. Once its pattern is found, any other layer is cleared and fires nothing. That
   includes one whose sheet you've reported or confirmed.
-- A repeat of the last cleared report gets the same clearance. Its pattern isn't looked up again, so a
-  change to the product data goes unnoticed. Any other layer out of turn is refused. Neither of those
-  changes or fires anything, and nor does a report whose pattern isn't found.
+- A clearance is given only for the cartons that the lookup gave in that very report.
+- A repeat of the last cleared report looks its pattern up once too. It gets the same clearance if the
+  same cartons stand in the same places, whatever their corner or order, and is otherwise refused as
+  changed. Any other layer out of turn is refused with no lookup. None of those changes the pallet or
+  fires anything, and nor does a report whose pattern isn't found.
 
 **The actions**
 - A stack keeps the actions that you gave it, each in its role. `before_sheet` runs in order, and

@@ -2,6 +2,20 @@
 
 part of patterns
 
+// Whether the same cartons stand in the same places, whatever their corner or order.
+internal fn Pattern.matches(self, other: Pattern, pallet: Pallet) -> Bool uses nothing {
+  claim result == is_same_layer(self, other, pallet)
+
+  @includes(other, pallet) and other.includes(self, pallet)
+}
+
+fn Pattern.includes(self, other: Pattern, pallet: Pallet) -> Bool {
+  claim result == has_cartons_of(self, other, pallet)
+
+  places = Set.of(@cartons.map(carton => footprint(carton, @corner, pallet)))
+  other.cartons.all(carton => places.has(footprint(carton, other.corner, pallet)))
+}
+
 // Whether two cartons are the same one, each measured from its own corner. From opposite sides of
 // the pallet, the two gaps and the carton add up to the whole pallet.
 spec fn is_same_carton(

@@ -118,6 +118,7 @@ pub unique type Stack {
 pub type BadReport =
   | wrong_layer(Int)
   | unknown_pattern(Text)
+  | pattern_changed(Text)
   | lookup_cut_short
   | doubt_not_open(Doubt)
 
@@ -126,6 +127,7 @@ BadReport is Shown {
     match self {
       :wrong_layer(next) => "the next layer is number {next}"
       :unknown_pattern(name) => "the product has no pattern named {name}"
+      :pattern_changed(name) => "the pattern {name} has changed since the layer was cleared"
       :lookup_cut_short => "a cancel or a deadline cut the pattern's lookup short"
       :doubt_not_open(doubt) => "doubt {Int(doubt)} isn't open"
     }
@@ -224,7 +226,7 @@ fn restore_layer(top: TopLayer?, layer: Int) -> Layer? fails BadRecord {
 // it fires the actions first. To retry after `Held` or `NotSaved`, report the same layer again.
 //
 // `lookup` is given the names of the product and the pattern. A repeat of the report that was
-// cleared last gets the same answer, and isn't counted again.
+// cleared last gets the same answer if its cartons are the same, and isn't counted again.
 pub fn Stack.report_layer<E>(
   edit self,
   layer: Int,
@@ -235,29 +237,33 @@ pub fn Stack.report_layer<E>(
   spec is_repeat = (old self).is_top(layer, pattern_name)
   spec saves_repeat = is_repeat and old @has_stray_take_back
 
-  // A repeat gets the same answer, and any other layer that's out of turn is refused.
+  // Only the next layer changes or fires anything. One that isn't a repeat either is refused.
   claim if not is_next {
     (if saves_repeat and succeeds { @has_state_of(old self) } else { identical(self, old self) })
-      and look_up never called
       and firing.run never called
-      and if is_repeat {
-        succeeds or (saves_repeat and fails NotSaved)
-      } else {
-        fails BadReport.wrong_layer(next) and next == @layers + 1
-      }
+      and (is_repeat or (fails BadReport.wrong_layer(next) and next == @layers + 1))
   }
 
-  // The next layer's pattern is looked up once, and nothing happens unless it's found.
-  claim look_up.calls.size == Int(is_next)
+  // A repeat gets the same answer if the cartons are the same, and is otherwise refused as changed.
+  claim if is_repeat and look_up returned some(_) {
+    if found_top(old self) {
+      succeeds or (saves_repeat and fails NotSaved)
+    } else {
+      fails BadReport.pattern_changed(name) and name == pattern_name
+    }
+  }
+
+  // The pattern is looked up once, and nothing happens unless it's found.
+  claim look_up.calls.size == Int(is_next or is_repeat)
   claim before look_up(product, name, _) { product == (old @product).name and name == pattern_name }
-  claim if is_next and not look_up returned some(_) { fails and identical(self, old self) }
+  claim if not look_up returned some(_) { fails and identical(self, old self) }
 
   // Any clearance is for the cartons that the pattern's name gives at this report.
   claim if succeeds { found_top(self) }
 
-  // That pattern is the one that's judged, and that's kept for judging the next layer.
+  // A new layer is judged by that pattern, which is kept for judging the one after.
   claim every look_up returned found {
-    if succeeds and found is some(pattern) {
+    if is_next and succeeds and found is some(pattern) {
       result.is_locked == (old self).is_interlock(pattern)
         and @top is some(top)
         and top.pattern == pattern
@@ -271,7 +277,7 @@ pub fn Stack.report_layer<E>(
   // A layer that needs no sheet is cleared, and fires nothing.
   claim before firing.run { found_sheet_due(old self) }
   claim every look_up returned found {
-    if found is some(pattern) {
+    if is_next and found is some(pattern) {
       if (old self).needs_sheet(pattern) {
         if succeeds { result.is_on_sheet } else { fails Held | NotSaved }
       } else {
@@ -282,9 +288,9 @@ pub fn Stack.report_layer<E>(
 
   // One that needs a sheet is cleared just when `lay_sheet` succeeds, and is held only by an action
   // that fails or is in doubt.
-  claim not found_sheet_due(old self)
+  claim not (is_next and found_sheet_due(old self))
     or succeeds == (firing.run(index: @firing.lay_index) returned _ and saving.save never failed _)
-  claim not found_sheet_due(old self)
+  claim not (is_next and found_sheet_due(old self))
     or succeeds
     or (old @firing).is_held_by_doubt()
     or firing.run failed _
@@ -402,7 +408,8 @@ pub fn Stack.report_layer<E>(
   // A refusal saves nothing, and nor does a stack with no saver. A repeat saves only after a
   // take-back that failed to.
   claim before saving.save {
-    old @saver is not none and (look_up returned some(_) or saves_repeat)
+    old @saver is not none
+      and if is_next { look_up returned some(_) } else { saves_repeat and found_top(old self) }
   }
 
   // No action starts after a failed save, or until a record that says so has been saved.
@@ -431,7 +438,15 @@ pub fn Stack.report_layer<E>(
     }
   }
 
-  if @top is some(top) and layer == @layers and pattern_name == top.pattern_name {
+  if layer != @layers or @top?.pattern_name != pattern_name { @check_is_next(layer) }
+  pattern =
+    look_up(@product.name, pattern_name, lookup) else fail BadReport.unknown_pattern(pattern_name)
+
+  if @top is some(top) and layer == @layers {
+    if not pattern.matches(top.pattern, @product.pallet) {
+      fail BadReport.pattern_changed(pattern_name)
+    }
+
     clearance = top.clearance
 
     // Without this save, a restart could forget a layer that was placed on this answer.
@@ -439,9 +454,6 @@ pub fn Stack.report_layer<E>(
     return clearance
   }
 
-  @check_is_next(layer)
-  pattern =
-    look_up(@product.name, pattern_name, lookup) else fail BadReport.unknown_pattern(pattern_name)
   @add_layer(pattern_name, pattern)
 }
 

@@ -361,13 +361,14 @@ test "however a lookup is written and interrupted, the layer gets the answer for
     var stack = stack_of_halves()
     row_time = 1s * row_seconds
     for (how, seconds) in interruptions {
+      layers = stack.layers
       _ = interrupted(
         how,
         1s * seconds,
         () => report_uneven(edit stack, is_in_cleanup, row_time),
       ) catch e {
-        expect e is Held(_) | BadReport(:lookup_cut_short)
-        expect stack.layers == 1
+        expect e is BadReport(:lookup_cut_short) or (e is Held(_) and layers == 1)
+        expect stack.layers == layers
         if e is Held(hold) and hold.cause.doubt is some(doubt) {
           stack.resolve(doubt, took_effect: Line.effects.has("{hold.cause.name} 2"))
         }

@@ -177,6 +177,12 @@ fn build(limit: Limit, steps: [Step]) {
           }
         }
         :repeat_last => if load.sides.last() is some(side) {
+          other = if side is :left { "right" } else { "left" }
+          expect stack.report_layer(
+            next - 1,
+            side.name,
+            (name, _) => lookup(name, other),
+          ) fails tiesheet.BadReport.pattern_changed(_)
           expect stack.report_layer(next - 1, side.name, lookup).is_on_sheet
             == load.sheets.has(next - 1)
         }
