@@ -84,17 +84,26 @@ fn lookup(_product: Str, name: Str) -> Pattern? {
   ])
 }
 
-fn start(column_limit: Limit) -> Stack {
-  Cell.has_power = true
-  actions = Actions {
+fn actions() -> Actions {
+  Actions {
     before_sheet: [action(:slow)],
     lay_sheet: action(:lay),
     when_empty: [action(:pause), action(:page)],
   }
+}
 
-  if Cell.stored is some(record) { return Stack.restore(record, actions, save) }
+fn new_stack(column_limit: Limit) -> Stack {
   product = Product { name: "soap", pallet: Pallet { length: 600, width: 400 }, column_limit }
-  Stack.new("pallet 7", product, actions, save)
+  Stack.new("pallet 7", product, actions(), save)
+}
+
+fn start(limit: Limit) -> Stack {
+  Cell.has_power = true
+  if Cell.stored is some(record) {
+    Stack.restore(record, actions(), save)
+  } else {
+    new_stack(limit)
+  }
 }
 
 // A doubt is about one try of an action, which is known by how many tries there had been.
@@ -283,6 +292,26 @@ test "wherever a save or the power fails, the rules hold and nothing that was to
   limit: Limit,
   steps: List<(Call, List<Luck>)>,
 ) {
+  build(limit, steps)
+}
+
+// Starts again on a bare pallet, as README.md says to.
+fn replace_pallet(limit: Limit, luck: [Luck]) {
+  Cell.tries = []
+  Cell.effects = []
+  Cell.luck = luck.reversed()
+  tiesheet.watch(() => { _ = new_stack(limit) })
+}
+
+// Each build begins with a restart.
+test "the same holds for a pallet that takes the place of any other, under its id" (
+  limit: Limit,
+  fallen: List<(Call, List<Luck>)>,
+  luck: List<Luck>,
+  steps: List<(Call, List<Luck>)>,
+) {
+  build(limit, fallen)
+  replace_pallet(limit, luck)
   build(limit, steps)
 }
 
