@@ -34,9 +34,9 @@
     given, and no sheet, answer or take-back accepted, until all that led to it has been saved.
 13. A call whose save fails starts no further action, counts no layer, and takes no reported sheet or
     answer. It takes no layer back. What its actions did is remembered.
-14. A restored stack never forgets a clearance, sheet, doubt or answer that the caller was told of, and
-    no doubt's number passes to another doubt. Only a clearance that the caller has since asked to take
-    back may be gone.
+14. No restart or power cut loses a clearance, sheet, doubt, answer or save that the caller was told
+    of, unless the caller has since asked to take it back or to replace the stack. No doubt's number
+    passes to another doubt of that stack.
 15. A record that's damaged, describes an impossible stack or has other actions is refused, and never
     with a panic.
 16. After a take-back, the next layer is judged against the layer that's really below it, with the count

@@ -60,6 +60,7 @@ carton in it rests on two or more cartons below, overlapping each by the product
 | `stack.report_sheet(under_layer)` | Records a sheet that was laid by hand, or by the robot's recipe. |
 | `stack.resolve(doubt, took_effect)` | Says whether the action with that doubt took effect. It's refused if the doubt isn't open, so an answer is safe to resend. |
 | `stack.take_back(layer)` | Takes back the layer that was cleared last, if it wasn't placed. It runs no action or lookup. |
+| `stack.save()` | Saves the stack at once. With no saver, it does nothing. |
 | `stack.layers`, `stack.unlocked` | The layers cleared so far, and the unlocked ones in a row at the top. |
 | `pattern.locks_into(below, pallet)` | The locking test by itself, for checking a recipe. |
 
@@ -146,18 +147,24 @@ fn save(id: Str, record: Str) {
   io.save(file_of(id), record) catch e { fail NotSaved { reason: "{e}" } }
 }
 
-fn open_stack(id: Str) -> Stack {
-  actions = Actions {
+fn actions() -> Actions {
+  Actions {
     lay_sheet: Action { name: "lay", run: request => Console.print("sheet under {request.layer}") },
   }
+}
 
+// For a new pallet, or one that has fallen. Saving it at once replaces any old record.
+fn start_stack(id: Str) -> Stack {
+  product = Product { name: "tile", pallet: Pallet { length: 1200, width: 800 }, column_limit: 2 }
+  var stack = Stack.new(id, product, actions(), saver: save)
+  stack.save()
+  stack
+}
+
+fn open_stack(id: Str) -> Stack {
   // Only a missing file means a new pallet. Any other failure is for an engineer to look at.
-  record = io.read(file_of(id)) catch io.Error { reason: :missing, .. } {
-    product = Product { name: "tile", pallet: Pallet { length: 1200, width: 800 }, column_limit: 2 }
-    return Stack.new(id, product, actions, saver: save)
-  }
-
-  Stack.restore(record, actions, saver: save)
+  record = io.read(file_of(id)) catch io.Error { reason: :missing, .. } { return start_stack(id) }
+  Stack.restore(record, actions(), saver: save)
 }
 
 // One run of the controller. It starts at the first layer that isn't on the pallet.
@@ -187,10 +194,13 @@ a sheet, an answer or a take-back. Making a stack saves nothing, and nor does a 
 repeat of the last cleared report, unless a take-back has failed to save and no call has saved the stack
 since. That take-back may have been stored, so the repeat saves over it.
 
-**If a save fails, the call fails with `NotSaved`,** which has the reason. That goes for
-`report_layer`, `report_sheet`, `resolve` and `take_back`, and for a save that a cancel or a deadline cut
-short. No more actions start, no layer is counted or taken back, and no sheet or answer is taken, so just
-make the call again. What its actions did is remembered. A failing saver stops even a layer that needs no
+**Call `stack.save()` on a new stack that replaces an old record,** as `start_stack` does. Until that
+succeeds, a restart may bring the old stack back.
+
+**If a save fails, the call fails with `NotSaved`,** which has the reason. That goes for `report_layer`,
+`report_sheet`, `resolve`, `take_back` and `save`, and for a save that a cancel or a deadline cut short.
+No more actions start, no layer is counted or taken back, and no sheet or answer is taken, so just make
+the call again. What its actions did is remembered. A failing saver stops even a layer that needs no
 sheet, and delays the alerts.
 
 `Stack.restore` runs nothing and saves nothing. The product's settings and the top two layers' cartons
@@ -224,15 +234,16 @@ one to the other. They get no sheet, so check your patterns for that, and lay on
 **A new stack doesn't know what the old one fired.** A stack with no saver is kept in memory only, so it
 doesn't survive a restart, or a panic in an action or the lookup. To carry on with its pallet, report
 the layers again in order, with `report_sheet` before each one that has a sheet under it, and for a
-sheet on top. To keep the stack through an action's panic, have the action do its work in
-`tasks.isolated`, and fail with `:in_doubt` on a `tasks.StopReport`.
+sheet on top. If the new stack has a saver and replaces an old record, call `save` on it first. To keep
+the stack through an action's panic, have the action do its work in `tasks.isolated`, and fail with
+`:in_doubt` on a `tasks.StopReport`.
 
 **Every new stack numbers its doubts from 1.** Give an answer only to the pallet whose hold it's about.
 Drop any that's still on its way when you call `Stack.new`, since it could settle the new stack's doubt
 with that number. A restored stack carries the numbers on, so it's safe to resend an answer to that.
 
-**A take-back goes only one layer down.** If more than the top layer has fallen, start a new stack and
-report what's really on the pallet.
+**A take-back goes only one layer down.** If more than the top layer has fallen, start a new stack, call
+`save` on it, and report what's really on the pallet.
 
 ## What's proved
 Where these say that a layer is cleared, that an alert is tried or that a call succeeds, they mean
@@ -292,6 +303,7 @@ unless a save fails. After a cancel or a deadline, an action that's tried fails 
   saves the stack as it then is, with all that a take-back needs. A refused call saves nothing.
 - A repeat of the last cleared report saves nothing, unless a take-back has failed to save and no call
   has saved the stack since. Then it saves before it answers.
+- `save` saves the stack as it is, once, and changes nothing on the pallet. With no saver it does nothing.
 - A call fails with `NotSaved` just when a save fails. It then counts no layer, takes none back, and
   takes no sheet or answer. An action that succeeded or ended in doubt in that call is still remembered.
 - Each record that `report_layer` hands to the saver either counts the new layer, or has every success,

@@ -180,7 +180,7 @@ pub fn drop_layer(edit stack: Stack, layer: Int, pattern_name: Str) {
   stack.take_back(layer)
 }
 
-pub type Report = layer(Int, Text) | sheet(Int) | resolution(Doubt, Bool) | take_back(Int)
+pub type Report = layer(Int, Text) | sheet(Int) | resolution(Doubt, Bool) | take_back(Int) | save
 
 spec fn had_no_effect(failure: firing.FailedAction) -> Bool {
   failure.fault is not :in_doubt(_)
@@ -231,6 +231,7 @@ pub fn any_build(edit stack: Stack, reports: [Report]) {
       :sheet(layer) => stack.report_sheet(layer) catch _ {}
       :resolution(doubt, took_effect) => stack.resolve(doubt, took_effect) catch _ {}
       :take_back(layer) => stack.take_back(layer) catch _ {}
+      :save => stack.save() catch _ {}
     }
   }
 }

@@ -156,7 +156,8 @@ BadTakeBack is Shown {
 // their stacks inside it. Provide the ports that they use outside it.
 pub fn watch<R: Owned, E>(work: scope fn() -> R fails E) -> R fails E { runs.keeping(work) }
 
-// With a saver, each call saves the stack before it answers. Making the stack saves nothing.
+// With a saver, each call saves the stack before it answers. Making the stack saves nothing,
+// so call `save` if it replaces an old record.
 pub fn Stack.new(
   take id: Text,
   take product: Product,
@@ -696,6 +697,20 @@ pub fn Stack.take_back(edit self, layer: Int) fails BadTakeBack | NotSaved uses 
   }
 }
 
+// Saves the stack at once, if it has a saver. Call it on a new stack that replaces an old record,
+// or a restart may bring the old one back.
+pub fn Stack.save(edit self) fails NotSaved uses tasks {
+  claim saving.save.calls.size == Int(@saver is not none)
+  claim fails == (saving.save failed _)
+  claim firing.run never called and look_up never called
+  claim if succeeds { @is_saved() and @has_state_of(old self) } else { identical(self, old self) }
+  claim if @saver is none { identical(self, old self) }
+
+  // It saves even if nothing has changed, since an earlier save that failed may have been stored.
+  if @saver is some(saver) { saving.save(saver, @record()) }
+  @has_stray_take_back = false
+}
+
 fn Stack.check_is_next(self, layer: Int) fails BadReport {
   if layer != @layers + 1 { fail :wrong_layer(@layers + 1) }
 }
@@ -782,12 +797,6 @@ fn Stack.save_or_revert(edit self, take backup: Stack?) fails NotSaved {
     self = earlier
     fail e
   }
-}
-
-// It saves even if nothing has changed, since an earlier save that failed may have been stored.
-fn Stack.save(edit self) fails NotSaved {
-  if @saver is some(saver) { saving.save(saver, @record()) }
-  @has_stray_take_back = false
 }
 
 fn Stack.journal(self) -> Journal? { Journal { saver: try @saver, load: @load() } }

@@ -20,7 +20,7 @@ type Luck =
   | power_fails_after
 
 // `look` picks one of the doubts that the caller knows of, and answers it truthfully.
-type Call = layer(Side) | column | repeat | sheet_by_hand | look(u8) | take_back | restart
+type Call = layer(Side) | column | repeat | sheet_by_hand | look(u8) | take_back | save | restart
 type Limit = Int where 1 <= it <= 3
 
 port Cell {
@@ -235,6 +235,10 @@ fn Crew.make(edit self, edit stack: Stack, call: Call) {
     :look(pick) => if @doubts.keys().reversed().get(pick % 3) is some(doubt) {
       @answer(edit stack, doubt)
     }
+    :save => {
+      stack.save()
+      @awaits_take_back = false
+    }
     :restart => Cell.has_power = false
   }
 }
@@ -300,7 +304,14 @@ fn replace_pallet(limit: Limit, luck: [Luck]) {
   Cell.tries = []
   Cell.effects = []
   Cell.luck = luck.reversed()
-  tiesheet.watch(() => { _ = new_stack(limit) })
+  tiesheet.watch(() => {
+    var stack = new_stack(limit)
+    loop {
+      Cell.has_power = true
+      stack.save() catch NotSaved(_) { continue }
+      return
+    }
+  })
 }
 
 // Each build begins with a restart.

@@ -103,6 +103,7 @@ test "a save that's cut short has failed, even if the saver returns as usual" {
     var stack = Stack.new("pallet 7", soap, actions(), save_carelessly)
     tasks.limit_waits(each(0s, 1s), () => {
       expect stack.report_layer(1, "A", lookup) fails NotSaved { reason: "it was cut short" }
+      expect stack.save() fails NotSaved { reason: "it was cut short" }
     })
 
     tasks.cancel_when(
