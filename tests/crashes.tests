@@ -44,7 +44,7 @@ fn open(id: Str) -> Stack {
     return Stack.new(id, tile, actions, save)
   }
 
-  Stack.restore(record, actions, save) catch e { panic("{e}") }
+  Stack.restore(record, actions, save)
 }
 
 // Tries for two layers, and returns whether it got there. An operator answers any doubt.
@@ -75,6 +75,12 @@ test "cells that save at the same time lay each sheet once, wherever they crash"
   Disk.restart(Sim.below(9))
   expect build("cell 0") and build("cell 1")
   expect Robot.sheets.sorted() == [("cell 0", 2), ("cell 1", 2)]
+}
+
+test "a record that's been renamed isn't taken for the pallet that it's named after" {
+  expect build("r1")
+  io.rename("./r1.stack", "./r2.stack")
+  expect tiesheet.watch(() => open("r2").id) fails tiesheet.BadRecord(_)
 }
 
 test "a canceled task's save to a file has failed, even if the saver hides that" {
