@@ -164,7 +164,7 @@ fn start_stack(id: Str) -> Stack {
 fn open_stack(id: Str) -> Stack {
   // Only a missing file means a new pallet. Any other failure is for an engineer to look at.
   record = io.read(file_of(id)) catch io.Error { reason: :missing, .. } { return start_stack(id) }
-  Stack.restore(record, actions(), saver: save)
+  Stack.restore(id, record, actions(), saver: save)
 }
 
 // One run of the controller. It starts at the first layer that isn't on the pallet.

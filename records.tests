@@ -14,7 +14,7 @@ fn restore(text: Str) -> Stack {
     when_empty: [action("pause"), action("page")],
   }
 
-  Stack.restore(text, actions, (_, _) => {})
+  Stack.restore("pallet 7", text, actions, (_, _) => {})
 }
 
 fn is_accepted(record: Record) -> Bool {

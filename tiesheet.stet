@@ -175,9 +175,10 @@ pub fn Stack.new(
 
 // Picks a pallet up from the last record that its saver stored. It runs nothing, and saves nothing.
 // An action that had started, with no outcome saved, is in doubt under the next number.
-pub fn Stack.restore(record: [u8], take actions: Actions, take saver: Saver) -> Stack
+pub fn Stack.restore(id: Str, record: [u8], take actions: Actions, take saver: Saver) -> Stack
     fails BadRecord uses nothing {
   claim never panics
+  claim if succeeds { result.id == id }
   claim if succeeds {
     result.firing.holds(old actions)
       and result.saver is some(own)
@@ -412,6 +413,9 @@ pub fn Stack.report_layer<E>(
     old @saver is not none
       and if is_next { look_up returned some(_) } else { saves_repeat and found_top(old self) }
   }
+
+  // Nothing is saved under another pallet's id.
+  claim before saving.save(_, record) { record.load.id == old @id }
 
   // No action starts after a failed save, or until a record that says so has been saved.
   claim before firing.run(_, index, _) {

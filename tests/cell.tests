@@ -126,7 +126,7 @@ pub fn restart() -> Stack {
   Cell.disk = :working
   Cell.full_from = none
   (runs, writes) = (fired(), saves())
-  stack = Stack.restore(Cell.stored, actions(), save)
+  stack = Stack.restore("pallet 7", Cell.stored, actions(), save)
   expect fired() == runs and saves() == writes
   stack
 }

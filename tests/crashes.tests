@@ -44,7 +44,7 @@ fn open(id: Str) -> Stack {
     return Stack.new(id, tile, actions, save)
   }
 
-  Stack.restore(record, actions, save)
+  Stack.restore(id, record, actions, save)
 }
 
 // Tries for two layers, and returns whether it got there. An operator answers any doubt.

@@ -100,7 +100,7 @@ fn new_stack(column_limit: Limit) -> Stack {
 fn start(limit: Limit) -> Stack {
   Cell.has_power = true
   if Cell.stored is some(record) {
-    Stack.restore(record, actions(), save)
+    Stack.restore("pallet 7", record, actions(), save)
   } else {
     new_stack(limit)
   }

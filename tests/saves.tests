@@ -224,7 +224,7 @@ test "an action that panics is in doubt once its stack is restored" {
   record = copy Cell.stored
   expect tasks.isolated(() => tiesheet.watch(() => {
     lay_sheet = Action { name: "lay", run: _ => panic("a bug in the action") }
-    var stack = Stack.restore(record, Actions { ..actions(), lay_sheet }, save)
+    var stack = Stack.restore("pallet 7", record, Actions { ..actions(), lay_sheet }, save)
     stack.report_layer(3, "A", lookup)
   })) fails tasks.StopReport { .. }
 
@@ -240,15 +240,15 @@ test "a record that's cut short, or has any byte changed, is refused as damaged"
     var record = copy Cell.stored.bytes
     given = actions()
     for at in 0..record.size {
-      expect Stack.restore(record[..at], given, save) fails :damaged
+      expect Stack.restore("pallet 7", record[..at], given, save) fails :damaged
       for change in 1..=255 {
         record[at] ^= u8(change)
-        expect Stack.restore(record, given, save) fails :damaged
+        expect Stack.restore("pallet 7", record, given, save) fails :damaged
         record[at] ^= u8(change)
       }
     }
 
-    expect Stack.restore(record, given, save).layers == 2
+    expect Stack.restore("pallet 7", record, given, save).layers == 2
     expect fired() == "" and saves() == 2
   })
 }
@@ -271,7 +271,7 @@ test "a record is refused for actions that differ in name, role or order" {
       when_empty: alerts.words().map(name => action(name)),
     }
 
-    expect Stack.restore(Cell.stored, other, save) fails :other_actions
+    expect Stack.restore("pallet 7", Cell.stored, other, save) fails :other_actions
     expect fired() == "" and saves() == 2
   })
 }

@@ -240,7 +240,8 @@ const earlier_record = `7702b7c1 {"load":{"id":"pallet 7","product":{"name":"soa
 
 test "a record from before take-backs allows one only once another layer has been cleared" {
   tiesheet.watch(() => {
-    var stack = Stack.restore(earlier_record, Actions { ..actions(), when_empty: [] }, save)
+    var stack =
+      Stack.restore("pallet 7", earlier_record, Actions { ..actions(), when_empty: [] }, save)
     expect refusal(edit stack, 2) == :nothing_to_take_back
     expect stack.report_layer(3, "A", lookup) == locked(3) and stack.unlocked == 0
     stack.take_back(3)
