@@ -43,6 +43,7 @@
     that the pallet really has.
 17. A restart never undoes a take-back that was accepted.
 18. A clearance is given only for the cartons that the pattern's name gives at that report.
+19. A restored stack is the pallet that the caller asked for.
 
 ## Other rules
 The owner has settled these as they stand:

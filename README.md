@@ -203,16 +203,18 @@ No more actions start, no layer is counted or taken back, and no sheet or answer
 the call again. What its actions did is remembered. A failing saver stops even a layer that needs no
 sheet, and delays the alerts.
 
-`Stack.restore` runs nothing and saves nothing. The product's settings and the top two layers' cartons
-come from the record, and the doubts keep their numbers. An action that had started, with no outcome
-saved, is in doubt under the next number. Report the layer to see its hold, and answer as usual.
+Give `Stack.restore` the id of the pallet that you want. It runs nothing and saves nothing. The product's
+settings and the top two layers' cartons come from the record, and the doubts keep their numbers. An
+action that had started, with no outcome saved, is in doubt under the next number. Report the layer to
+see its hold, and answer as usual.
 
 A restored stack can take back its last layer as the original could. If its record was saved by a version
 without `take_back`, it can't until another layer has been cleared.
 
-| `Stack.restore` fails with | The record |
+| `Stack.restore` fails with the first of | The record |
 |-|-|
 | `BadRecord.damaged` | is damaged, is cut short, or describes an impossible stack. |
+| `BadRecord.other_pallet(id)` | is of the pallet with that id, which isn't the one that you asked for. |
 | `BadRecord.other_actions` | was saved with actions that differ in name, role or order. |
 
 ## Limits
@@ -309,6 +311,8 @@ unless a save fails. After a cancel or a deadline, an action that's tried fails 
 - Each record that `report_layer` hands to the saver either counts the new layer, or has every success,
   open doubt and empty magazine so far for that layer. It counts a layer that needs a sheet only after
   `lay_sheet` has succeeded. That holds even if the save fails.
+- A restored stack has the id that you asked for, and so does its record. A refusal as another pallet's
+  names the id that's in the record, and only your own pallet's is refused for its actions.
 - A restored stack has the actions and the saver that you gave, with the names and roles that were
   saved. It's just as its record says, except that an action which had started is in doubt under the
   next number. The rules above hold for it from then on, and no record makes `Stack.restore` panic.

@@ -45,13 +45,14 @@ pub data Progress {
 }
 
 // Why a stack can't be restored. A `damaged` record may be cut short, or describe an impossible
-// stack.
-pub type BadRecord = damaged | other_actions
+// stack. `other_pallet` holds the id that's in the record.
+pub type BadRecord = damaged | other_pallet(Text) | other_actions
 
 BadRecord is Shown {
   fn text(self) -> Text {
     match self {
       :damaged => "the record is damaged"
+      :other_pallet(id) => "the record is of another pallet, \"{id}\""
       :other_actions => "the record's actions differ from those given, in name, role or order"
     }
   }

@@ -7,19 +7,22 @@ fn action(name: Str) -> Action {
   Action { name, run: _ => {} }
 }
 
-fn restore(text: Str) -> Stack {
+fn restore(text: Str, id: Str = "pallet 7") -> Stack {
   actions = Actions {
     before_sheet: [action("slow")],
     lay_sheet: action("lay"),
     when_empty: [action("pause"), action("page")],
   }
 
-  Stack.restore("pallet 7", text, actions, (_, _) => {})
+  Stack.restore(id, text, actions, (_, _) => {})
 }
 
 fn is_accepted(record: Record) -> Bool {
   tiesheet.watch(() => { _ = restore(encode(record)) }) catch e {
     expect e == :damaged
+
+    // Damage is told of first, even if the record is another pallet's.
+    expect tiesheet.watch(() => { _ = restore(encode(record), "pallet 8") }) fails :damaged
     return false
   }
 

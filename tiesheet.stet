@@ -173,12 +173,20 @@ pub fn Stack.new(
   Stack { id, product, firing: Firing.new(actions), saver }
 }
 
-// Picks a pallet up from the last record that its saver stored. It runs nothing, and saves nothing.
-// An action that had started, with no outcome saved, is in doubt under the next number.
+// Picks the pallet `id` up from the last record that its saver stored. It runs nothing, and saves
+// nothing. An action that had started, with no outcome saved, is in doubt under the next number.
 pub fn Stack.restore(id: Str, record: [u8], take actions: Actions, take saver: Saver) -> Stack
     fails BadRecord uses nothing {
   claim never panics
   claim if succeeds { result.id == id }
+  claim if fails :other_pallet(owner) {
+    owner != id and any records.decode returned some(saved) { saved.load.id == owner }
+  }
+
+  claim if fails :other_actions {
+    any records.decode returned some(saved) { saved.load.id == id }
+  }
+
   claim if succeeds {
     result.firing.holds(old actions)
       and result.saver is some(own)
@@ -202,6 +210,7 @@ pub fn Stack.restore(id: Str, record: [u8], take actions: Actions, take saver: S
     if upper.clearance.is_locked != is_locked { fail :damaged }
   }
 
+  if load.id != id { fail :other_pallet(load.id) }
   Stack {
     id: load.id,
     product: load.product,

@@ -80,7 +80,7 @@ test "cells that save at the same time lay each sheet once, wherever they crash"
 test "a record that's been renamed isn't taken for the pallet that it's named after" {
   expect build("r1")
   io.rename("./r1.stack", "./r2.stack")
-  expect tiesheet.watch(() => open("r2").id) fails tiesheet.BadRecord(_)
+  expect tiesheet.watch(() => open("r2").id) fails tiesheet.BadRecord.other_pallet("r1")
 }
 
 test "a canceled task's save to a file has failed, even if the saver hides that" {

@@ -1,6 +1,6 @@
 // Puts one pallet's stack or record in the place of another's.
 
-import tiesheet { NotSaved, Stack }
+import tiesheet { Actions, BadRecord, NotSaved, Stack }
 import ./cell { Cell, FakeCell, actions, clear, fired, restart, save, saves, soap, stack_of, state }
 
 with Cell = FakeCell {}
@@ -35,3 +35,35 @@ test "a stack is saved whenever you ask, unless it has no saver" {
     expect saves() == 3 and state(restart()) == (1, 1, false)
   })
 }
+
+// The version whose `restore` took no id saved this, after two layers of A.
+const earlier_record = `1ed7229a {"load":{"id":"r1","product":{"name":"soap",`
+  + `"pallet":{"length":1200,"width":800},"column_limit":2,"min_overlap":25},"layers":2,`
+  + `"unlocked":2,"has_sheet_on_top":false,"top":{"pattern_name":"A","corner":"front_left",`
+  + `"cartons":[{"x":0,"y":0,"length":400,"width":800},{"x":400,"y":0,"length":800,"width":400},`
+  + `{"x":400,"y":400,"length":800,"width":400}],"is_locked":false,"is_on_sheet":false},`
+  + `"below":{"top":{"pattern_name":"A","corner":"front_left","cartons":[{"x":0,"y":0,`
+  + `"length":400,"width":800},{"x":400,"y":0,"length":800,"width":400},{"x":400,"y":400,`
+  + `"length":800,"width":400}],"is_locked":false,"is_on_sheet":false},"unlocked":1}},`
+  + `"progress":{"names":["slow","lay"],"statuses":["waiting","waiting"],"lay_index":1,`
+  + `"owes_alerts":false,"doubts":0,"aside":{"statuses":["waiting","waiting"],`
+  + `"owes_alerts":false}}}`
+
+test "another pallet's record is refused, after damage and before other actions" {
+  tiesheet.watch(() => {
+    given = Actions { ..actions(), when_empty: [] }
+    var stack = Stack.new("r1", soap, given, save)
+    clear(edit stack, "A A")
+    record: Text = each(Cell.stored, earlier_record)
+    for other in ["r2", "", "R1", "r1 "] {
+      expect Stack.restore(other, record, given, save) fails :other_pallet("r1")
+      expect Stack.restore(other, record, actions(), save) fails :other_pallet("r1")
+      expect Stack.restore(other, record.bytes[..record.size - 1], given, save) fails :damaged
+    }
+
+    expect fired() == "" and saves() == 2
+    expect state(Stack.restore("r1", record, given, save)) == (2, 2, false)
+  })
+}
+
+expect "{BadRecord.other_pallet("r1")}" == `the record is of another pallet, "r1"`
