@@ -77,6 +77,34 @@ test "cells that save at the same time lay each sheet once, wherever they crash"
   expect Robot.sheets.sorted() == [("cell 0", 2), ("cell 1", 2)]
 }
 
+// Starts the controller, and returns whether it's given this layer's clearance.
+fn is_cleared(layer: Int) -> Bool {
+  tiesheet.watch(() => {
+    var stack = open("r1")
+    _ = stack.report_layer(layer, "slab", lookup) catch NotSaved(_) { return false }
+    true
+  })
+}
+
+test "a clearance from a record whose last sync failed outlasts a power cut" {
+  Disk.syncs_before_failure = 1
+  expect not is_cleared(1) and Fs.files.has("r1.stack")
+  Disk.syncs_before_failure = none
+  expect is_cleared(1)
+  Disk.restart(0)
+  expect tiesheet.watch(() => open("r1").layers) == 1
+}
+
+test "so does one from a record whose save was killed, at any point" {
+  Disk.snapshot_at = each(0..8)
+  expect is_cleared(1)
+  with Fs, Disk, FileInfo, FileControl = Disk.at_snapshot() {
+    expect is_cleared(1)
+    Disk.restart(0)
+    expect tiesheet.watch(() => open("r1").layers) == 1
+  }
+}
+
 test "a record that's been renamed isn't taken for the pallet that it's named after" {
   expect build("r1")
   io.rename("./r1.stack", "./r2.stack")
