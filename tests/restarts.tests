@@ -19,8 +19,20 @@ type Luck =
   | power_fails_before
   | power_fails_after
 
-// `look` picks one of the doubts that the caller knows of, and answers it truthfully.
-type Call = layer(Side) | column | repeat | sheet_by_hand | look(u8) | take_back | save | restart
+// `look` picks one of the doubts that the caller knows of, and answers it truthfully. A record
+// whose save failed may outlast a `restart`, and never outlasts a `power_cut`.
+type Call =
+  | layer(Side)
+  | column
+  | repeat
+  | repeat_sheet
+  | sheet_by_hand
+  | look(u8)
+  | take_back
+  | save
+  | restart
+  | power_cut
+
 type Limit = Int where 1 <= it <= 3
 
 port Cell {
@@ -33,6 +45,9 @@ shared type FakeCell {
   luck: List<Luck> = [],
   has_power: Bool = true,
   stored: Text? = none,
+  // The last record whose save succeeded, and whether that was since the controller started.
+  safe: Text? = none,
+  has_saved: Bool = false,
   tries: List<(Duty, Int)> = [],
   effects: List<(Duty, Int)> = [],
 }
@@ -52,7 +67,10 @@ FakeCell is Cell {
     luck = @luck.pop() else :works
     if luck is not :request_lost | :power_fails_before { @stored = record }
     @has_power = luck is not :power_fails_before | :power_fails_after
-    luck is :works | :jams | :empty
+    if luck is not :works | :jams | :empty { return false }
+    @safe = record
+    @has_saved = true
+    true
   }
 }
 
@@ -99,6 +117,7 @@ fn new_stack(column_limit: Limit) -> Stack {
 
 fn start(limit: Limit) -> Stack {
   Cell.has_power = true
+  Cell.has_saved = false
   if Cell.stored is some(record) {
     Stack.restore("pallet 7", record, actions(), save)
   } else {
@@ -179,8 +198,16 @@ fn Crew.take_back(edit self, edit stack: Stack) {
 fn Crew.repeat(edit self, edit stack: Stack) {
   side = @placed.last() else return
   clearance = stack.report_layer(stack.layers, side.name, lookup)
-  expect clearance == @clearances.last()
+  expect clearance == @clearances.last() and Cell.has_saved
   @awaits_take_back = false
+}
+
+fn Crew.repeat_sheet(self, edit stack: Stack) {
+  top = @clearances.last() else return
+  if not top.is_on_sheet { return }
+  (had_saved, saves) = (Cell.has_saved, Cell.store.calls.size)
+  stack.report_sheet(top.layer)
+  expect Cell.has_saved and Cell.store.calls.size == saves + Int(not had_saved)
 }
 
 fn Crew.hear(edit self, held: Held) {
@@ -226,6 +253,7 @@ fn Crew.make(edit self, edit stack: Stack, call: Call) {
     :layer(side) => @report(edit stack, side)
     :column => @report(edit stack, @placed.last() else :left)
     :repeat => @repeat(edit stack)
+    :repeat_sheet => @repeat_sheet(edit stack)
     :take_back => @take_back(edit stack)
     :sheet_by_hand => {
       @sheets_by_hand.add(@next())
@@ -240,6 +268,10 @@ fn Crew.make(edit self, edit stack: Stack, call: Call) {
       @awaits_take_back = false
     }
     :restart => Cell.has_power = false
+    :power_cut => {
+      Cell.has_power = false
+      Cell.stored = copy Cell.safe
+    }
   }
 }
 
@@ -254,12 +286,24 @@ fn Crew.catch_up(edit self, edit stack: Stack) {
   }
 }
 
+// It asks a copy that saves nowhere, so that any call can be the real stack's first.
+fn Crew.check_record(self) {
+  (some(record), some(side)) = (copy Cell.stored, @placed.last()) else return
+  var twin = Stack.restore("pallet 7", record, actions(), (_, _) => {})
+  expect twin.report_layer(twin.layers, side.name, lookup) == @clearances.last()
+}
+
 fn Crew.check(edit self, edit stack: Stack) {
   expect Set.of(Cell.effects).size == Cell.effects.size
   expect @unlocked() <= stack.unlocked <= stack.product.column_limit
   expect stack.layers == @placed.size
   expect stack.has_sheet_on_top or not @accepted_sheets.has(@next())
-  if not @awaits_take_back { @repeat(edit stack) }
+  if Cell.has_saved and not @awaits_take_back {
+    saves = Cell.store.calls.size
+    @repeat(edit stack)
+    expect Cell.store.calls.size == saves
+  }
+
   for doubt in @accepted_answers {
     expect stack.resolve(doubt, took_effect: false) fails BadReport.doubt_not_open(_)
   }
@@ -272,8 +316,10 @@ fn build(limit: Limit, steps: [(Call, List<Luck>)]) {
       Cell.luck = luck.reversed()
       crew.make(edit stack, call) catch NotSaved(_) {}
       if not Cell.has_power {
+        Cell.luck = []
         stack = start(limit)
         crew.catch_up(edit stack)
+        crew.check_record()
       }
 
       crew.check(edit stack)
@@ -351,4 +397,18 @@ test "the same holds for a mishap in a take-back, whatever comes before and afte
     )
   )
   build(2, steps + [(:restart, []), (:column, []), (:restart, [])])
+}
+
+// The controller restarts in the save of layer 2, or of its take-back. That layer is on a sheet.
+test "the same holds for a power cut after a restart, whatever calls come between them" {
+  var steps: List<(Call, List<Luck>)> = [(:column, [])]
+  if each(true, false) {
+    steps.push((:column, [:works, :works, :works, :works, :power_fails_after]))
+  } else {
+    steps.append([(:column, []), (:take_back, [each(:power_fails_after, :power_fails_before)])])
+  }
+
+  calls: List<Call> = [:repeat, :repeat_sheet, :column, :sheet_by_hand, :take_back, :save]
+  luck: List<Luck> = each([], [:request_lost], [:reply_lost], [:works, :works, :request_lost])
+  build(1, steps + [(each(calls), luck), (each(calls), []), (:power_cut, [])])
 }
