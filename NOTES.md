@@ -44,6 +44,7 @@
 17. A restart never undoes a take-back that was accepted.
 18. A clearance is given only for the cartons that the pattern's name gives at that report.
 19. A restored stack is the pallet that the caller asked for.
+20. No call on a restored stack succeeds until that stack has been saved once.
 
 ## Other rules
 The owner has settled these as they stand:
@@ -71,7 +72,7 @@ The owner has settled these as they stand:
 - An action that's cut short hasn't found the magazine empty, even if it says so. It's in doubt, and
   sets off no alerts.
 - Every hold is saved, even one that repeats the last, and so is every report of a sheet on top. A
-  repeated report of the sheet under the top layer saves nothing.
+  repeated report of the sheet under the top layer saves only for rule 20.
 - If `lay_sheet` succeeds and the save after it fails, the stack shows a sheet on top and a count of 0.
 - A record that's both impossible and for other actions is refused as damaged.
 - A record that counts more than 2^55 layers or doubts is impossible, since no stack lives that long.

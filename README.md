@@ -190,9 +190,13 @@ That clears layer 3 twice, and lays its sheet once. To run it, add `may edit ./*
 block in your package.stet.
 
 The stack is saved before each action starts, and before a call gives a clearance or a hold, or accepts
-a sheet, an answer or a take-back. Making a stack saves nothing, and nor does a refused call. Nor does a
-repeat of the last cleared report, unless a take-back has failed to save and no call has saved the stack
-since. That take-back may have been stored, so the repeat saves over it.
+a sheet, an answer or a take-back. Making a stack saves nothing, and nor does a refused call. A repeat
+saves in just two cases:
+- **No call on a restored stack succeeds until it has been saved once,** since its record may be from a
+  save that never finished. Until then, a repeat of the last cleared report saves, and so does one of the
+  sheet under the top layer.
+- If a take-back has failed to save, and no call has saved the stack since, a repeat of the last cleared
+  report saves. That take-back may have been stored, so the repeat saves over it.
 
 **Call `stack.save()` on a new stack that replaces an old record,** as `start_stack` does. Until that
 succeeds, a restart may bring the old stack back.
@@ -228,7 +232,8 @@ record.
 cleared, since a save that failed may have been stored. So after a restore, look at the pallet, and
 report the first layer that isn't on it. If that's the one that was cleared, it gets the same
 clearance, or is refused if it was cleared with another pattern, or the pattern has changed since. In
-that case, take it back first. A take-back that failed to save may have been stored too, and `stack.layers` shows whether it was.
+that case, take it back first. A take-back that failed to save may have been stored too, and
+`stack.layers` shows whether it was. A power cut can still change that until the stack has been saved.
 
 **Two towers side by side count as locked** if each one locks within itself, though no carton ties
 one to the other. They get no sheet, so check your patterns for that, and lay one by the recipe.
@@ -303,8 +308,9 @@ unless a save fails. After a cancel or a deadline, an action that's tried fails 
   saved, and never after a failed save in the same call.
 - Before a call gives a new clearance or a hold, or accepts an answer, a take-back or a sheet on top, it
   saves the stack as it then is, with all that a take-back needs. A refused call saves nothing.
-- A repeat of the last cleared report saves nothing, unless a take-back has failed to save and no call
-  has saved the stack since. Then it saves before it answers.
+- No call on a restored stack succeeds until that stack has been saved once. After that, a repeated
+  sheet under the top layer saves nothing. Nor does a repeat of the last cleared report, unless a
+  take-back has failed to save and no call has saved the stack since. Then it saves before it answers.
 - `save` saves the stack as it is, once, and changes nothing on the pallet. With no saver it does nothing.
 - A call fails with `NotSaved` just when a save fails. It then counts no layer, takes none back, and
   takes no sheet or answer. An action that succeeded or ended in doubt in that call is still remembered.
@@ -328,12 +334,11 @@ unless a save fails. After a cancel or a deadline, an action that's tried fails 
 
 **Where the proofs stop**
 - They rely on actions, the saver, and callers of `report_sheet`, `resolve` and `take_back`, telling the
-  truth. They also take it that a record which you restore from is safely stored. One from a save that
-  never finished may still be lost in a power cut, even after the restored stack has repeated its
-  clearance.
+  truth. So they take it that a record is safe from a power cut once its save has succeeded.
 - They're about one `Stack`, from when it's made or restored. That the rules hold over a whole pallet,
-  across restarts, is only tested, and so is that no restart undoes a take-back. The compiler refuses
-  code that copies a stack, or changes one from inside `tasks.isolated`, where it could outlive a panic.
+  across restarts, is only tested, and so is that no restart or power cut loses what you were told. The
+  compiler refuses code that copies a stack, or changes one from inside `tasks.isolated`, where it could
+  outlive a panic.
 - They cover what goes into a record, and not its text. It's only tested that the text reads back as it
   was written, that every record a stack saves is accepted, and that a damaged or impossible one is
   refused.

@@ -164,8 +164,10 @@ pub fn Firing.progress(self) -> Progress {
   }
 }
 
-// Carries on from the first action that hasn't succeeded, and returns once the sheet is laid.
-pub fn Firing.fire(edit self, request: Request, journal: Journal?) fails Held | NotSaved {
+// Carries on from the first action that hasn't succeeded, and returns once the sheet is laid. It
+// clears `owes_save` once a save has succeeded, even if it goes on to fail.
+pub fn Firing.fire(edit self, request: Request, journal: Journal?, edit owes_save: Bool)
+    fails Held | NotSaved {
   claim @has_recorded_calls(old self, request.layer) and @has_changed_only_by_runs(old self)
   claim @owes_alerts == (old @owes_alerts or found_empty(old self))
   claim if succeeds {
@@ -179,6 +181,7 @@ pub fn Firing.fire(edit self, request: Request, journal: Journal?) fails Held | 
   claim if fails Held and @owes_alerts { tried_alerts(old self, @statuses.size) }
   claim if fails Held(held) { @is_explained_by(held) }
   claim (fails NotSaved) == (saving.save failed _)
+  claim owes_save == (old owes_save and saving.save never returned _)
 
   for index in 0..=@lay_index {
     invariant every later in index..@statuses.size {
@@ -188,22 +191,29 @@ pub fn Firing.fire(edit self, request: Request, journal: Journal?) fails Held | 
     invariant @has_recorded_calls(old self, request.layer) and @has_changed_only_by_runs(old self)
     invariant not found_empty(old self) and @owes_alerts == old @owes_alerts
     invariant saving.save never failed _ and Firing.fire_once never returned some(_)
+    invariant owes_save == (old owes_save and saving.save never returned _)
 
-    cause = @fire_once(index, request, journal) else continue
+    cause = @fire_once(index, request, journal, edit owes_save) else continue
     if cause.fault is :magazine_empty { @owes_alerts = true }
     if not @owes_alerts { fail Held { layer: request.layer, cause } }
-    fail Held { layer: request.layer, cause, failed_alerts: @fire_alerts(request, journal) }
+    failed_alerts = @fire_alerts(request, journal, edit owes_save)
+    fail Held { layer: request.layer, cause, failed_alerts }
   }
 }
 
-fn Firing.fire_alerts(edit self, request: Request, journal: Journal?) -> List<FailedAction>
-    fails NotSaved {
+fn Firing.fire_alerts(
+  edit self,
+  request: Request,
+  journal: Journal?,
+  edit owes_save: Bool,
+) -> List<FailedAction> fails NotSaved {
   claim @has_recorded_calls(old self, request.layer) and @has_changed_only_by_runs(old self)
   claim if succeeds {
     tried_alerts(old self, @statuses.size) and @are_alerts_shown(result, @statuses.size)
   }
 
   claim fails == (saving.save failed _)
+  claim owes_save == (old owes_save and saving.save never returned _)
 
   var failed = List<FailedAction>()
   for index in @lay_index + 1..@statuses.size {
@@ -214,16 +224,22 @@ fn Firing.fire_alerts(edit self, request: Request, journal: Journal?) -> List<Fa
     invariant @has_recorded_calls(old self, request.layer) and @has_changed_only_by_runs(old self)
     invariant tried_alerts(old self, index) and @are_alerts_shown(failed, index)
     invariant saving.save never failed _
+    invariant owes_save == (old owes_save and saving.save never returned _)
 
-    if @fire_once(index, request, journal) is some(failure) { failed.push(failure) }
+    if @fire_once(index, request, journal, edit owes_save) is some(failure) { failed.push(failure) }
   }
 
   failed
 }
 
 // Returns none if the action has succeeded, whether now or earlier.
-fn Firing.fire_once(edit self, index: Size, request: Request, journal: Journal?) -> FailedAction?
-    fails NotSaved {
+fn Firing.fire_once(
+  edit self,
+  index: Size,
+  request: Request,
+  journal: Journal?,
+  edit owes_save: Bool,
+) -> FailedAction? fails NotSaved {
   proved require index < @actions.size
   proved require index > @lay_index or @have_succeeded_before(index)
 
@@ -242,6 +258,7 @@ fn Firing.fire_once(edit self, index: Size, request: Request, journal: Journal?)
   // Its outcome goes in the next record, which is saved before anything else is done or said.
   if journal is some(Journal { saver, load }) {
     saving.save(saver, Record { load, progress: @progress(), started: index })
+    owes_save = false
   }
 
   run(@actions, index, request) catch fault {

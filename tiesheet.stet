@@ -64,6 +64,9 @@ pub unique type Stack {
   saver: Saver?,
   // Whether a take-back whose save failed may be what's stored.
   has_stray_take_back: Bool = false,
+  // Whether it was restored, and hasn't been saved since. Its record may be from a save that never
+  // finished, which a power cut could still undo.
+  owes_save: Bool = false,
 }
   claim @unlocked <= @product.column_limit and @unlocked <= @layers
   claim if @has_sheet_on_top { @unlocked == 0 }
@@ -89,7 +92,7 @@ pub unique type Stack {
   } else {
     @firing.aside.statuses[@firing.lay_index] is :waiting
   }
-  claim if @has_stray_take_back { @saver is not none }
+  claim if @has_stray_take_back or @owes_save { @saver is not none }
   // A stack keeps what it was made with, so the action at `lay_index` is always `lay_sheet`.
   claim every pub method {
     @id == old @id and @product == old @product and @firing.has_actions_of(old @firing)
@@ -113,6 +116,11 @@ pub unique type Stack {
   claim every pub method {
     if old @has_stray_take_back and not @has_stray_take_back { @is_saved() }
   }
+  // No call on a restored stack succeeds until that stack has been saved once.
+  claim every pub method {
+    @owes_save == (old @owes_save and saving.save never returned _)
+  }
+  claim every pub method { fails or not @owes_save }
 
 // A report that was refused, and changed nothing.
 pub type BadReport =
@@ -169,6 +177,7 @@ pub fn Stack.new(
   claim result.firing.holds(old actions) and result.firing.is_fresh()
   claim identical(result.saver, old saver)
   claim result.below is none and result.firing.aside.is_fresh() and not result.has_stray_take_back
+  claim not result.owes_save
 
   Stack { id, product, firing: Firing.new(actions), saver }
 }
@@ -192,6 +201,7 @@ pub fn Stack.restore(id: Str, record: [u8], take actions: Actions, take saver: S
       and result.saver is some(own)
       and identical(own, old saver)
       and not result.has_stray_take_back
+      and result.owes_save
       and any records.decode returned some(saved) {
         result.has_load(saved.load) and result.firing.resumes(saved.progress, saved.started)
       }
@@ -221,6 +231,7 @@ pub fn Stack.restore(id: Str, record: [u8], take actions: Actions, take saver: S
     below,
     firing: Firing.restore(actions, progress, started) else fail :other_actions,
     saver,
+    owes_save: true,
   }
 }
 
@@ -246,7 +257,7 @@ pub fn Stack.report_layer<E>(
 ) -> Clearance fails BadReport | Held | NotSaved | E uses tasks {
   spec is_next = layer == old @layers + 1
   spec is_repeat = (old self).is_top(layer, pattern_name)
-  spec saves_repeat = is_repeat and old @has_stray_take_back
+  spec saves_repeat = is_repeat and (old @has_stray_take_back or old @owes_save)
 
   // Only the next layer changes or fires anything. One that isn't a repeat either is refused.
   claim if not is_next {
@@ -417,7 +428,7 @@ pub fn Stack.report_layer<E>(
   claim @firing.has_told_doubts(@layers + 1)
 
   // A refusal saves nothing, and nor does a stack with no saver. A repeat saves only after a
-  // take-back that failed to.
+  // restore, or a take-back that failed to.
   claim before saving.save {
     old @saver is not none
       and if is_next { look_up returned some(_) } else { saves_repeat and found_top(old self) }
@@ -464,7 +475,7 @@ pub fn Stack.report_layer<E>(
     clearance = top.clearance
 
     // Without this save, a restart could forget a layer that was placed on this answer.
-    if @has_stray_take_back { @save() }
+    if @has_stray_take_back or @owes_save { @save() }
     return clearance
   }
 
@@ -586,10 +597,14 @@ spec fn Stack.is_saved(self) -> Bool {
 // Records a sheet that was laid by hand or by the robot's own recipe. It has to name the layer that
 // will stand on it, or a late report would reset the count higher up, where there's no sheet.
 pub fn Stack.report_sheet(edit self, under_layer: Int) fails BadReport | NotSaved uses tasks {
+  spec is_repeat =
+    old @top is some(top) and under_layer == old @layers and top.clearance.is_on_sheet
+  spec saves = under_layer == old @layers + 1 or (is_repeat and old @owes_save)
+
   claim identical(@firing, old @firing) and @top == old @top
   claim (fails NotSaved) == (saving.save failed _)
-  claim if @saver is none or under_layer != old @layers + 1 { saving.save never called }
-  claim if succeeds and under_layer == old @layers + 1 { @is_saved() }
+  claim if @saver is none or not saves { saving.save never called }
+  claim if succeeds and saves { @is_saved() }
   claim if under_layer == old @layers + 1 {
     if saving.save failed _ {
       identical(self, old self)
@@ -597,11 +612,15 @@ pub fn Stack.report_sheet(edit self, under_layer: Int) fails BadReport | NotSave
       succeeds and @unlocked == 0 and @has_sheet_on_top and @layers == old @layers
     }
   } else {
-    identical(self, old self)
-      and succeeds == (@top is some(top) and under_layer == @layers and top.clearance.is_on_sheet)
+    (if saves and succeeds { @has_state_of(old self) } else { identical(self, old self) })
+      and succeeds == (is_repeat and saving.save never failed _)
   }
 
-  if @top is some(top) and under_layer == @layers and top.clearance.is_on_sheet { return }
+  if @top is some(top) and under_layer == @layers and top.clearance.is_on_sheet {
+    if @owes_save { @save() }
+    return
+  }
+
   @check_is_next(under_layer)
   backup = @backup()
   @unlocked = 0
@@ -722,6 +741,7 @@ pub fn Stack.save(edit self) fails NotSaved uses tasks {
   // It saves even if nothing has changed, since an earlier save that failed may have been stored.
   if @saver is some(saver) { saving.save(saver, @record()) }
   @has_stray_take_back = false
+  @owes_save = false
 }
 
 fn Stack.check_is_next(self, layer: Int) fails BadReport {
@@ -738,6 +758,7 @@ fn Stack.add_layer(edit self, pattern_name: Str, take pattern: Pattern) -> Clear
   }
 
   claim (fails NotSaved) == (saving.save failed _)
+  claim @owes_save == (old @owes_save and saving.save never returned _)
   claim if not is_due { not fails Held and firing.run never called }
   claim if is_due {
     succeeds == (firing.run(index: @firing.lay_index) returned _ and saving.save never failed _)
@@ -757,7 +778,7 @@ fn Stack.add_layer(edit self, pattern_name: Str, take pattern: Pattern) -> Clear
   is_locked = @locks(pattern)
   if not is_locked and @unlocked == @product.column_limit {
     request = Request { stack: @id, product: @product.name, layer }
-    @firing.fire(request, @journal()) catch Held(held) {
+    @firing.fire(request, @journal(), edit @owes_save) catch Held(held) {
       @save()
       fail held
     }
@@ -801,6 +822,7 @@ fn Stack.backup(self) -> Stack? {
     firing: @firing,
     saver: @saver,
     has_stray_take_back: @has_stray_take_back,
+    owes_save: @owes_save,
   }
 }
 

@@ -12,13 +12,15 @@ pub port Cell {
   store(id: Str, record: Str) -> Bool
 }
 
-// An `unsure` disk stores the record, and still says that it failed.
+// An `unsure` disk stores the record, though not safely, and says that it failed.
 pub type DiskState = working | full | unsure
 
 // The disk becomes full as the action `full_from` starts.
 pub shared type FakeCell {
   pub disk: DiskState = :working,
   pub stored: Text = "",
+  // What a power cut would leave.
+  pub safe: Text = "",
   pub full_from: Text? = none,
 }
 
@@ -30,6 +32,7 @@ pub FakeCell is Cell {
 
   fn store(edit self, _id: Str, record: Str) -> Bool {
     if @disk is not :full { @stored = record }
+    if @disk is :working { @safe = record }
     @disk is :working
   }
 }

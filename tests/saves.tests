@@ -7,7 +7,8 @@ import tiesheet {
 }
 import ./cell {
   Cell, FakeCell, action, actions, disk_full, fired, hold, in_doubt, interrupted, lookup,
-  lose_power_in, no_reply, on_sheet, report, restart, save, saves, soap, stack_of_two, state,
+  lose_power_in, no_reply, on_sheet, report, restart, save, saves, soap, stack_of, stack_of_two,
+  state, unlocked,
 }
 
 with Cell = FakeCell {}
@@ -137,12 +138,57 @@ test "a restored stack repeats its last clearance, and carries on" {
     expect stack.id == "pallet 7" and stack.product == soap and state(stack) == (2, 2, false)
     expect stack.report_layer(2, "A", lookup)
       == Clearance { layer: 2, is_locked: false, is_on_sheet: false }
-    expect fired() == "" and saves() == 2
+    expect fired() == "" and saves() == 3
     expect report(edit stack) == on_sheet and stack.unlocked == 1
 
     stack = restart()
     expect report(edit stack) == on_sheet and fired() == "slow, lay"
     expect stack.report_layer(4, "B", lookup).is_locked and stack.unlocked == 0
+  })
+}
+
+test "a restored stack saves before it repeats a clearance, so a power cut can't lose that" {
+  tiesheet.watch(() => {
+    var stack = stack_of("A")
+    Cell.disk = :unsure
+    expect stack.report_layer(2, "A", lookup) fails NotSaved { .. }
+    stack = restart()
+    expect stack.layers == 2
+    before = saves()
+    for _ in 0..2 {
+      expect stack.report_layer(2, "A", lookup) == unlocked(2) and saves() == before + 1
+    }
+
+    Cell.stored = copy Cell.safe
+    expect state(restart()) == (2, 2, false)
+  })
+}
+
+test "no repeat succeeds on a restored stack until it has been saved once" {
+  tiesheet.watch(() => {
+    _ = stack_of("A A A")
+    var stack = restart()
+    Cell.disk = each(:full, :unsure)
+    expect report(edit stack) fails NotSaved { reason: "disk full" }
+    expect stack.report_sheet(3) fails NotSaved { reason: "disk full" }
+    expect state(stack) == (3, 1, false)
+
+    Cell.disk = :working
+    before = saves()
+    stack.report_sheet(3)
+    expect saves() == before + 1
+    expect report(edit stack) == on_sheet and saves() == before + 1 and fired() == "slow, lay"
+  })
+}
+
+test "a restored stack's save before an action is its first, even if the report then fails" {
+  tiesheet.watch(() => {
+    _ = stack_of_two()
+    var stack = restart()
+    Cell.full_from = each("slow", "lay")
+    expect report(edit stack) fails NotSaved { .. }
+    before = saves()
+    expect stack.report_layer(2, "A", lookup) == unlocked(2) and saves() == before
   })
 }
 

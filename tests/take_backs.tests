@@ -211,6 +211,17 @@ test "a restored stack remembers what was done for the layer above one that was 
   })
 }
 
+test "a sheet that's repeated after a take-back failed to save saves nothing" {
+  tiesheet.watch(() => {
+    var stack = stack_of("A A A")
+    Cell.disk = :unsure
+    expect stack.take_back(3) fails NotSaved { .. }
+    before = saves()
+    stack.report_sheet(3)
+    expect saves() == before and state(restart()) == (2, 0, true)
+  })
+}
+
 test "a clearance that's repeated after a take-back failed to save outlasts a restart" {
   tiesheet.watch(() => {
     var stack = stack_of("A B")
