@@ -346,6 +346,20 @@ test "a layer isn't judged by part of its pattern, from a lookup that was cut sh
   })
 }
 
+// It has read no cartons if its wait ends early, and then fails with `BadPattern.no_cartons`.
+fn slow_lookup(_product: Str, _name: Str) -> Pattern? {
+  Pattern.new(:front_left, if tasks.sleep(2s) is :woke { uneven } else { [] })
+}
+
+test "a lookup that's cut short and then fails isn't blamed on the product data" {
+  tiesheet.watch(() => {
+    var stack = Stack.new("pallet 7", tile, actions())
+    interrupted(each(Interruption.all), 1s, () => {
+      expect stack.report_layer(1, "uneven", slow_lookup) fails BadReport.lookup_cut_short
+    })
+  })
+}
+
 fn report_uneven(edit stack: Stack, is_in_cleanup: Bool, row_time: Duration) -> Clearance {
   stack.report_layer(2, "uneven", (_, _) => {
     if is_in_cleanup { as_cleanup(() => read_uneven(row_time)) } else { read_uneven(row_time) }
