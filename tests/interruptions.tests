@@ -312,15 +312,25 @@ fn halves(_product: Str, _name: Str) -> Pattern? {
   ])
 }
 
-// It reads a carton at a time, as from a database, and takes a wait that ends early for the end.
-fn read_uneven(row_time: Duration) -> Pattern? {
+// What a lookup does when a wait ends early.
+type Ending = gives_part_or_none | gives_part_or_fails | fails_as(BadReport) | fails_as_down
+
+data CatalogDown {}
+
+// It reads a carton at a time, as from a database.
+fn read_uneven(row_time: Duration, ending: Ending = :gives_part_or_none) -> Pattern? {
   var cartons = List<Carton>()
   for carton in uneven {
-    if tasks.sleep(row_time) is not :woke { break }
+    if tasks.sleep(row_time) is not :woke {
+      if ending is :fails_as(problem) { fail problem }
+      if ending is :fails_as_down { fail CatalogDown {} }
+      break
+    }
+
     cartons.push(carton)
   }
 
-  if cartons.is_empty() { return none }
+  if cartons.is_empty() and ending is :gives_part_or_none { return none }
   Pattern.new(:front_left, cartons)
 }
 
@@ -360,15 +370,25 @@ test "a lookup that's cut short and then fails isn't blamed on the product data"
   })
 }
 
-fn report_uneven(edit stack: Stack, is_in_cleanup: Bool, row_time: Duration) -> Clearance {
+fn report_uneven(
+  edit stack: Stack,
+  is_in_cleanup: Bool,
+  row_time: Duration,
+  ending: Ending,
+) -> Clearance {
   stack.report_layer(2, "uneven", (_, _) => {
-    if is_in_cleanup { as_cleanup(() => read_uneven(row_time)) } else { read_uneven(row_time) }
+    if is_in_cleanup {
+      as_cleanup(() => read_uneven(row_time, ending))
+    } else {
+      read_uneven(row_time, ending)
+    }
   })
 }
 
 test "however a lookup is written and interrupted, the layer gets the answer for its whole pattern" (
   is_in_cleanup: Bool,
   row_seconds: Seconds,
+  ending: Ending,
   interruptions: List<(Interruption, Seconds)>,
 ) {
   tiesheet.watch(() => {
@@ -379,7 +399,7 @@ test "however a lookup is written and interrupted, the layer gets the answer for
       _ = interrupted(
         how,
         1s * seconds,
-        () => report_uneven(edit stack, is_in_cleanup, row_time),
+        () => report_uneven(edit stack, is_in_cleanup, row_time, ending),
       ) catch e {
         expect e is BadReport(:lookup_cut_short) or (e is Held(_) and layers == 1)
         expect stack.layers == layers
@@ -391,7 +411,7 @@ test "however a lookup is written and interrupted, the layer gets the answer for
       }
     }
 
-    expect report_uneven(edit stack, is_in_cleanup, row_time)
+    expect report_uneven(edit stack, is_in_cleanup, row_time, ending)
       == Clearance { layer: 2, is_locked: false, is_on_sheet: true }
     expect Line.effects == ["slow 2", "lay 2"]
   })
