@@ -100,8 +100,8 @@ If the task that reports is canceled, or passes its deadline:
   the report fails with `NotSaved` in place of its hold.
 - An action that was cut short is in doubt, even if it returned as usual or said that it had no
   effect. To give one 5 s more, put its work in `as_cleanup`. If it ends later, it's in doubt too.
-- If the lookup was cut short, its answer isn't used, and the report fails with
-  `BadReport.lookup_cut_short`. Nothing has changed, so report the layer again.
+- If the lookup was cut short, the report fails with `BadReport.lookup_cut_short`, whatever the lookup
+  returned or failed with. Nothing has changed, so report the layer again.
 
 Actions may use ports and wait. Make them and their stacks inside `tiesheet.watch`, and provide their
 ports outside it, with a `shared type` if the provider changes its own state.

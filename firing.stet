@@ -282,17 +282,12 @@ fn run(actions: [Action], index: Size, request: Request) fails Fault {
   if tasks.is_canceled() { fail :not_done("the report was canceled") }
 
   // One that's cut short can't tell what it did, so it's in doubt whatever it says.
-  match cancels.observe(() => fault_of(actions[index], request)) {
-    :whole(none) => {}
-    :whole(some(fault)) => fail fault
-    :cut_short(some(:in_doubt(reason))) => fail :in_doubt(reason)
+  match cancels.observe(() => actions[index].run(request)) {
+    :whole(:answer(_)) => {}
+    :whole(:failure(fault)) => fail fault
+    :cut_short(:failure(:in_doubt(reason))) => fail :in_doubt(reason)
     :cut_short(_) => fail :in_doubt("it was cut short")
   }
-}
-
-fn fault_of(action: Action, request: Request) -> Fault? {
-  action.run(request) catch fault { return fault }
-  none
 }
 
 // Returns false if the doubt isn't open.

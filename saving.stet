@@ -20,8 +20,10 @@ pub data Journal { saver: Saver, load: Load }
 pub fn save(saver: Saver, record: Record) fails NotSaved {
   text = records.encode(record)
 
-  // One that's cut short may return as usual with nothing stored.
-  if cancels.observe(() => saver(record.load.id, text)) is :cut_short(_) {
-    fail NotSaved { reason: "it was cut short" }
+  match cancels.observe(() => saver(record.load.id, text)) {
+    :whole(:answer(_)) => {}
+    :whole(:failure(failure)) | :cut_short(:failure(failure)) => fail failure
+    // One that's cut short may return as usual with nothing stored.
+    :cut_short(:answer(_)) => fail NotSaved { reason: "it was cut short" }
   }
 }

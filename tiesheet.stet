@@ -488,9 +488,12 @@ fn look_up<E>(
   name: Str,
   lookup: readonly fn(Str, Str) -> Pattern? fails E,
 ) -> Pattern? fails BadReport | E {
-  // Part of a pattern could pass for an interlock, when the whole of it wouldn't.
-  :whole(found) = cancels.observe(() => lookup(product, name)) else fail BadReport.lookup_cut_short
-  found
+  match cancels.observe(() => lookup(product, name)) {
+    :whole(:answer(found)) => found
+    :whole(:failure(failure)) => fail failure
+    // Part of a pattern could pass for an interlock, or for a fault in the product data.
+    :cut_short(_) => fail BadReport.lookup_cut_short
+  }
 }
 
 // Whether this layer can never be next again.

@@ -363,10 +363,24 @@ fn slow_lookup(_product: Str, _name: Str) -> Pattern? {
 
 test "a lookup that's cut short and then fails isn't blamed on the product data" {
   tiesheet.watch(() => {
-    var stack = Stack.new("pallet 7", tile, actions())
-    interrupted(each(Interruption.all), 1s, () => {
-      expect stack.report_layer(1, "uneven", slow_lookup) fails BadReport.lookup_cut_short
-    })
+    var stack = Stack.new("pallet 7", tile, actions(), (_, _) => { _ = Line.command("save", 0) })
+    how = each(Interruption.all)
+
+    // The second report is a repeat.
+    for layers in [0, 1] {
+      interrupted(how, 1s, () => {
+        expect stack.report_layer(1, "uneven", slow_lookup) fails BadReport.lookup_cut_short
+      })
+
+      expect stack.layers == layers and Line.effects.size == layers
+      expect stack.report_layer(1, "uneven", slow_lookup).layer == 1 and stack.unlocked == 1
+    }
+
+    expect stack.report_layer(
+      2,
+      "uneven",
+      (_, _) => Pattern.new(:front_left, []),
+    ) fails tiesheet.BadPattern.no_cartons
   })
 }
 
