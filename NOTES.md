@@ -1,22 +1,14 @@
 # Notes
 
 ## Open questions
-1. **Should a take-back undo what the layer's actions did?** The ticket has the stack go back to how it
-   was before the layer was reported. But a sheet that was laid for the layer is still on the pallet,
-   and forgetting it would break rules 3 and 16. So it stays on top, with a count of 0, and the stack
-   remembers each action that succeeded or is in doubt.
-2. **May a layer be taken back while `lay_sheet` is in doubt for the next one?** There may be a sheet on
-   top, so the real count isn't known (rule 16). For now it's refused until that doubt is answered.
-3. **May a repeated report save?** A take-back whose save failed may have been stored. If the layer
-   were then cleared again and placed, a restart would forget it (rule 14). So in that one case a repeat
-   saves first, and can fail as not saved.
+There are none.
 
 ## What must always hold
 1. No layer is cleared for placing if it would make more than N unlocked layers in a row. The sheet
    goes in first.
 2. The count is zero after a sheet or an interlocking layer, and each unlocked layer adds exactly one.
 3. No action, alerts included, takes effect twice for one layer of a stack, however often it fails and
-   the layer is reported again, even after a take-back.
+   the layer is reported again, even after a take-back. One that's listed in two roles counts as two.
 4. A layer that needs no sheet fires nothing, and only a failed save holds it up once its pattern is
    found.
 5. Whether a layer locks doesn't depend on the corner that either pattern is numbered from.
@@ -37,8 +29,9 @@
 14. No restart or power cut loses a clearance, sheet, doubt, answer or save that the caller was told
     of, unless the caller has since asked to take it back or to replace the stack. No doubt's number
     passes to another doubt of that stack.
-15. A record that's damaged, describes an impossible stack or has other actions is refused, and never
-    with a panic.
+15. A record that's damaged or has other actions is refused, and no record causes a panic. One that was
+    edited and given a new checksum may be accepted though no calls could lead to it, but one that's
+    refused today stays refused.
 16. After a take-back, the next layer is judged against the layer that's really below it, with the count
     that the pallet really has.
 17. A restart never undoes a take-back that was accepted.
@@ -74,10 +67,14 @@ The owner has settled these as they stand:
 - Every hold is saved, even one that repeats the last, and so is every report of a sheet on top. A
   repeated report of the sheet under the top layer saves only for rule 20.
 - If `lay_sheet` succeeds and the save after it fails, the stack shows a sheet on top and a count of 0.
-- A record that's both impossible and for other actions is refused as damaged.
+- A record that's found to be impossible is refused as damaged, even if it's of another pallet or for
+  other actions.
 - A record that counts more than 2^55 layers or doubts is impossible, since no stack lives that long.
-
-The owner hasn't ruled on these:
+- A take-back doesn't undo what the layer's actions did. A sheet that was laid for it stays on top, with
+  a count of 0, and the stack remembers each action that succeeded or is in doubt.
+- A layer can't be taken back while `lay_sheet` is in doubt for the next one.
+- After a take-back whose save failed, a repeat of the last cleared report saves first, and can fail as
+  not saved.
 - Only the next layer's doubts are open. One that was closed without an answer, by a clearance or a
   take-back, opens again under its own number when its layer is next again.
 - A layer can be taken back while the one above it is held. What the actions did for that one is kept

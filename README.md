@@ -217,7 +217,7 @@ without `take_back`, it can't until another layer has been cleared.
 
 | `Stack.restore` fails with the first of | The record |
 |-|-|
-| `BadRecord.damaged` | is damaged, is cut short, or describes an impossible stack. |
+| `BadRecord.damaged` | is damaged, is cut short, or is found to describe an impossible stack. |
 | `BadRecord.other_pallet(id)` | is of the pallet with that id, which isn't the one that you asked for. |
 | `BadRecord.other_actions` | was saved with actions that differ in name, role or order. |
 
@@ -251,6 +251,13 @@ with that number. A restored stack carries the numbers on, so it's safe to resen
 
 **A take-back goes only one layer down.** If more than the top layer has fallen, start a new stack, call
 `save` on it, and report what's really on the pallet.
+
+**An action that's listed in two roles counts as two actions.** With the same "pause" in `before_sheet`
+and in `when_empty`, it can run twice for one layer.
+
+**Don't edit a record.** One that was edited and given a new checksum may be accepted, though no calls
+could lead to it. The impossible records that are refused today will stay refused, and none causes a
+panic.
 
 ## What's proved
 Where these say that a layer is cleared, that an alert is tried or that a call succeeds, they mean
@@ -340,8 +347,8 @@ unless a save fails. After a cancel or a deadline, an action that's tried fails 
   compiler refuses code that copies a stack, or changes one from inside `tasks.isolated`, where it could
   outlive a panic.
 - They cover what goes into a record, and not its text. It's only tested that the text reads back as it
-  was written, that every record a stack saves is accepted, and that a damaged or impossible one is
-  refused.
+  was written, that every record a stack saves is accepted, and that damaged ones and many impossible
+  ones are refused.
 - A claim can't name your functions, so these are about the helpers that call them: `look_up`,
   `firing.run` and `saving.save`. It's only tested that those call the function they should, that
   nothing else does, and that they pass on its answer unless it was cut short.
