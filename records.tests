@@ -243,6 +243,10 @@ test "no record makes a stack panic, as it's restored or afterward" {
 
   tiesheet.watch(() => {
     var stack = restore(text) catch :damaged { return }
+    if each(true, false) {
+      expect stack.report_layer(count, "left", find_pattern).layer == count
+    }
+
     _ = stack.report_layer(count + 1, "left", find_pattern) catch tiesheet.Held(_) { return }
     expect stack.layers == count + 1 and stack.unlocked == 1
   })

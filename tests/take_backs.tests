@@ -254,6 +254,14 @@ test "a record from before take-backs allows one only once another layer has bee
     var stack =
       Stack.restore("pallet 7", earlier_record, Actions { ..actions(), when_empty: [] }, save)
     expect refusal(edit stack, 2) == :nothing_to_take_back
+
+    // A repeat saves it in today's format, and isn't another clearance.
+    if each(true, false) {
+      expect stack.report_layer(2, "B", lookup) == locked(2) and saves() == 1
+      stack = Stack.restore("pallet 7", Cell.stored, Actions { ..actions(), when_empty: [] }, save)
+      expect refusal(edit stack, 2) == :nothing_to_take_back
+    }
+
     expect stack.report_layer(3, "A", lookup) == locked(3) and stack.unlocked == 0
     stack.take_back(3)
     expect state(stack) == (2, 0, false)
