@@ -9,8 +9,8 @@ There are none.
 2. The count is zero after a sheet or an interlocking layer, and each unlocked layer adds exactly one.
 3. No action, alerts included, takes effect twice for one layer of a stack, however often it fails and
    the layer is reported again, even after a take-back. One that's listed in two roles counts as two.
-4. A layer that needs no sheet fires nothing, and only a failed save holds it up once its pattern is
-   found.
+4. A new layer that needs no sheet fires nothing, and only a failed save holds it up once its pattern
+   is found.
 5. Whether a layer locks doesn't depend on the corner that either pattern is numbered from.
 6. A carton that stands straight on another, or wholly on a larger one, is never taken for an
    interlock.
@@ -80,3 +80,7 @@ The owner has settled these as they stand:
 - A layer can be taken back while the one above it is held. What the actions did for that one is kept
   for when it's next again, and so are the alerts that it's owed.
 - A take-back that's sent again is refused, unless the layer has been cleared again in between.
+
+The owner hasn't ruled on these:
+- The save before an action counts as a restored stack's first (rule 20), even if that report then fails.
+- A saver that's cut short and fails keeps its own reason, where a lookup doesn't.

@@ -193,8 +193,8 @@ The stack is saved before each action starts, and before a call gives a clearanc
 a sheet, an answer or a take-back. Making a stack saves nothing, and nor does a refused call. A repeat
 saves in just two cases:
 - **No call on a restored stack succeeds until it has been saved once,** since its record may be from a
-  save that never finished. Until then, a repeat of the last cleared report saves, and so does one of the
-  sheet under the top layer.
+  save that never finished. Until then, a repeat of the last cleared report saves, and so does one of
+  the sheet under the top layer.
 - If a take-back has failed to save, and no call has saved the stack since, a repeat of the last cleared
   report saves. That take-back may have been stored, so the repeat saves over it.
 
@@ -207,10 +207,10 @@ No more actions start, no layer is counted or taken back, and no sheet or answer
 the call again. What its actions did is remembered. A failing saver stops even a layer that needs no
 sheet, and delays the alerts.
 
-Give `Stack.restore` the id of the pallet that you want. It runs nothing and saves nothing. The product's
-settings and the top two layers' cartons come from the record, and the doubts keep their numbers. An
-action that had started, with no outcome saved, is in doubt under the next number. Report the layer to
-see its hold, and answer as usual.
+Give `Stack.restore` the id of the pallet that you want. It runs nothing and saves nothing. The
+product's settings and the top two layers' cartons come from the record, and the doubts keep their
+numbers. An action that had started, with no outcome saved, is in doubt under the next number. Report
+the layer to see its hold, and answer as usual.
 
 A restored stack can take back its last layer as the original could. If its record was saved by a version
 without `take_back`, it can't until another layer has been cleared.
@@ -270,8 +270,8 @@ unless a save fails. After a cancel or a deadline, an action that's tried fails 
 - `report_layer` looks the next layer's pattern up once, by the product's name and the one you gave.
   `is_locked` is the locking test's answer for that pattern on the stack's top layer.
 - A layer that would pass N is cleared just when `lay_sheet` succeeds, and is held only if an action
-  fails or is in doubt. Once its pattern is found, any other layer is cleared and fires nothing. That
-  includes one whose sheet you've reported or confirmed.
+  fails or is in doubt. Once its pattern is found, any other new layer is cleared and fires nothing.
+  That includes one whose sheet you've reported or confirmed.
 - A clearance is given only for the cartons that the lookup gave in that very report.
 - A repeat of the last cleared report looks its pattern up once too. It gets the same clearance if the
   same cartons stand in the same places, whatever their corner or order, and is otherwise refused as
@@ -318,7 +318,8 @@ unless a save fails. After a cancel or a deadline, an action that's tried fails 
 - No call on a restored stack succeeds until that stack has been saved once. After that, a repeated
   sheet under the top layer saves nothing. Nor does a repeat of the last cleared report, unless a
   take-back has failed to save and no call has saved the stack since. Then it saves before it answers.
-- `save` saves the stack as it is, once, and changes nothing on the pallet. With no saver it does nothing.
+- `save` saves the stack as it is, once, and changes nothing on the pallet. With no saver it does
+  nothing.
 - A call fails with `NotSaved` just when a save fails. It then counts no layer, takes none back, and
   takes no sheet or answer. An action that succeeded or ended in doubt in that call is still remembered.
 - Each record that `report_layer` hands to the saver either counts the new layer, or has every success,
@@ -357,7 +358,8 @@ unless a save fails. After a cancel or a deadline, an action that's tried fails 
 
 Also only tested: what a cancel or a deadline does to an action, the lookup or a save, what a panic
 does, that doubts are numbered in order with no gaps, a `Held`'s layer number, its reasons and the
-order of its alerts, how a failed lookup is reported, and the wording of messages.
+order of its alerts, how a failed lookup is reported, that damage is told of before a wrong pallet, and
+the wording of messages.
 Random builds are run against a model cell, and over a simulated link that loses and delays calls.
 Careless actions and lookups are generated too, and interrupted at random times.
 Other builds have saves fail and the power cut at every point, or crash on a simulated disk.
