@@ -57,6 +57,8 @@ pub fn actions() -> Actions {
   }
 }
 
+pub fn actions_without_alerts() -> Actions { Actions { ..actions(), when_empty: [] } }
+
 pub fn fired() -> Text { Cell.act.calls.map(call => call.args.name).join(", ") }
 
 pub fn saves() -> Int { Cell.store.calls.size }
@@ -88,6 +90,13 @@ pub fn clear(edit stack: Stack, names: Str) {
 
 pub fn stack_of(names: Str) -> Stack {
   var stack = Stack.new("pallet 7", soap, actions(), save)
+  clear(edit stack, names)
+  stack
+}
+
+// The same, for a stack "r1" that has no alerts.
+pub fn r1_of(names: Str) -> Stack {
+  var stack = Stack.new("r1", soap, actions_without_alerts(), save)
   clear(edit stack, names)
   stack
 }
@@ -132,6 +141,11 @@ pub fn restart() -> Stack {
   stack = Stack.restore("pallet 7", Cell.stored, actions(), save)
   expect fired() == runs and saves() == writes
   stack
+}
+
+pub fn restart_r1() -> Stack {
+  Cell.disk = :working
+  Stack.restore("r1", Cell.stored, actions_without_alerts(), save)
 }
 
 // Reports layer 3, and keeps only what was stored by the time that `name` was running.

@@ -167,6 +167,23 @@ test "clearing a layer closes its doubts and drops its alerts, and the numbers c
   })
 }
 
+test "an action that's listed in two roles runs once in each" {
+  tiesheet.watch(() => {
+    pause = action("pause")
+    var stack = Stack.new(
+      "r1",
+      tile,
+      Actions { before_sheet: [pause], lay_sheet: action("lay"), when_empty: [pause] },
+      (_, _) => {},
+    )
+
+    for _ in 0..2 { _ = report(edit stack) }
+    expect hold(edit stack, [none, :magazine_empty]) == held(failed("lay", :magazine_empty))
+    expect fired() == "pause, lay, pause"
+    expect report(edit stack) == on_sheet and fired() == "pause, lay, pause, lay"
+  })
+}
+
 test "a report that's refused, repeated or canceled runs no alert, which is still owed" {
   tiesheet.watch(() => {
     var stack = stack_of_two()

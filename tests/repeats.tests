@@ -2,8 +2,8 @@
 
 import tiesheet { BadPattern, BadReport, Carton, Clearance, Corner, NotSaved, Pattern, Stack }
 import ./cell {
-  Cell, FakeCell, actions, clear, fired, locked, lookup, on_sheet, restart, saves, soap, stack_of,
-  state,
+  Cell, FakeCell, actions, clear, fired, locked, lookup, on_sheet, r1_of, restart, saves, soap,
+  stack_of, state,
 }
 
 with Cell = FakeCell {}
@@ -33,6 +33,21 @@ test "a repeat is refused if its pattern has changed, and the layer can then be 
     stack.take_back(3)
     expect report_changed(edit stack, 3) == on_sheet
     expect stack.unlocked == 1 and fired() == "slow, lay"
+  })
+}
+
+test "after a take-back, a repeat and the next layer both go by the cartons that were placed" {
+  tiesheet.watch(() => {
+    var stack = r1_of("A B")
+    stack.take_back(2)
+    expect stack.report_layer(
+      1,
+      "A",
+      (product, _) => lookup(product, "B"),
+    ) fails BadReport.pattern_changed("A")
+    expect saves() == 3
+    expect stack.report_layer(2, "A", (product, _) => lookup(product, "B")) == locked(2)
+    expect stack.unlocked == 0
   })
 }
 

@@ -1,7 +1,10 @@
 // Puts one pallet's stack or record in the place of another's.
 
-import tiesheet { Actions, BadRecord, NotSaved, Stack }
-import ./cell { Cell, FakeCell, actions, clear, fired, restart, save, saves, soap, stack_of, state }
+import tiesheet { BadRecord, NotSaved, Stack }
+import ./cell {
+  Cell, FakeCell, actions, actions_without_alerts, clear, fired, r1_of, restart, save, saves, soap,
+  stack_of, state,
+}
 
 with Cell = FakeCell {}
 
@@ -49,11 +52,15 @@ const earlier_record = `1ed7229a {"load":{"id":"r1","product":{"name":"soap",`
   + `"owes_alerts":false,"doubts":0,"aside":{"statuses":["waiting","waiting"],`
   + `"owes_alerts":false}}}`
 
+test "a record is written byte for byte as earlier versions wrote it" {
+  tiesheet.watch(() => { _ = r1_of("A A") })
+  expect Cell.stored == earlier_record
+}
+
 test "another pallet's record is refused, after damage and before other actions" {
   tiesheet.watch(() => {
-    given = Actions { ..actions(), when_empty: [] }
-    var stack = Stack.new("r1", soap, given, save)
-    clear(edit stack, "A A")
+    given = actions_without_alerts()
+    _ = r1_of("A A")
     record: Text = each(Cell.stored, earlier_record)
     for other in ["r2", "", "R1", "r1 "] {
       expect Stack.restore(other, record, given, save) fails :other_pallet("r1")

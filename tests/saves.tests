@@ -6,9 +6,9 @@ import tiesheet {
   Action, Actions, BadRecord, BadReport, Clearance, Doubt, FailedAction, Held, NotSaved, Stack,
 }
 import ./cell {
-  Cell, FakeCell, action, actions, disk_full, fired, hold, in_doubt, interrupted, lookup,
-  lose_power_in, no_reply, on_sheet, report, restart, save, saves, soap, stack_of, stack_of_two,
-  state, unlocked,
+  Cell, FakeCell, action, actions, actions_without_alerts, disk_full, fired, hold, in_doubt,
+  interrupted, lookup, lose_power_in, no_reply, on_sheet, r1_of, report, restart, restart_r1, save,
+  saves, soap, stack_of, stack_of_two, state, unlocked,
 }
 
 with Cell = FakeCell {}
@@ -119,6 +119,23 @@ test "a save that's cut short has failed, even if the saver returns as usual" {
   })
 }
 
+fn save_slowly(id: Str, record: Str) {
+  if tasks.sleep(2s) is not :woke { fail NotSaved { reason: "no reply" } }
+  save(id, record)
+}
+
+test "a saver that's cut short and fails keeps its own reason" {
+  tiesheet.watch(() => {
+    var stack = Stack.new("r1", soap, actions_without_alerts(), save_slowly)
+    tasks.limit_waits(1s, () => {
+      expect stack.report_layer(1, "A", lookup) fails NotSaved { reason: "no reply" }
+    })
+
+    expect stack.layers == 0
+    expect stack.report_layer(1, "A", lookup) == unlocked(1) and stack.unlocked == 1
+  })
+}
+
 test "a record doesn't grow with the layers, apart from the digits that count them" {
   tiesheet.watch(() => {
     var stack = stack_of_two()
@@ -178,6 +195,22 @@ test "no repeat succeeds on a restored stack until it has been saved once" {
     stack.report_sheet(3)
     expect saves() == before + 1
     expect report(edit stack) == on_sheet and saves() == before + 1 and fired() == "slow, lay"
+  })
+}
+
+test "a restored stack's refusals save nothing, and a repeat needn't save once you have" {
+  tiesheet.watch(() => {
+    _ = r1_of("A A")
+    var stack = restart_r1()
+    expect stack.report_layer(4, "A", lookup) fails BadReport.wrong_layer(3)
+    expect stack.take_back(1) fails tiesheet.BadTakeBack.not_last_layer(2)
+    expect stack.resolve(Doubt(1), each(true, false)) fails BadReport.doubt_not_open(_)
+    expect stack.report_sheet(under_layer: 2) fails BadReport.wrong_layer(3)
+    expect saves() == 2
+
+    stack.save()
+    expect saves() == 3
+    expect stack.report_layer(2, "A", lookup) == unlocked(2) and saves() == 3
   })
 }
 

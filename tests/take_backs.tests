@@ -1,9 +1,9 @@
 // Takes layers back. N is 2, so a third layer of A needs a sheet and one of B locks.
 
-import tiesheet { Actions, BadReport, BadTakeBack, Doubt, Fault, NotSaved, Stack }
+import tiesheet { Actions, BadReport, BadTakeBack, Clearance, Doubt, Fault, NotSaved, Stack }
 import ./cell {
-  Cell, FakeCell, actions, clear, fired, hold, in_doubt, locked, lookup, no_reply, on_sheet, report,
-  restart, save, saves, soap, stack_of, stack_of_two, state, unlocked,
+  Cell, FakeCell, actions, clear, fired, hold, in_doubt, locked, lookup, no_reply, on_sheet, r1_of,
+  report, restart, restart_r1, save, saves, soap, stack_of, stack_of_two, state, unlocked,
 }
 
 with Cell = FakeCell {}
@@ -237,6 +237,56 @@ test "a clearance that's repeated after a take-back failed to save outlasts a re
     before = saves()
     for _ in 0..2 { expect stack.report_layer(2, "B", lookup) == locked(2) }
     expect saves() == before + 1 and state(restart()) == (2, 0, false)
+  })
+}
+
+test "the save before an action doesn't make up for a take-back that failed to save" {
+  tiesheet.watch(() => {
+    var stack = r1_of("A A")
+    Cell.disk = :full
+    expect stack.take_back(2) fails NotSaved { .. }
+    Cell.disk = :working
+    Cell.full_from = "slow"
+    expect report(edit stack) fails NotSaved { .. }
+    expect fired() == "slow"
+
+    Cell.disk = :working
+    before = saves()
+    for _ in 0..2 {
+      expect stack.report_layer(2, "A", lookup) == unlocked(2) and saves() == before + 1
+    }
+
+    expect report(edit stack) == on_sheet and stack.unlocked == 1 and fired() == "slow, lay"
+  })
+}
+
+test "a column of N + 1 can stand on the sheet of a layer that was taken back" {
+  tiesheet.watch(() => {
+    var stack = r1_of("A A")
+    expect report(edit stack) == on_sheet
+    stack.take_back(3)
+    expect stack.report_layer(3, "B", lookup) == Clearance { ..on_sheet, is_locked: true }
+    expect stack.unlocked == 0
+    for (layer, count) in [(4, 1), (5, 2)] {
+      expect stack.report_layer(layer, "B", lookup) == unlocked(layer) and stack.unlocked == count
+    }
+
+    expect fired() == "slow, lay"
+    expect stack.report_layer(6, "B", lookup) == Clearance { ..on_sheet, layer: 6 }
+    expect stack.unlocked == 1 and fired() == "slow, lay, slow, lay"
+  })
+}
+
+test "a clearance that was stored but never given uses up the take-back" {
+  tiesheet.watch(() => {
+    var stack = r1_of("A B")
+    Cell.disk = :unsure
+    expect report(edit stack) fails NotSaved { .. }
+
+    stack = restart_r1()
+    expect stack.layers == 3 and refusal(edit stack, 2) == :not_last_layer(3)
+    stack.take_back(3)
+    expect state(stack) == (2, 0, false) and refusal(edit stack, 2) == :nothing_to_take_back
   })
 }
 
