@@ -2,7 +2,8 @@
 
 import tasks
 import ./cancels
-import ./records { Progress, Record }
+import ./progress { Progress, Status }
+import ./records { Record, SavedFiring }
 import ./saving { Journal, NotSaved }
 
 // What an action is told. A stack's id and a layer's number identify one sheet, across retries.
@@ -66,136 +67,128 @@ Held is Shown {
   }
 }
 
-pub type Status = waiting | in_doubt(Doubt, Text) | done
+// Besides the next layer, one other may still become next. After a clearance that's the top layer,
+// which may be taken back. Otherwise it's the one above the next, which may have been held before a
+// take-back.
+pub type OtherLayer = top | above_next
 
-// How far the actions had got for a layer that isn't next now, but may be again.
-pub data Aside { statuses: List<Status>, owes_alerts: Bool = false }
-
-// A stack's actions in the order that they fire, and how far each has got for the next layer.
-// Those after `lay_index` are the alerts.
+// A stack's actions in the order that they fire, and how far they've got. Those after `lay_index`
+// are the alerts.
 pub type Firing {
   actions: List<Action>,
-  pub readonly statuses: List<Status>,
   pub readonly lay_index: Size,
-  // Whether the magazine has been found empty for the next layer. A paused robot won't say so
-  // again.
-  pub readonly owes_alerts: Bool = false,
   // How many doubts there have been, over all of the stack's layers.
   pub readonly doubts: Size = 0,
-  // It's for the layer that was next before this one: the top layer, or after a take-back, the one
-  // above the layer that was taken back.
-  pub readonly aside: Aside,
+  pub readonly next: Progress,
+  // This is kept for `other_layer`, so that nothing fires twice if that becomes next again.
+  pub readonly other: Progress,
+  pub readonly other_layer: OtherLayer = :above_next,
 }
-  claim @lay_index < @actions.size and @statuses.size == @actions.size
-  // Up to `lay_sheet`, an action has got somewhere only if all those before it have succeeded. So
-  // at most one of them is in doubt.
-  claim every index in 0..=@lay_index { @is_waiting(index) or @have_succeeded_before(index) }
-  // Each open doubt has a number that has been given out, and no other has the same one.
-  claim every index, status in @statuses {
-    if status is :in_doubt(doubt, _) {
-      1 <= Int(doubt) <= @doubts
-        and every other in 0..index { not @statuses[other].has_doubt(doubt) }
-    }
+  claim @lay_index < @actions.size
+  claim is_sound(@next, @actions.size, @lay_index, @doubts)
+  claim is_sound(@other, @actions.size, @lay_index, @doubts)
+  // Only the next layer's doubts are open.
+  claim every status in @other.statuses {
+    if status is :in_doubt(doubt, _) { not @is_open(doubt) }
   }
-  // The same goes for what's aside, and none of its doubts is open.
-  claim @aside.statuses.size == @actions.size
-  claim every index, status in @aside.statuses {
-    index > @lay_index
-      or status is :waiting
-      or every earlier in 0..index { @aside.statuses[earlier] is :done }
-  }
-  claim every index, status in @aside.statuses {
-    if status is :in_doubt(doubt, _) {
-      1 <= Int(doubt) <= @doubts
-        and not @is_open(doubt)
-        and every other in 0..index { not @aside.statuses[other].has_doubt(doubt) }
-    }
-  }
+
+spec fn is_sound(progress: Progress, actions: Int, lay_index: Int, doubts: Int) -> Bool {
+  progress.statuses.size == actions
+    and progress.is_in_order(lay_index)
+    and progress.has_numbered_doubts(doubts)
+}
 
 pub fn Firing.new(take actions: Actions) -> Firing {
   lay_index = actions.before_sheet.size
   var all = take actions.before_sheet
   all.push(actions.lay_sheet)
   all.append(actions.when_empty)
-  statuses = List.filled(all.size, Status.waiting)
-  Firing { actions: all, statuses, lay_index, aside: Aside { statuses } }
+  fresh = Progress.fresh(all.size)
+  Firing { actions: all, lay_index, next: fresh, other: fresh }
 }
 
 // Picks up from a record. Returns none if that was of other actions.
-pub fn Firing.restore(take actions: Actions, progress: Progress, started: Size?) -> Firing? {
-  proved require progress.is_possible() and progress.doubts <= records.max_count
-  proved require if started is some(index) { progress.could_start(index) }
+pub fn Firing.restore(
+  take actions: Actions,
+  saved: SavedFiring,
+  started: Size?,
+  other_layer: OtherLayer,
+) -> Firing? {
+  proved require saved.is_possible() and saved.doubts <= records.max_count
+  proved require if started is some(index) { saved.could_start(index) }
 
   claim if result is some(firing) {
-    firing.holds(old actions) and firing.resumes(progress, started)
+    firing.holds(old actions)
+      and firing.resumes(saved, started)
+      and firing.other_layer == other_layer
   }
 
   fresh = Firing.new(actions)
-  if fresh.progress().names != progress.names or fresh.lay_index != progress.lay_index {
-    return none
-  }
+  if fresh.names() != saved.names or fresh.lay_index != saved.lay_index { return none }
 
   var firing = Firing {
     ..fresh,
-    statuses: progress.statuses,
-    owes_alerts: progress.owes_alerts,
-    doubts: progress.doubts + Int(started is not none),
-    aside: progress.aside else fresh.aside,
+    doubts: saved.doubts + Int(started is not none),
+    next: saved.next(),
+    other: saved.other else fresh.other,
+    other_layer,
   }
 
   if started is some(index) {
-    firing.statuses[index] =
+    firing.next.statuses[index] =
       :in_doubt(Doubt(firing.doubts), "it was interrupted, and its outcome wasn't saved")
   }
 
   firing
 }
 
-pub fn Firing.progress(self) -> Progress {
+pub fn Firing.saved(self) -> SavedFiring {
   claim @is_saved_as(result)
 
-  Progress {
-    names: @actions.map(action => action.name),
-    statuses: @statuses,
+  SavedFiring {
+    names: @names(),
+    statuses: @next.statuses,
     lay_index: @lay_index,
-    owes_alerts: @owes_alerts,
+    owes_alerts: @next.owes_alerts,
     doubts: @doubts,
-    aside: @aside,
+    other: @other,
   }
 }
+
+fn Firing.names(self) -> List<Text> { @actions.map(action => action.name) }
 
 // Carries on from the first action that hasn't succeeded, and returns once the sheet is laid. It
 // clears `owes_save` once a save has succeeded, even if it goes on to fail.
 pub fn Firing.fire(edit self, request: Request, journal: Journal?, edit owes_save: Bool)
     fails Held | NotSaved {
   claim @has_recorded_calls(old self, request.layer) and @has_changed_only_by_runs(old self)
-  claim @owes_alerts == (old @owes_alerts or found_empty(old self))
+  claim @next.owes_alerts == (old @next.owes_alerts or found_empty(old self))
   claim if succeeds {
     run never failed _
       and Firing.fire_once never returned some(_)
-      and has_only_successes(@statuses, old self)
+      and has_only_successes(@next.statuses, old self)
   }
 
   claim succeeds == @is_sheet_laid()
   claim if not (old self).is_sheet_laid() { succeeds == (run(index: @lay_index) returned _) }
-  claim if fails Held and @owes_alerts { tried_alerts(old self, @statuses.size) }
+  claim if fails Held and @next.owes_alerts { tried_alerts(old self, @next.statuses.size) }
   claim if fails Held(held) { @is_explained_by(held) }
   claim (fails NotSaved) == (saving.save failed _)
   claim owes_save == (old owes_save and saving.save never returned _)
 
   for index in 0..=@lay_index {
-    invariant every later in index..@statuses.size {
-      @statuses[later] == old @statuses[later] and run(index: later) never called
+    invariant every later in index..@next.statuses.size {
+      @next.statuses[later] == old @next.statuses[later] and run(index: later) never called
     }
 
     invariant @has_recorded_calls(old self, request.layer) and @has_changed_only_by_runs(old self)
-    invariant not found_empty(old self) and @owes_alerts == old @owes_alerts
+    invariant not found_empty(old self) and @next.owes_alerts == old @next.owes_alerts
     invariant saving.save never failed _ and Firing.fire_once never returned some(_)
     invariant owes_save == (old owes_save and saving.save never returned _)
 
     cause = @fire_once(index, request, journal, edit owes_save) else continue
-    if cause.fault is :magazine_empty { @owes_alerts = true }
-    if not @owes_alerts { fail Held { layer: request.layer, cause } }
+    if cause.fault is :magazine_empty { @next.owes_alerts = true }
+    if not @next.owes_alerts { fail Held { layer: request.layer, cause } }
     failed_alerts = @fire_alerts(request, journal, edit owes_save)
     fail Held { layer: request.layer, cause, failed_alerts }
   }
@@ -209,16 +202,16 @@ fn Firing.fire_alerts(
 ) -> List<FailedAction> fails NotSaved {
   claim @has_recorded_calls(old self, request.layer) and @has_changed_only_by_runs(old self)
   claim if succeeds {
-    tried_alerts(old self, @statuses.size) and @are_alerts_shown(result, @statuses.size)
+    tried_alerts(old self, @next.statuses.size) and @are_alerts_shown(result, @next.statuses.size)
   }
 
   claim fails == (saving.save failed _)
   claim owes_save == (old owes_save and saving.save never returned _)
 
   var failed = List<FailedAction>()
-  for index in @lay_index + 1..@statuses.size {
-    invariant every later in index..@statuses.size {
-      @statuses[later] == old @statuses[later] and run(index: later) never called
+  for index in @lay_index + 1..@next.statuses.size {
+    invariant every later in index..@next.statuses.size {
+      @next.statuses[later] == old @next.statuses[later] and run(index: later) never called
     }
 
     invariant @has_recorded_calls(old self, request.layer) and @has_changed_only_by_runs(old self)
@@ -243,13 +236,13 @@ fn Firing.fire_once(
   proved require index < @actions.size
   proved require index > @lay_index or @have_succeeded_before(index)
 
-  claim before saving.save(_, record) { (old self).is_saved_as(record.progress) }
+  claim before saving.save(_, record) { (old self).is_saved_as(record.firing) }
   claim every run failed fault {
     succeeds and result is some(failure) and failure.fault == fault
   }
 
   name = @actions[index].name
-  match @statuses[index] {
+  match @next.statuses[index] {
     :done => return none
     :in_doubt(doubt, reason) => return FailedAction { name, fault: :in_doubt(reason), doubt }
     :waiting => {}
@@ -257,7 +250,7 @@ fn Firing.fire_once(
 
   // Its outcome goes in the next record, which is saved before anything else is done or said.
   if journal is some(Journal { saver, load }) {
-    saving.save(saver, Record { load, progress: @progress(), started: index })
+    saving.save(saver, Record { load, firing: @saved(), started: index })
     owes_save = false
   }
 
@@ -265,11 +258,11 @@ fn Firing.fire_once(
     :in_doubt(reason) = fault else return FailedAction { name, fault }
     @doubts += 1
     doubt = Doubt(@doubts)
-    @statuses[index] = :in_doubt(doubt, reason)
+    @next.statuses[index] = :in_doubt(doubt, reason)
     return FailedAction { name, fault, doubt }
   }
 
-  @statuses[index] = :done
+  @next.statuses[index] = :done
   none
 }
 
@@ -292,33 +285,32 @@ fn run(actions: [Action], index: Size, request: Request) fails Fault {
 
 // Returns false if the doubt isn't open.
 pub fn Firing.resolve(edit self, doubt: Doubt, took_effect: Bool) -> Bool {
-  index =
-    @statuses.find_where(status => status is :in_doubt(own, _) and own == doubt) else return false
-  @statuses[index] = if took_effect { :done } else { :waiting }
+  index = @next.statuses.find_where(status => status is :in_doubt(own, _) and own == doubt)
+    else return false
+  @next.statuses[index] = if took_effect { :done } else { :waiting }
   true
 }
 
-pub fn Firing.is_sheet_laid(self) -> Bool { @statuses[@lay_index] is :done }
+pub fn Firing.is_sheet_laid(self) -> Bool { @next.statuses[@lay_index] is :done }
 
 pub fn Firing.sheet_doubt(self) -> Doubt? {
-  if @statuses[@lay_index] is :in_doubt(doubt, _) { doubt } else { none }
+  if @next.statuses[@lay_index] is :in_doubt(doubt, _) { doubt } else { none }
 }
 
-// Sets the next layer's progress aside, and picks up the one that was there.
-pub fn Firing.switch_layers(edit self) {
-  swap(edit @statuses, edit @aside.statuses)
-  swap(edit @owes_alerts, edit @aside.owes_alerts)
+// The next layer has been cleared, so it's the top one now.
+pub fn Firing.step_up(edit self) {
+  // The old top layer can never be next again, and the new next one has had nothing done for it.
+  if @other_layer is :top { @other.reset() }
+  swap(edit @next, edit @other)
+  @other_layer = :top
 }
 
-pub fn Firing.forget_aside(edit self) {
-  claim @aside.is_fresh()
+// The top layer has been taken back, so it's next again.
+pub fn Firing.step_down(edit self) {
+  proved require @other_layer is :top
 
-  for edit status in @aside.statuses { status = :waiting }
-  @aside.owes_alerts = false
-}
-
-pub spec fn Status.has_doubt(self, doubt: Doubt) -> Bool {
-  self is :in_doubt(own, _) and own == doubt
+  swap(edit @next, edit @other)
+  @other_layer = :above_next
 }
 
 // Whether it holds just these actions, each in the place that its role gives it.
@@ -332,78 +324,65 @@ pub spec fn Firing.has_actions_of(self, earlier: Firing) -> Bool {
   identical(@actions, earlier.actions) and @lay_index == earlier.lay_index
 }
 
-spec fn Firing.has_names_of(self, progress: Progress) -> Bool {
-  @lay_index == progress.lay_index
-    and @actions.size == progress.names.size
-    and every index, name in progress.names { name == @actions[index].name }
+spec fn Firing.has_names_of(self, saved: SavedFiring) -> Bool {
+  @lay_index == saved.lay_index
+    and @actions.size == saved.names.size
+    and every index, name in saved.names { name == @actions[index].name }
 }
 
-pub spec fn Firing.is_saved_as(self, progress: Progress) -> Bool {
-  @has_names_of(progress)
-    and @statuses == progress.statuses
-    and @owes_alerts == progress.owes_alerts
-    and @doubts == progress.doubts
-    and progress.aside == @aside
+pub spec fn Firing.is_saved_as(self, saved: SavedFiring) -> Bool {
+  @has_names_of(saved)
+    and @next.statuses == saved.statuses
+    and @next.owes_alerts == saved.owes_alerts
+    and @doubts == saved.doubts
+    and saved.other == @other
 }
 
 // Whether it's as it was saved, but for the action that had started, which has the next doubt.
-pub spec fn Firing.resumes(self, progress: Progress, started: Size?) -> Bool {
-  @has_names_of(progress)
-    and @owes_alerts == progress.owes_alerts
-    and @doubts == progress.doubts + Int(started is not none)
-    and (if progress.aside is some(aside) { @aside == aside } else { @aside.is_fresh() })
-    and @statuses.size == progress.statuses.size
-    and every index, status in @statuses {
+pub spec fn Firing.resumes(self, saved: SavedFiring, started: Size?) -> Bool {
+  @has_names_of(saved)
+    and @next.owes_alerts == saved.owes_alerts
+    and @doubts == saved.doubts + Int(started is not none)
+    and (if saved.other is some(other) { @other == other } else { @other.is_fresh() })
+    and @next.statuses.size == saved.statuses.size
+    and every index, status in @next.statuses {
       if started == index {
         status.has_doubt(Doubt(@doubts))
       } else {
-        status == progress.statuses[index]
+        status == saved.statuses[index]
       }
     }
 }
 
-// Whether `progress` still has what `start` recorded, and what this call's actions have done.
-pub spec fn omits_nothing(progress: Progress, start: Firing) -> Bool {
-  progress.statuses.size == start.statuses.size
-    and progress.doubts >= start.doubts
-    and progress.aside == start.aside
-    and every index, status in progress.statuses {
-      (start.is_waiting(index) or status == start.statuses[index])
+// Whether `saved` still has what `start` recorded, and what this call's actions have done.
+pub spec fn omits_nothing(saved: SavedFiring, start: Firing) -> Bool {
+  saved.statuses.size == start.next.statuses.size
+    and saved.doubts >= start.doubts
+    and saved.other == start.other
+    and every index, status in saved.statuses {
+      (start.is_waiting(index) or status == start.next.statuses[index])
         and (status is :done or run(index: index) never returned _)
         and (status is not :waiting or run(index: index) never failed :in_doubt(_))
     }
 }
 
-pub spec fn Firing.is_fresh(self) -> Bool {
-  not @owes_alerts and every status in @statuses { status is :waiting }
-}
-
-pub spec fn Aside.is_fresh(self) -> Bool {
-  not @owes_alerts and every status in @statuses { status is :waiting }
-}
-
-// Whether the next layer's progress is just what `aside` has.
-pub spec fn Firing.is_at(self, aside: Aside) -> Bool {
-  @statuses == aside.statuses and @owes_alerts == aside.owes_alerts
-}
-
 // Whether `statuses` are those that `start` had, with this call's successes added.
 pub spec fn has_only_successes(statuses: [Status], start: Firing) -> Bool {
-  statuses.size == start.statuses.size and every index, status in statuses {
-    status == if run(index: index) returned _ { :done } else { start.statuses[index] }
+  statuses.size == start.next.statuses.size and every index, status in statuses {
+    status == if run(index: index) returned _ { :done } else { start.next.statuses[index] }
   }
 }
 
 pub spec fn Firing.is_waiting(self, index: Int) -> Bool {
-  0 <= index < @statuses.size and @statuses[index] is :waiting
+  0 <= index < @next.statuses.size and @next.statuses[index] is :waiting
 }
 
 pub spec fn Firing.has_succeeded(self, index: Int) -> Bool {
-  0 <= index < @statuses.size and @statuses[index] is :done
+  0 <= index < @next.statuses.size and @next.statuses[index] is :done
 }
 
 pub spec fn Firing.has_doubt(self, index: Int, doubt: Doubt) -> Bool {
-  0 <= index < @statuses.size and @statuses[index].has_doubt(doubt)
+  0 <= index < @next.statuses.size and @next.statuses[index].has_doubt(doubt)
 }
 
 spec fn Firing.have_succeeded_before(self, index: Int) -> Bool {
@@ -411,26 +390,28 @@ spec fn Firing.have_succeeded_before(self, index: Int) -> Bool {
 }
 
 pub spec fn Firing.is_held_by_doubt(self) -> Bool {
-  any index, status in @statuses { index <= @lay_index and status is :in_doubt(_, _) }
+  any index, status in @next.statuses { index <= @lay_index and status is :in_doubt(_, _) }
 }
 
 pub spec fn Firing.is_open(self, doubt: Doubt) -> Bool {
-  any status in @statuses { status.has_doubt(doubt) }
+  any status in @next.statuses { status.has_doubt(doubt) }
 }
 
 // Whether each action that had succeeded or was in doubt still has that status.
 pub spec fn Firing.remembers(self, earlier: Firing) -> Bool {
-  @statuses.size == earlier.statuses.size
-    and every index, status in earlier.statuses { status is :waiting or @statuses[index] == status }
+  @next.statuses.size == earlier.next.statuses.size
+    and every index, status in earlier.next.statuses {
+      status is :waiting or @next.statuses[index] == status
+    }
 }
 
 // Whether each open doubt was open for the same action before, or else has a number that's new.
 pub spec fn Firing.reuses_no_doubt_of(self, earlier: Firing) -> Bool {
-  @statuses.size == earlier.statuses.size
+  @next.statuses.size == earlier.next.statuses.size
     and @doubts >= earlier.doubts
-    and every index, status in @statuses {
+    and every index, status in @next.statuses {
       if status is :in_doubt(doubt, _) {
-        status == earlier.statuses[index] or Int(doubt) > earlier.doubts
+        status == earlier.next.statuses[index] or Int(doubt) > earlier.doubts
       }
     }
 }
@@ -438,7 +419,7 @@ pub spec fn Firing.reuses_no_doubt_of(self, earlier: Firing) -> Bool {
 // Whether it still has what `start` recorded, and has added this call's successes and doubts.
 spec fn Firing.has_recorded_calls(self, start: Firing, layer: Int) -> Bool {
   @remembers(start)
-    and @aside == start.aside
+    and @other == start.other
     and @reuses_no_doubt_of(start)
     and @has_told_doubts(layer)
     and (every run(_, index, request) returned _ {
@@ -451,9 +432,9 @@ spec fn Firing.has_recorded_calls(self, start: Firing, layer: Int) -> Bool {
 
 // Whether each action that has stopped waiting since `start` was run, and ended as its status says.
 pub spec fn Firing.has_changed_only_by_runs(self, start: Firing) -> Bool {
-  every index in 0..@statuses.size {
+  every index in 0..@next.statuses.size {
     if start.is_waiting(index) {
-      match @statuses[index] {
+      match @next.statuses[index] {
         :waiting => true
         :done => run(index: index) returned _
         :in_doubt(_, _) => run(index: index) failed :in_doubt(_)
@@ -473,11 +454,13 @@ pub spec fn Firing.has_told_doubts(self, layer: Int) -> Bool {
 
 // Whether `failure` names this action, which hasn't succeeded, and gives its doubt if it has one.
 spec fn Firing.is_shown_as(self, index: Int, failure: FailedAction) -> Bool {
-  0 <= index < @statuses.size and failure.name == @actions[index].name and match @statuses[index] {
-    :waiting => failure.doubt is none and failure.fault is not :in_doubt(_)
-    :in_doubt(doubt, _) => failure.doubt == doubt and failure.fault is :in_doubt(_)
-    :done => false
-  }
+  0 <= index < @next.statuses.size
+    and failure.name == @actions[index].name
+    and match @next.statuses[index] {
+      :waiting => failure.doubt is none and failure.fault is not :in_doubt(_)
+      :in_doubt(doubt, _) => failure.doubt == doubt and failure.fault is :in_doubt(_)
+      :done => false
+    }
 }
 
 // Whether `failed` has each alert before `end` that hasn't succeeded, and nothing else.
@@ -496,8 +479,8 @@ pub spec fn Firing.is_explained_by(self, held: Held) -> Bool {
   (any index in 0..=@lay_index {
     @have_succeeded_before(index) and @is_shown_as(index, held.cause)
   })
-    and if @owes_alerts {
-      @are_alerts_shown(held.failed_alerts, @statuses.size)
+    and if @next.owes_alerts {
+      @are_alerts_shown(held.failed_alerts, @next.statuses.size)
     } else {
       held.failed_alerts.is_empty()
     }

@@ -2,14 +2,18 @@
 
 import crc
 import json { Json }
-import ./firing { Aside, Doubt, Status }
+import ./firing { Doubt }
 import ./patterns { Carton, Corner }
+import ./progress { Progress, Status }
 import ./tiesheet { Product }
 
 // `started` is the index of the action that was about to run, if there was one.
-pub data Record { load: Load, progress: Progress, started: Size? = none }
+pub data Record { load: Load, firing: SavedFiring, started: Size? = none }
 
-pub Record is Json { is_saved = true }
+pub Record is Json {
+  is_saved = true
+  firing as "progress"
+}
 
 // What's on the pallet.
 pub data Load {
@@ -33,15 +37,22 @@ pub data TopLayer {
   is_on_sheet: Bool,
 }
 
-// A `Firing`, with its actions' names in place of the actions.
-pub data Progress {
+// A `Firing`, with its actions' names in place of the actions. The next layer's `Progress` is
+// spread around `lay_index`, since that's the order in users' files. Read it by `next`.
+pub data SavedFiring {
   names: List<Text>,
   statuses: List<Status>,
   lay_index: Size,
   owes_alerts: Bool,
   doubts: Size,
   // It's none in a record from before layers could be taken back.
-  aside: Aside? = none,
+  other: Progress? = none,
+}
+
+pub SavedFiring is Json { other as "aside" }
+
+pub fn SavedFiring.next(self) -> Progress {
+  Progress { statuses: @statuses, owes_alerts: @owes_alerts }
 }
 
 // Why a stack can't be restored. A `damaged` record may be cut short, or describe an impossible
@@ -79,33 +90,35 @@ pub const max_count = 1 << 55
 
 // Whether its counts, its top layer and its actions' progress agree with each other.
 pub fn Record.is_possible(self) -> Bool {
-  if not @load.is_possible() or not @progress.is_possible() { return false }
-  if @load.layers > max_count or @progress.doubts > max_count { return false }
+  if not @load.is_possible() or not @firing.is_possible() { return false }
+  if @load.layers > max_count or @firing.doubts > max_count { return false }
 
   // Actions only fire on a column of N, though its top layer may have been taken back since.
   limit = @load.product.column_limit
-  may_have_taken_back = @load.below is none and @progress.aside is not none
-  if @progress.doubts > 0 and @load.layers + Int(may_have_taken_back) < limit { return false }
-  if @started is some(index) and not (@load.unlocked == limit and @progress.could_start(index)) {
+  may_have_taken_back = @load.below is none and @firing.other is not none
+  if @firing.doubts > 0 and @load.layers + Int(may_have_taken_back) < limit { return false }
+  if @started is some(index) and not (@load.unlocked == limit and @firing.could_start(index)) {
     return false
   }
 
-  if not @load.allows(@progress) { return false }
-  aside = @progress.switched() else return @load.below is none
+  if not @load.allows(@firing.next(), @firing) { return false }
+  other = @firing.other else return @load.below is none
   if @load.below is none {
     // It's for the layer above one that was taken back, and that had no sheet on top.
-    return aside.is_fresh() or (aside.lay_status() is :waiting and @load.could_fill_column())
+    return other.is_fresh()
+      or (other.statuses[@firing.lay_index] is :waiting and @load.could_fill_column())
   }
 
-  @load.taken_back() is some(before) and before.is_possible() and before.allows(aside)
+  @load.taken_back() is some(before) and before.is_possible() and before.allows(other, @firing)
 }
 
 // Whether the actions could have got this far for the next layer.
-fn Load.allows(self, progress: Progress) -> Bool {
-  proved require progress.lay_index < progress.statuses.size
+fn Load.allows(self, progress: Progress, saved: SavedFiring) -> Bool {
+  proved require saved.lay_index < progress.statuses.size
 
   limit = @product.column_limit
-  if progress.lay_status() is :done and not @has_sheet_on_top { return false }
+  lay_status = progress.statuses[saved.lay_index]
+  if lay_status is :done and not @has_sheet_on_top { return false }
   if progress.is_fresh() { return true }
 
   // They fired on a column of N, though a sheet may have been laid on that since.
@@ -113,7 +126,7 @@ fn Load.allows(self, progress: Progress) -> Bool {
   if @unlocked == limit { return true }
 
   // Or else the top layer has taken the place of the one that they fired on.
-  if progress.aside is none or progress.lay_status() is not :waiting { return false }
+  if saved.other is none or lay_status is not :waiting { return false }
   if @taken_back() is some(before) { before.could_fill_column() } else { @layers >= limit }
 }
 
@@ -156,21 +169,22 @@ fn Load.could_count(self, count: Int) -> Bool {
   (if @layers == 2 { 2 } else { 1 }) <= count <= min(@layers, @product.column_limit)
 }
 
-pub fn Progress.is_possible(self) -> Bool {
-  if not @are_statuses_possible() { return false }
-  aside = @switched() else return true
-  aside.are_statuses_possible() and aside.statuses.all(status => {
+pub fn SavedFiring.is_possible(self) -> Bool {
+  if @lay_index >= @names.size or not @could_reach(@next()) { return false }
+  other = @other else return true
+  @could_reach(other) and other.statuses.all(status => {
     not (status is :in_doubt(doubt, _) and has_doubt(@statuses, doubt))
   })
 }
 
-fn Progress.are_statuses_possible(self) -> Bool {
-  if @lay_index >= @names.size or @statuses.size != @names.size { return false }
-  for index, status in @statuses {
-    if status is not :waiting and not @is_turn_of(index) { return false }
+// Whether these actions could have got this far for one layer.
+fn SavedFiring.could_reach(self, progress: Progress) -> Bool {
+  if progress.statuses.size != @names.size { return false }
+  for index, status in progress.statuses {
+    if status is not :waiting and not is_turn_of(index, progress, @lay_index) { return false }
     :in_doubt(doubt, _) = status else continue
     if not 1 <= Int(doubt) <= @doubts { return false }
-    if has_doubt(@statuses[..index], doubt) { return false }
+    if has_doubt(progress.statuses[..index], doubt) { return false }
   }
 
   true
@@ -180,29 +194,14 @@ fn has_doubt(statuses: [Status], doubt: Doubt) -> Bool {
   statuses.any(status => status is :in_doubt(own, _) and own == doubt)
 }
 
-// The same, with the progress that's aside in place of the next layer's.
-fn Progress.switched(self) -> Progress? {
-  aside = try @aside
-  Progress { ..self, statuses: aside.statuses, owes_alerts: aside.owes_alerts }
-}
-
-fn Progress.lay_status(self) -> Status {
-  proved require @lay_index < @statuses.size
-
-  @statuses[@lay_index]
-}
-
-fn Progress.is_fresh(self) -> Bool {
-  not @owes_alerts and @statuses.all(status => status is :waiting)
-}
-
-pub fn Progress.could_start(self, index: Size) -> Bool {
-  @statuses.get(index) is some(:waiting) and @is_turn_of(index)
+pub fn SavedFiring.could_start(self, index: Size) -> Bool {
+  @statuses.get(index) is some(:waiting) and is_turn_of(index, @next(), @lay_index)
 }
 
 // Whether the firing has got as far as this action.
-fn Progress.is_turn_of(self, index: Size) -> Bool {
-  proved require index < @statuses.size
+fn is_turn_of(index: Size, progress: Progress, lay_index: Size) -> Bool {
+  proved require index < progress.statuses.size
 
-  if index > @lay_index { @owes_alerts } else { @statuses[..index].all(status => status is :done) }
+  if index > lay_index { return progress.owes_alerts }
+  progress.statuses[..index].all(status => status is :done)
 }

@@ -44,23 +44,23 @@ fn load(layers: Size, unlocked: Size, top_layer: TopLayer? = top()) -> Load {
 
 fn Load.with_sheet(self) -> Load { Load { ..self, has_sheet_on_top: true } }
 
-fn progress(statuses: [Status] = [:waiting, :waiting, :waiting, :waiting]) -> Progress {
+fn progress(statuses: [Status] = [:waiting, :waiting, :waiting, :waiting]) -> SavedFiring {
   names: List<Text> = ["slow", "lay", "pause", "page"]
-  Progress { names, statuses, lay_index: 1, owes_alerts: false, doubts: 0 }
+  SavedFiring { names, statuses, lay_index: 1, owes_alerts: false, doubts: 0 }
 }
 
 // The sheet is in doubt, "pause" has gone out, and "page" hasn't.
-fn held() -> Progress {
-  Progress { ..progress([:done, doubt(2), :done, :waiting]), owes_alerts: true, doubts: 2 }
+fn held() -> SavedFiring {
+  SavedFiring { ..progress([:done, doubt(2), :done, :waiting]), owes_alerts: true, doubts: 2 }
 }
 
 test "the records that the others are made from are accepted" {
   expect is_accepted(
     each(
-      Record { load: load(0, 0, none).with_sheet(), progress: progress() },
-      Record { load: load(5, 1), progress: progress() },
-      Record { load: load(5, 2), progress: held(), started: 3 },
-      Record { load: load(5, 0).with_sheet(), progress: held() },
+      Record { load: load(0, 0, none).with_sheet(), firing: progress() },
+      Record { load: load(5, 1), firing: progress() },
+      Record { load: load(5, 2), firing: held(), started: 3 },
+      Record { load: load(5, 0).with_sheet(), firing: held() },
     )
   )
 }
@@ -75,7 +75,7 @@ const first_format = `9d219876 {"load":{"id":"pallet 7","product":{"name":"soap"
   + `{"in_doubt":[2,"no reply"]},"done","waiting"],"lay_index":1,"owes_alerts":true,"doubts":2},`
   + `"started":3}`
 
-expect decode(first_format) == Record { load: load(5, 2), progress: held(), started: 3 }
+expect decode(first_format) == Record { load: load(5, 2), firing: held(), started: 3 }
 
 test "a record whose count doesn't fit its layers is refused" {
   impossible = each(
@@ -96,42 +96,42 @@ test "a record whose count doesn't fit its layers is refused" {
     load(1 << 56, 1),
   )
 
-  expect not is_accepted(Record { load: impossible, progress: progress() })
+  expect not is_accepted(Record { load: impossible, firing: progress() })
 }
 
 test "a record whose actions couldn't have got that far is refused" {
   impossible = each(
     progress([]),
     progress([:waiting, :waiting, :waiting, :waiting, :waiting]),
-    Progress { ..progress(), lay_index: 4 },
+    SavedFiring { ..progress(), lay_index: 4 },
     progress([:done, :done, :waiting, :waiting]),
-    Progress { ..held(), owes_alerts: false },
-    Progress { ..held(), statuses: [:waiting, doubt(2), :done, :waiting] },
-    Progress { ..held(), statuses: [:done, doubt(2), doubt(2), :waiting] },
-    Progress { ..held(), statuses: [:done, doubt(0), :done, :waiting] },
-    Progress { ..held(), doubts: 1 },
-    Progress { ..held(), doubts: 1 << 56 },
+    SavedFiring { ..held(), owes_alerts: false },
+    SavedFiring { ..held(), statuses: [:waiting, doubt(2), :done, :waiting] },
+    SavedFiring { ..held(), statuses: [:done, doubt(2), doubt(2), :waiting] },
+    SavedFiring { ..held(), statuses: [:done, doubt(0), :done, :waiting] },
+    SavedFiring { ..held(), doubts: 1 },
+    SavedFiring { ..held(), doubts: 1 << 56 },
   )
 
-  expect not is_accepted(Record { load: load(5, 2), progress: impossible })
-  expect not is_accepted(Record { load: load(5, 2), progress: impossible, started: 3 })
+  expect not is_accepted(Record { load: load(5, 2), firing: impossible })
+  expect not is_accepted(Record { load: load(5, 2), firing: impossible, started: 3 })
 }
 
 test "a record of actions that fired when no sheet was due is refused" {
   expect not is_accepted(
     each(
-      Record { load: load(5, 1), progress: held() },
-      Record { load: load(5, 1), progress: progress(), started: 0 },
-      Record { load: load(5, 0).with_sheet(), progress: progress(), started: 0 },
-      Record { load: load(5, 0, top(is_locked: true)).with_sheet(), progress: held() },
-      Record { load: load(1, 1), progress: Progress { ..progress(), doubts: 1 } },
+      Record { load: load(5, 1), firing: held() },
+      Record { load: load(5, 1), firing: progress(), started: 0 },
+      Record { load: load(5, 0).with_sheet(), firing: progress(), started: 0 },
+      Record { load: load(5, 0, top(is_locked: true)).with_sheet(), firing: held() },
+      Record { load: load(1, 1), firing: SavedFiring { ..progress(), doubts: 1 } },
     )
   )
 }
 
 test "a record of an action that started out of turn is refused" {
-  expect not is_accepted(Record { load: load(5, 2), progress: held(), started: each(0, 1, 2, 4) })
-  expect not is_accepted(Record { load: load(5, 2), progress: progress(), started: each(1, 2) })
+  expect not is_accepted(Record { load: load(5, 2), firing: held(), started: each(0, 1, 2, 4) })
+  expect not is_accepted(Record { load: load(5, 2), firing: progress(), started: each(1, 2) })
 }
 
 // The top layer can be taken back, which would leave this count.
@@ -139,30 +139,29 @@ fn Load.over(self, unlocked: Size, top_layer: TopLayer? = top()) -> Load {
   Load { ..self, below: LoadBelow { top: top_layer, unlocked } }
 }
 
-fn Progress.with_aside(self, other: Progress = progress()) -> Progress {
-  aside = Aside { statuses: other.statuses, owes_alerts: other.owes_alerts }
-  Progress { ..self, aside, doubts: max(@doubts, other.doubts) }
+fn SavedFiring.with_other(self, other: SavedFiring = progress()) -> SavedFiring {
+  SavedFiring { ..self, other: other.next(), doubts: max(@doubts, other.doubts) }
 }
 
 fn interlock() -> TopLayer { TopLayer { ..top(is_locked: true), corner: :front_right } }
 
 // "slow" has succeeded, and "lay" has had no effect.
-fn slowed() -> Progress { progress([:done, :waiting, :waiting, :waiting]) }
+fn slowed() -> SavedFiring { progress([:done, :waiting, :waiting, :waiting]) }
 
-fn laid() -> Progress { progress([:done, :done, :waiting, :waiting]) }
+fn laid() -> SavedFiring { progress([:done, :done, :waiting, :waiting]) }
 
 test "the records that a take-back needs or leaves are accepted" {
-  (possible, next, aside) = each(
+  (possible, next, other) = each(
     (load(1, 1).over(0, none), progress(), progress()),
     (load(5, 2).over(1), held(), slowed()),
     (load(5, 0).over(1).with_sheet(), held(), progress()),
     (load(5, 0, interlock()).over(2), progress(), held()),
     (load(5, 1, top(is_on_sheet: true)).over(0), progress(), laid()),
     (load(5, 0, interlock()).over(1), slowed(), progress()),
-    (load(1, 1), progress(), Progress { ..slowed(), doubts: 1 }),
+    (load(1, 1), progress(), SavedFiring { ..slowed(), doubts: 1 }),
   )
 
-  expect is_accepted(Record { load: possible, progress: next.with_aside(aside) })
+  expect is_accepted(Record { load: possible, firing: next.with_other(other) })
 }
 
 test "a record whose top layer doesn't fit the one below it is refused" {
@@ -182,33 +181,33 @@ test "a record whose top layer doesn't fit the one below it is refused" {
     load(5, 2).over(1, TopLayer { ..top(), cartons: [] }),
   )
 
-  expect not is_accepted(Record { load: impossible, progress: progress().with_aside() })
+  expect not is_accepted(Record { load: impossible, firing: progress().with_other() })
 }
 
 test "a record whose actions couldn't have got that far around a take-back is refused" {
-  paging = Progress { ..held(), statuses: [:done, :waiting, :done, doubt(2)] }
+  paging = SavedFiring { ..held(), statuses: [:done, :waiting, :done, doubt(2)] }
   (possible, impossible) = each(
     (load(5, 2).over(1), progress()),
-    (load(5, 2).over(1), progress().with_aside(progress([]))),
-    (load(5, 2).over(1), progress().with_aside(held())),
-    (load(5, 2).over(1), held().with_aside(paging)),
-    (load(5, 2).over(1), Progress { ..progress().with_aside(paging), doubts: 1 }),
-    (load(5, 0, interlock()).over(2), progress().with_aside(laid())),
-    (load(5, 0, interlock()).over(2), slowed().with_aside()),
-    (load(5, 0, interlock()).over(1), held().with_aside()),
+    (load(5, 2).over(1), progress().with_other(progress([]))),
+    (load(5, 2).over(1), progress().with_other(held())),
+    (load(5, 2).over(1), held().with_other(paging)),
+    (load(5, 2).over(1), SavedFiring { ..progress().with_other(paging), doubts: 1 }),
+    (load(5, 0, interlock()).over(2), progress().with_other(laid())),
+    (load(5, 0, interlock()).over(2), slowed().with_other()),
+    (load(5, 0, interlock()).over(1), held().with_other()),
     (load(5, 1), slowed()),
-    (load(5, 1), progress().with_aside(held())),
-    (load(5, 1), progress().with_aside(laid())),
-    (load(5, 2), progress().with_aside(slowed())),
-    (load(1, 1), slowed().with_aside()),
-    (load(0, 0, none), Progress { ..progress().with_aside(), doubts: 1 }),
+    (load(5, 1), progress().with_other(held())),
+    (load(5, 1), progress().with_other(laid())),
+    (load(5, 2), progress().with_other(slowed())),
+    (load(1, 1), slowed().with_other()),
+    (load(0, 0, none), SavedFiring { ..progress().with_other(), doubts: 1 }),
   )
 
-  expect not is_accepted(Record { load: possible, progress: impossible })
+  expect not is_accepted(Record { load: possible, firing: impossible })
 }
 
 test "a record with a value that its type doesn't allow is refused" {
-  body = json.encode(Record { load: load(5, 2), progress: progress() })
+  body = json.encode(Record { load: load(5, 2), firing: progress() })
   (right, wrong) = each(
     (`"column_limit":2`, `"column_limit":0`),
     (`"min_overlap":25`, `"min_overlap":0`),
@@ -225,7 +224,7 @@ test "a record with a value that its type doesn't allow is refused" {
 test "any text in a record reads back, and the record is one line" (text: Text) {
   record = Record {
     load: Load { ..load(5, 2, TopLayer { ..top(), pattern_name: text }), id: "{text}\n\0 " },
-    progress: Progress { ..held(), statuses: [:in_doubt(Doubt(1), text), :waiting, :done, :done] },
+    firing: SavedFiring { ..held(), statuses: [:in_doubt(Doubt(1), text), :waiting, :done, :done] },
   }
 
   expect decode(encode(record)) == record and encode(record).bytes.all(byte => byte >= ' ')
@@ -237,7 +236,7 @@ test "no record makes a stack panic, as it's restored or afterward" {
   count = Size(each(2, max_count, 1 << 56))
   text = encode(Record {
     load: each(load(count, 2), load(count, 0).with_sheet()),
-    progress: Progress { ..progress(statuses), owes_alerts: each(true, false), doubts: count },
+    firing: SavedFiring { ..progress(statuses), owes_alerts: each(true, false), doubts: count },
     started: each(none, 0, 1, 3, 4),
   })
 

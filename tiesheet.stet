@@ -6,8 +6,9 @@ must only panic explicitly
 
 import runs
 import ./cancels
-import ./firing { Firing }
+import ./firing { Firing, OtherLayer }
 import ./patterns
+import ./progress { Status }
 import ./records { Load, LoadBelow, Record, TopLayer }
 import ./saving { Journal }
 
@@ -72,6 +73,7 @@ pub unique type Stack {
   claim if @has_sheet_on_top { @unlocked == 0 }
   claim if @firing.is_sheet_laid() { @has_sheet_on_top }
   claim if @top is some(top) { top.clearance.layer == @layers } else { @layers == 0 }
+  claim (@firing.other_layer is :top) == (@below is not none)
   // What's below the top layer is a pallet that keeps those rules, and that gave the count.
   claim if @below is some(below) {
     @top is some(top)
@@ -80,7 +82,7 @@ pub unique type Stack {
       and (if top.clearance.is_on_sheet {
         below.unlocked == 0
       } else {
-        @firing.aside.statuses[@firing.lay_index] is not :done
+        @firing.other.statuses[@firing.lay_index] is not :done
       })
       and (if below.top is some(lower) {
         lower.clearance.layer == @layers - 1
@@ -90,7 +92,7 @@ pub unique type Stack {
       and (@has_sheet_on_top
         or @unlocked == if top.clearance.is_locked { 0 } else { below.unlocked + 1 })
   } else {
-    @firing.aside.statuses[@firing.lay_index] is :waiting
+    @firing.other.statuses[@firing.lay_index] is :waiting
   }
   claim if @has_stray_take_back or @owes_save { @saver is not none }
   // A stack keeps what it was made with, so the action at `lay_index` is always `lay_sheet`.
@@ -109,7 +111,7 @@ pub unique type Stack {
   }
   // Only a clearance or a take-back changes what a take-back would go back to.
   claim every pub method {
-    if @layers == old @layers { @below == old @below and @firing.aside == old @firing.aside }
+    if @layers == old @layers { @below == old @below and @firing.other == old @firing.other }
   }
   // Only a take-back can go astray, and only a save makes up for it.
   claim every pub method except [take_back] { old @has_stray_take_back or not @has_stray_take_back }
@@ -174,9 +176,9 @@ pub fn Stack.new(
 ) -> Stack uses nothing {
   claim result.layers == 0 and result.unlocked == 0 and not result.has_sheet_on_top
   claim result.id == old id and result.product == old product and result.top is none
-  claim result.firing.holds(old actions) and result.firing.is_fresh()
+  claim result.firing.holds(old actions) and result.firing.next.is_fresh()
   claim identical(result.saver, old saver)
-  claim result.below is none and result.firing.aside.is_fresh() and not result.has_stray_take_back
+  claim result.below is none and result.firing.other.is_fresh() and not result.has_stray_take_back
   claim not result.owes_save
 
   Stack { id, product, firing: Firing.new(actions), saver }
@@ -203,11 +205,11 @@ pub fn Stack.restore(id: Str, record: [u8], take actions: Actions, take saver: S
       and not result.has_stray_take_back
       and result.owes_save
       and any records.decode returned some(saved) {
-        result.has_load(saved.load) and result.firing.resumes(saved.progress, saved.started)
+        result.has_load(saved.load) and result.firing.resumes(saved.firing, saved.started)
       }
   }
 
-  Record { load, progress, started } = records.decode(record) else fail :damaged
+  Record { load, firing: saved_firing, started } = records.decode(record) else fail :damaged
   top = restore_layer(load.top, load.layers)
   below = load.below.map(saved => Below {
     top: restore_layer(saved.top, load.layers - 1),
@@ -221,6 +223,7 @@ pub fn Stack.restore(id: Str, record: [u8], take actions: Actions, take saver: S
   }
 
   if load.id != id { fail :other_pallet(load.id) }
+  other_layer: OtherLayer = if below is none { :above_next } else { :top }
   Stack {
     id: load.id,
     product: load.product,
@@ -229,7 +232,7 @@ pub fn Stack.restore(id: Str, record: [u8], take actions: Actions, take saver: S
     has_sheet_on_top: load.has_sheet_on_top,
     top,
     below,
-    firing: Firing.restore(actions, progress, started) else fail :other_actions,
+    firing: Firing.restore(actions, saved_firing, started, other_layer) else fail :other_actions,
     saver,
     owes_save: true,
   }
@@ -373,7 +376,7 @@ pub fn Stack.report_layer<E>(
         (old @firing).has_succeeded(earlier) or firing.run(index: earlier) returned _
       }
     } else {
-      ((old @firing).owes_alerts or firing.found_empty(old @firing))
+      ((old @firing).next.owes_alerts or firing.found_empty(old @firing))
         and firing.tried_alerts(old @firing, index)
     }
   }
@@ -381,32 +384,38 @@ pub fn Stack.report_layer<E>(
   // An empty magazine holds the layer, and is remembered until the layer is cleared.
   claim if firing.found_empty(old @firing) { fails Held | NotSaved }
   claim if @layers == old @layers {
-    @firing.owes_alerts == ((old @firing).owes_alerts or firing.found_empty(old @firing))
+    @firing.next.owes_alerts == ((old @firing).next.owes_alerts or firing.found_empty(old @firing))
   }
 
   // Until then, each hold tries every alert that's waiting, whatever its cause.
-  claim if fails Held and @firing.owes_alerts {
-    firing.tried_alerts(old @firing, @firing.statuses.size)
+  claim if fails Held and @firing.next.owes_alerts {
+    firing.tried_alerts(old @firing, @firing.next.statuses.size)
   }
 
   // A hold names what holds the layer now, and each alert that's owed, with their doubts.
   claim if fails Held(held) { @firing.is_explained_by(held) }
 
   // The alerts come last, and only in a report that holds the layer.
-  claim every alert in @firing.lay_index + 1..@firing.statuses.size {
+  claim every alert in @firing.lay_index + 1..@firing.next.statuses.size {
     fails Held | NotSaved or firing.run(index: alert) never called
   }
 
   claim before firing.run(_, index, _) {
-    every later in index + 1..(old @firing).statuses.size { firing.run(index: later) never called }
+    every later in index + 1..(old @firing).next.statuses.size {
+      firing.run(index: later) never called
+    }
   }
 
   // An action stops waiting only by being run, and what it did isn't carried over to the next
   // layer. That starts afresh, or after a take-back, from where it had got to.
   claim if @layers > old @layers {
-    firing.has_only_successes(@firing.aside.statuses, old @firing)
-      and @firing.aside.owes_alerts == old @firing.owes_alerts
-      and if old @below is none { @firing.is_at(old @firing.aside) } else { @firing.is_fresh() }
+    firing.has_only_successes(@firing.other.statuses, old @firing)
+      and @firing.other.owes_alerts == old @firing.next.owes_alerts
+      and if old @below is none {
+        @firing.next == old @firing.other
+      } else {
+        @firing.next.is_fresh()
+      }
   } else {
     @firing.has_changed_only_by_runs(old @firing)
   }
@@ -454,9 +463,9 @@ pub fn Stack.report_layer<E>(
   claim before saving.save(_, record) {
     if record.load.layers == old @layers {
       (old self).has_load(record.load)
-        and firing.omits_nothing(record.progress, old @firing)
-        and record.progress.owes_alerts
-          == ((old @firing).owes_alerts or firing.found_empty(old @firing))
+        and firing.omits_nothing(record.firing, old @firing)
+        and record.firing.owes_alerts
+          == ((old @firing).next.owes_alerts or firing.found_empty(old @firing))
     } else {
       record.load.layers == layer
         and (not found_sheet_due(old self) or firing.run(index: (old @firing).lay_index) returned _)
@@ -501,22 +510,22 @@ internal spec fn Stack.is_final(self, layer: Int) -> Bool {
   layer < @layers or (layer == @layers and @below is none)
 }
 
-spec fn Stack.aside_layer(self) -> Int {
-  if @below is none { @layers + 2 } else { @layers }
+spec fn Stack.other_layer(self) -> Int {
+  if @firing.other_layer is :top { @layers } else { @layers + 2 }
 }
 
 // How far an action has got for a layer that isn't final.
-internal spec fn Stack.status(self, layer: Int, index: Int) -> firing.Status {
-  if not 0 <= index < @firing.statuses.size { return :waiting }
-  if layer == @layers + 1 { return @firing.statuses[index] }
-  if layer == @aside_layer() { @firing.aside.statuses[index] } else { :waiting }
+internal spec fn Stack.status(self, layer: Int, index: Int) -> Status {
+  if not 0 <= index < @firing.next.statuses.size { return :waiting }
+  if layer == @layers + 1 { return @firing.next.statuses[index] }
+  if layer == @other_layer() { @firing.other.statuses[index] } else { :waiting }
 }
 
 // Whether this doubt has been raised, and can never open again.
 internal spec fn Stack.is_closed(self, doubt: Doubt) -> Bool {
   Int(doubt) <= @firing.doubts
     and not @firing.is_open(doubt)
-    and every status in @firing.aside.statuses { not status.has_doubt(doubt) }
+    and every status in @firing.other.statuses { not status.has_doubt(doubt) }
 }
 
 // Whether both have the same layers, and the same top one, with its cartons and clearance.
@@ -594,7 +603,7 @@ spec fn Stack.is_saved(self) -> Bool {
     or (last saving.save(_, record) returned _
       and record.started is none
       and @has_load(record.load)
-      and @firing.is_saved_as(record.progress))
+      and @firing.is_saved_as(record.firing))
 }
 
 // Records a sheet that was laid by hand or by the robot's own recipe. It has to name the layer that
@@ -641,11 +650,11 @@ pub fn Stack.resolve(edit self, doubt: Doubt, took_effect: Bool) fails BadReport
   claim if fails { identical(self, old self) } else { not @firing.is_open(doubt) and @is_saved() }
   claim @layers == old @layers
     and @top == old @top
-    and @firing.owes_alerts == old @firing.owes_alerts
+    and @firing.next.owes_alerts == old @firing.next.owes_alerts
 
   // The doubt is settled as the caller says, and no other action is touched.
-  claim every index, status in old @firing.statuses {
-    @firing.statuses[index]
+  claim every index, status in old @firing.next.statuses {
+    @firing.next.statuses[index]
       == if succeeds and status.has_doubt(doubt) {
         if took_effect { :done } else { :waiting }
       } else {
@@ -656,7 +665,7 @@ pub fn Stack.resolve(edit self, doubt: Doubt, took_effect: Bool) fails BadReport
   claim @has_sheet_on_top == (old @has_sheet_on_top or @firing.is_sheet_laid())
   claim @unlocked == if @firing.is_sheet_laid() { 0 } else { old @unlocked }
   claim if @firing.is_sheet_laid() and not (old @firing).is_sheet_laid() {
-    took_effect and (old @firing).statuses[@firing.lay_index].has_doubt(doubt)
+    took_effect and (old @firing).next.statuses[@firing.lay_index].has_doubt(doubt)
   }
 
   backup = @backup()
@@ -673,7 +682,7 @@ pub fn Stack.resolve(edit self, doubt: Doubt, took_effect: Bool) fails BadReport
 // with any pattern. A sheet that was under it stays on top, and no action that may have taken
 // effect, for it or for the layer above, is forgotten.
 pub fn Stack.take_back(edit self, layer: Int) fails BadTakeBack | NotSaved uses tasks {
-  spec sheet = (old @firing).statuses[(old @firing).lay_index]
+  spec sheet = (old @firing).next.statuses[(old @firing).lay_index]
   spec is_allowed = old @below is not none
     and layer == old @layers
     and not old @has_sheet_on_top
@@ -711,7 +720,7 @@ pub fn Stack.take_back(edit self, layer: Int) fails BadTakeBack | NotSaved uses 
 
   // Nothing that the actions did is forgotten, for that layer or the one above.
   claim if succeeds {
-    @firing.is_at(old @firing.aside) and (old @firing).is_at(@firing.aside)
+    @firing.next == old @firing.other and @firing.other == old @firing.next
   }
 
   (some(top), some(below)) = (@top, @below) else fail BadTakeBack.nothing_to_take_back
@@ -725,7 +734,7 @@ pub fn Stack.take_back(edit self, layer: Int) fails BadTakeBack | NotSaved uses 
   @has_sheet_on_top = top.clearance.is_on_sheet
   @top = below.top
   @below = none
-  @firing.switch_layers()
+  @firing.step_down()
   @save_or_revert(backup) catch e {
     @has_stray_take_back = true
     fail e
@@ -770,9 +779,13 @@ fn Stack.add_layer(edit self, pattern_name: Str, take pattern: Pattern) -> Clear
   claim if succeeds { firing.run never failed _ } else { @layers == old @layers }
   claim @firing.has_told_doubts(@layers + 1)
   claim if succeeds {
-    firing.has_only_successes(@firing.aside.statuses, old @firing)
-      and @firing.aside.owes_alerts == old @firing.owes_alerts
-      and if old @below is none { @firing.is_at(old @firing.aside) } else { @firing.is_fresh() }
+    firing.has_only_successes(@firing.other.statuses, old @firing)
+      and @firing.other.owes_alerts == old @firing.next.owes_alerts
+      and if old @below is none {
+        @firing.next == old @firing.other
+      } else {
+        @firing.next.is_fresh()
+      }
   } else {
     @firing.has_changed_only_by_runs(old @firing)
   }
@@ -794,9 +807,7 @@ fn Stack.add_layer(edit self, pattern_name: Str, take pattern: Pattern) -> Clear
   backup = @backup()
   clearance = Clearance { layer, is_locked, is_on_sheet: @has_sheet_on_top }
 
-  // The old top layer is now out of reach. After a take-back, what's aside is for the layer above.
-  if @below is not none { @firing.forget_aside() }
-  @firing.switch_layers()
+  @firing.step_up()
   @below = Below { top: @top.take(), unlocked: @unlocked }
   @layers += 1
   @unlocked = if is_locked { 0 } else { @unlocked + 1 }
@@ -839,7 +850,7 @@ fn Stack.save_or_revert(edit self, take backup: Stack?) fails NotSaved {
 
 fn Stack.journal(self) -> Journal? { Journal { saver: try @saver, load: @load() } }
 
-fn Stack.record(self) -> Record { Record { load: @load(), progress: @firing.progress() } }
+fn Stack.record(self) -> Record { Record { load: @load(), firing: @firing.saved() } }
 
 fn Stack.load(self) -> Load {
   Load {
