@@ -1,6 +1,8 @@
 // A layer's pattern: where its cartons stand on the pallet.
 
-part locking, matching
+part layers, locking, matching
+
+import json { Json }
 
 pub type Millimeters = Int where 1 <= it <= 0x7fff_ffff
 
@@ -20,10 +22,13 @@ pub data Carton { x: i32, y: i32, length: Millimeters, width: Millimeters }
 
 // The cartons are numbered and measured from one corner of the pallet.
 pub type Pattern { pub readonly corner: Corner, pub readonly cartons: List<Carton> }
-  claim not @cartons.is_empty()
-  claim every i in 0..@cartons.size {
-    every j in 0..i { not collide(@cartons[j], @cartons[i]) }
+  claim is_pattern(@cartons)
+
+spec fn is_pattern(cartons: [Carton]) -> Bool {
+  not cartons.is_empty() and every i in 0..cartons.size {
+    every j in 0..i { not collide(cartons[j], cartons[i]) }
   }
+}
 
 // A collision holds the two cartons' indexes in the list.
 pub type BadPattern = no_cartons | collision(Int, Int)

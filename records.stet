@@ -3,9 +3,8 @@
 import crc
 import json { Json }
 import ./firing { Doubt }
-import ./patterns { Carton, Corner }
+import ./loads { Load }
 import ./progress { Progress, Status }
-import ./tiesheet { Product }
 
 // `started` is the index of the action that was about to run, if there was one.
 pub data Record { load: Load, firing: SavedFiring, started: Size? = none }
@@ -13,28 +12,6 @@ pub data Record { load: Load, firing: SavedFiring, started: Size? = none }
 pub Record is Json {
   is_saved = true
   firing as "progress"
-}
-
-// What's on the pallet.
-pub data Load {
-  id: Text,
-  product: Product,
-  layers: Size,
-  unlocked: Size,
-  has_sheet_on_top: Bool,
-  top: TopLayer?,
-  // It's there if the top layer can be taken back.
-  below: LoadBelow? = none,
-}
-
-pub data LoadBelow { top: TopLayer?, unlocked: Size }
-
-pub data TopLayer {
-  pattern_name: Text,
-  corner: Corner,
-  cartons: List<Carton>,
-  is_locked: Bool,
-  is_on_sheet: Bool,
 }
 
 // A `Firing`, with its actions' names in place of the actions. The next layer's `Progress` is
@@ -101,7 +78,7 @@ pub fn Record.is_possible(self) -> Bool {
     return false
   }
 
-  if not @load.allows(@firing.next(), @firing) { return false }
+  if not allows(@load, @firing.next(), @firing) { return false }
   other = @firing.other else return @load.below is none
   if @load.below is none {
     // It's for the layer above one that was taken back, and that had no sheet on top.
@@ -109,64 +86,25 @@ pub fn Record.is_possible(self) -> Bool {
       or (other.statuses[@firing.lay_index] is :waiting and @load.could_fill_column())
   }
 
-  @load.taken_back() is some(before) and before.is_possible() and before.allows(other, @firing)
+  @load.taken_back() is some(before) and before.is_possible() and allows(before, other, @firing)
 }
 
 // Whether the actions could have got this far for the next layer.
-fn Load.allows(self, progress: Progress, saved: SavedFiring) -> Bool {
+fn allows(load: Load, progress: Progress, saved: SavedFiring) -> Bool {
   proved require saved.lay_index < progress.statuses.size
 
-  limit = @product.column_limit
+  limit = load.product.column_limit
   lay_status = progress.statuses[saved.lay_index]
-  if lay_status is :done and not @has_sheet_on_top { return false }
+  if lay_status is :done and not load.has_sheet_on_top { return false }
   if progress.is_fresh() { return true }
 
   // They fired on a column of N, though a sheet may have been laid on that since.
-  if @has_sheet_on_top and @could_count(limit) { return true }
-  if @unlocked == limit { return true }
+  if load.has_sheet_on_top and load.could_count(limit) { return true }
+  if load.unlocked == limit { return true }
 
   // Or else the top layer has taken the place of the one that they fired on.
   if saved.other is none or lay_status is not :waiting { return false }
-  if @taken_back() is some(before) { before.could_fill_column() } else { @layers >= limit }
-}
-
-// Whether one more layer could have made a column of N, before any sheet that's now on top.
-fn Load.could_fill_column(self) -> Bool {
-  limit = @product.column_limit
-  if @has_sheet_on_top { @layers + 1 >= limit } else { @unlocked + 1 == limit }
-}
-
-// The load as it would be after a take-back, if there can be one.
-fn Load.taken_back(self) -> Load? {
-  below = try @below
-  Load {
-    ..self,
-    layers: try Size.of(@layers - 1),
-    unlocked: below.unlocked,
-    has_sheet_on_top: try @top?.is_on_sheet,
-    top: below.top,
-    below: none,
-  }
-}
-
-fn Load.is_possible(self) -> Bool {
-  if (@top is none) != (@layers == 0) { return false }
-  if not @has_sheet_on_top { return @could_count(@unlocked) }
-
-  // If any count could be under the sheet, then one of these could.
-  in_column = if @below is some(below) { below.unlocked + 1 } else { 2 }
-  @unlocked == 0 and (@could_count(0) or @could_count(1) or @could_count(in_column))
-}
-
-// Whether this could have been the count just after the top layer was cleared.
-fn Load.could_count(self, count: Int) -> Bool {
-  top = @top else return count == 0
-  if top.is_locked { return count == 0 and @layers > 1 }
-  if @below is some(below) and count != below.unlocked + 1 { return false }
-  if top.is_on_sheet or @layers == 1 { return count == 1 }
-
-  // It added one to the layer below, and the first layer always counts.
-  (if @layers == 2 { 2 } else { 1 }) <= count <= min(@layers, @product.column_limit)
+  if load.taken_back() is some(before) { before.could_fill_column() } else { load.layers >= limit }
 }
 
 pub fn SavedFiring.is_possible(self) -> Bool {

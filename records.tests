@@ -1,7 +1,9 @@
 // Restores records that no stack wrote, though each has the right checksum.
 
+import ./loads { Below }
+import ./patterns { Corner, Layer }
 import ./samples { across, brick, find_pattern, pallet }
-import ./tiesheet { Action, Actions, Doubt, Stack }
+import ./tiesheet { Action, Actions, Doubt, Product, Stack }
 
 fn action(name: Str) -> Action {
   Action { name, run: _ => {} }
@@ -17,12 +19,15 @@ fn restore(text: Str, id: Str = "pallet 7") -> Stack {
   Stack.restore(id, text, actions, (_, _) => {})
 }
 
-fn is_accepted(record: Record) -> Bool {
-  tiesheet.watch(() => { _ = restore(encode(record)) }) catch e {
+fn is_accepted(record: Record) -> Bool { is_body_accepted(json.encode(record)) }
+
+fn is_body_accepted(body: Str) -> Bool {
+  text = "{checksum(body)} {body}"
+  tiesheet.watch(() => { _ = restore(text) }) catch e {
     expect e == :damaged
 
     // Damage is told of first, even if the record is another pallet's.
-    expect tiesheet.watch(() => { _ = restore(encode(record), "pallet 8") }) fails :damaged
+    expect tiesheet.watch(() => { _ = restore(text, "pallet 8") }) fails :damaged
     return false
   }
 
@@ -31,13 +36,17 @@ fn is_accepted(record: Record) -> Bool {
 
 fn doubt(number: Int) -> Status { :in_doubt(Doubt(number), "no reply") }
 
-fn top(is_locked: Bool = false, is_on_sheet: Bool = false) -> TopLayer {
-  cartons = brick(:front_left).cartons
-  TopLayer { pattern_name: "left", corner: :front_left, cartons, is_locked, is_on_sheet }
+fn top(
+  is_locked: Bool = false,
+  is_on_sheet: Bool = false,
+  corner: Corner = :front_left,
+  name: Str = "left",
+) -> Layer {
+  Layer.new(name, brick(corner), is_locked, is_on_sheet)
 }
 
 // N is 2.
-fn load(layers: Size, unlocked: Size, top_layer: TopLayer? = top()) -> Load {
+fn load(layers: Size, unlocked: Size, top_layer: Layer? = top()) -> Load {
   product = Product { name: "soap", pallet, column_limit: 2 }
   Load { id: "pallet 7", product, layers, unlocked, has_sheet_on_top: false, top: top_layer }
 }
@@ -91,8 +100,6 @@ test "a record whose count doesn't fit its layers is refused" {
     load(1, 0, top(is_locked: true)),
     load(1, 0, top(is_locked: true)).with_sheet(),
     load(5, 2, top(is_on_sheet: true)),
-    load(5, 1, TopLayer { ..top(), cartons: [] }),
-    load(5, 1, TopLayer { ..top(), cartons: [across(0, 0), across(100, 0)] }),
     load(1 << 56, 1),
   )
 
@@ -135,15 +142,15 @@ test "a record of an action that started out of turn is refused" {
 }
 
 // The top layer can be taken back, which would leave this count.
-fn Load.over(self, unlocked: Size, top_layer: TopLayer? = top()) -> Load {
-  Load { ..self, below: LoadBelow { top: top_layer, unlocked } }
+fn Load.over(self, unlocked: Size, top_layer: Layer? = top()) -> Load {
+  Load { ..self, below: Below { top: top_layer, unlocked } }
 }
 
 fn SavedFiring.with_other(self, other: SavedFiring = progress()) -> SavedFiring {
   SavedFiring { ..self, other: other.next(), doubts: max(@doubts, other.doubts) }
 }
 
-fn interlock() -> TopLayer { TopLayer { ..top(is_locked: true), corner: :front_right } }
+fn interlock() -> Layer { top(is_locked: true, corner: :front_right) }
 
 // "slow" has succeeded, and "lay" has had no effect.
 fn slowed() -> SavedFiring { progress([:done, :waiting, :waiting, :waiting]) }
@@ -177,8 +184,7 @@ test "a record whose top layer doesn't fit the one below it is refused" {
     load(5, 0, interlock()).over(3),
     load(5, 0, interlock()).over(1 << 56),
     load(5, 0, top(is_locked: true)).over(1),
-    load(5, 2).over(1, TopLayer { ..top(), corner: :front_right }),
-    load(5, 2).over(1, TopLayer { ..top(), cartons: [] }),
+    load(5, 2).over(1, top(corner: :front_right)),
   )
 
   expect not is_accepted(Record { load: impossible, firing: progress().with_other() })
@@ -206,6 +212,20 @@ test "a record whose actions couldn't have got that far around a take-back is re
   expect not is_accepted(Record { load: possible, firing: impossible })
 }
 
+test "a record is refused if either layer has no cartons, or two that overlap" {
+  marked = Layer.new("left", samples.pattern(:front_left, [across(7, 0)]), false, false)
+  body = json.encode(
+    each(
+      Record { load: load(5, 1, marked), firing: progress() },
+      Record { load: load(5, 2).over(1, marked), firing: progress().with_other() },
+    )
+  )
+
+  carton = `{"x":7,"y":0,"length":200,"width":400}`
+  cartons: Text = each("", carton + `,{"x":100,"y":0,"length":200,"width":400}`)
+  expect is_body_accepted(body) and not is_body_accepted(body.replace(carton, cartons))
+}
+
 test "a record with a value that its type doesn't allow is refused" {
   body = json.encode(Record { load: load(5, 2), firing: progress() })
   (right, wrong) = each(
@@ -217,13 +237,12 @@ test "a record with a value that its type doesn't allow is refused" {
     ("front_left", "middle"),
   )
 
-  forged = body.replace(right, wrong)
-  expect tiesheet.watch(() => { _ = restore("{checksum(forged)} {forged}") }) fails :damaged
+  expect not is_body_accepted(body.replace(right, wrong))
 }
 
 test "any text in a record reads back, and the record is one line" (text: Text) {
   record = Record {
-    load: Load { ..load(5, 2, TopLayer { ..top(), pattern_name: text }), id: "{text}\n\0 " },
+    load: Load { ..load(5, 2, top(name: text)), id: "{text}\n\0 " },
     firing: SavedFiring { ..held(), statuses: [:in_doubt(Doubt(1), text), :waiting, :done, :done] },
   }
 

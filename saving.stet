@@ -1,7 +1,8 @@
 // Hands a stack's record to the engineer's saver.
 
 import ./cancels
-import ./records { Load, Record }
+import ./loads { Load }
+import ./records { Record }
 
 // It's given a stack's id and a record, and returns once that's stored in place of the last one.
 pub type Saver = later fn(Str, Str) fails NotSaved

@@ -7,9 +7,10 @@ must only panic explicitly
 import runs
 import ./cancels
 import ./firing { Firing, OtherLayer }
-import ./patterns
+import ./loads { Below, Load }
+import ./patterns { Layer }
 import ./progress { Status }
-import ./records { Load, LoadBelow, Record, TopLayer }
+import ./records { Record }
 import ./saving { Journal }
 
 pub type Millimeters = patterns.Millimeters
@@ -44,12 +45,6 @@ pub data Product {
 // The leave to place a layer. Layers are numbered from 1.
 pub data Clearance { layer: Int, is_locked: Bool, is_on_sheet: Bool }
 
-// The pattern is kept, so that a later change to the product data can't alter what's on the pallet.
-data Layer { pattern_name: Text, pattern: Pattern, clearance: Clearance }
-
-// What the top layer was put on. If that included a sheet, the top layer's clearance says so.
-data Below { top: Layer?, unlocked: Size }
-
 // It's unique, since a copy could fire a layer's actions a second time.
 pub unique type Stack {
   pub readonly id: Text,
@@ -72,25 +67,20 @@ pub unique type Stack {
   claim @unlocked <= @product.column_limit and @unlocked <= @layers
   claim if @has_sheet_on_top { @unlocked == 0 }
   claim if @firing.is_sheet_laid() { @has_sheet_on_top }
-  claim if @top is some(top) { top.clearance.layer == @layers } else { @layers == 0 }
+  claim (@top is none) == (@layers == 0)
   claim (@firing.other_layer is :top) == (@below is not none)
   // What's below the top layer is a pallet that keeps those rules, and that gave the count.
   claim if @below is some(below) {
     @top is some(top)
       and below.unlocked <= @product.column_limit
       and below.unlocked < @layers
-      and (if top.clearance.is_on_sheet {
+      and (if top.is_on_sheet {
         below.unlocked == 0
       } else {
         @firing.other.statuses[@firing.lay_index] is not :done
       })
-      and (if below.top is some(lower) {
-        lower.clearance.layer == @layers - 1
-      } else {
-        @layers == 1
-      })
-      and (@has_sheet_on_top
-        or @unlocked == if top.clearance.is_locked { 0 } else { below.unlocked + 1 })
+      and (below.top is none) == (@layers == 1)
+      and (@has_sheet_on_top or @unlocked == if top.is_locked { 0 } else { below.unlocked + 1 })
   } else {
     @firing.other.statuses[@firing.lay_index] is :waiting
   }
@@ -210,40 +200,25 @@ pub fn Stack.restore(id: Str, record: [u8], take actions: Actions, take saver: S
   }
 
   Record { load, firing: saved_firing, started } = records.decode(record) else fail :damaged
-  top = restore_layer(load.top, load.layers)
-  below = load.below.map(saved => Below {
-    top: restore_layer(saved.top, load.layers - 1),
-    unlocked: saved.unlocked,
-  })
-
-  if top is some(upper) and below?.top is some(lower) {
+  if load.top is some(upper) and load.below?.top is some(lower) {
     is_locked =
-      upper.pattern.locks_into(lower.pattern, load.product.pallet, load.product.min_overlap)
-    if upper.clearance.is_locked != is_locked { fail :damaged }
+      upper.pattern().locks_into(lower.pattern(), load.product.pallet, load.product.min_overlap)
+    if upper.is_locked != is_locked { fail :damaged }
   }
 
   if load.id != id { fail :other_pallet(load.id) }
-  other_layer: OtherLayer = if below is none { :above_next } else { :top }
+  other_layer: OtherLayer = if load.below is none { :above_next } else { :top }
   Stack {
     id: load.id,
     product: load.product,
     layers: load.layers,
     unlocked: load.unlocked,
     has_sheet_on_top: load.has_sheet_on_top,
-    top,
-    below,
+    top: load.top,
+    below: load.below,
     firing: Firing.restore(actions, saved_firing, started, other_layer) else fail :other_actions,
     saver,
     owes_save: true,
-  }
-}
-
-fn restore_layer(top: TopLayer?, layer: Int) -> Layer? fails BadRecord {
-  saved = try top
-  Layer {
-    pattern_name: saved.pattern_name,
-    pattern: Pattern.new(saved.corner, saved.cartons) catch _ { fail BadRecord.damaged },
-    clearance: Clearance { layer, is_locked: saved.is_locked, is_on_sheet: saved.is_on_sheet },
   }
 }
 
@@ -291,7 +266,7 @@ pub fn Stack.report_layer<E>(
     if is_next and succeeds and found is some(pattern) {
       result.is_locked == (old self).is_interlock(pattern)
         and @top is some(top)
-        and top.pattern == pattern
+        and top.pattern() == pattern
         and top.pattern_name == pattern_name
     }
   }
@@ -324,7 +299,11 @@ pub fn Stack.report_layer<E>(
   // A layer is counted only once, and in its turn.
   claim @layers == old @layers + Int(succeeds and layer == old @layers + 1)
   claim if succeeds {
-    layer == @layers and result.layer == layer and @top is some(top) and result == top.clearance
+    layer == @layers
+      and result.layer == layer
+      and @top is some(top)
+      and result.is_locked == top.is_locked
+      and result.is_on_sheet == top.is_on_sheet
   }
 
   claim if @layers == old @layers {
@@ -477,11 +456,11 @@ pub fn Stack.report_layer<E>(
     look_up(@product.name, pattern_name, lookup) else fail BadReport.unknown_pattern(pattern_name)
 
   if @top is some(top) and layer == @layers {
-    if not pattern.matches(top.pattern, @product.pallet) {
+    if not pattern.matches(top.pattern(), @product.pallet) {
       fail BadReport.pattern_changed(pattern_name)
     }
 
-    clearance = top.clearance
+    clearance = Clearance { layer, is_locked: top.is_locked, is_on_sheet: top.is_on_sheet }
 
     // Without this save, a restart could forget a layer that was placed on this answer.
     if @has_stray_take_back or @owes_save { @save() }
@@ -550,7 +529,7 @@ spec fn Stack.is_top(self, layer: Int, pattern_name: Str) -> Bool {
 }
 
 spec fn Stack.is_interlock(self, pattern: Pattern) -> Bool {
-  @top is some(below) and pattern.locks_into(below.pattern, @product.pallet, @product.min_overlap)
+  @top is some(below) and pattern.locks_into(below.pattern(), @product.pallet, @product.min_overlap)
 }
 
 spec fn Stack.needs_sheet(self, pattern: Pattern) -> Bool {
@@ -567,7 +546,7 @@ spec fn found_top(stack: Stack) -> Bool {
   any look_up returned found {
     found is some(pattern)
       and stack.top is some(top)
-      and patterns.is_same_layer(pattern, top.pattern, stack.product.pallet)
+      and patterns.is_same_layer(pattern, top.pattern(), stack.product.pallet)
   }
 }
 
@@ -577,24 +556,8 @@ spec fn Stack.has_load(self, load: Load) -> Bool {
     and load.layers == @layers
     and load.unlocked == @unlocked
     and load.has_sheet_on_top == @has_sheet_on_top
-    and is_saved_as(@top, load.top)
-    and if @below is some(below) {
-      load.below is some(saved)
-        and saved.unlocked == below.unlocked
-        and is_saved_as(below.top, saved.top)
-    } else {
-      load.below is none
-    }
-}
-
-spec fn is_saved_as(layer: Layer?, record: TopLayer?) -> Bool {
-  top = layer else return record is none
-  record is some(saved)
-    and saved.pattern_name == top.pattern_name
-    and saved.corner == top.pattern.corner
-    and saved.cartons == top.pattern.cartons
-    and saved.is_locked == top.clearance.is_locked
-    and saved.is_on_sheet == top.clearance.is_on_sheet
+    and load.top == @top
+    and load.below == @below
 }
 
 // Whether this call's last save succeeded, and was of the stack as it is now, if it has a saver.
@@ -609,8 +572,7 @@ spec fn Stack.is_saved(self) -> Bool {
 // Records a sheet that was laid by hand or by the robot's own recipe. It has to name the layer that
 // will stand on it, or a late report would reset the count higher up, where there's no sheet.
 pub fn Stack.report_sheet(edit self, under_layer: Int) fails BadReport | NotSaved uses tasks {
-  spec is_repeat =
-    old @top is some(top) and under_layer == old @layers and top.clearance.is_on_sheet
+  spec is_repeat = old @top is some(top) and under_layer == old @layers and top.is_on_sheet
   spec saves = under_layer == old @layers + 1 or (is_repeat and old @owes_save)
 
   claim identical(@firing, old @firing) and @top == old @top
@@ -628,7 +590,7 @@ pub fn Stack.report_sheet(edit self, under_layer: Int) fails BadReport | NotSave
       and succeeds == (is_repeat and saving.save never failed _)
   }
 
-  if @top is some(top) and under_layer == @layers and top.clearance.is_on_sheet {
+  if @top is some(top) and under_layer == @layers and top.is_on_sheet {
     if @owes_save { @save() }
     return
   }
@@ -712,7 +674,7 @@ pub fn Stack.take_back(edit self, layer: Int) fails BadTakeBack | NotSaved uses 
       and @layers == layer - 1
       and @top == below.top
       and @unlocked == below.unlocked
-      and @has_sheet_on_top == top.clearance.is_on_sheet
+      and @has_sheet_on_top == top.is_on_sheet
       and @below is none
       and @is_saved()
       and not @has_stray_take_back
@@ -731,7 +693,7 @@ pub fn Stack.take_back(edit self, layer: Int) fails BadTakeBack | NotSaved uses 
   backup = @backup()
   @layers -= 1
   @unlocked = below.unlocked
-  @has_sheet_on_top = top.clearance.is_on_sheet
+  @has_sheet_on_top = top.is_on_sheet
   @top = below.top
   @below = none
   @firing.step_down()
@@ -766,7 +728,7 @@ fn Stack.add_layer(edit self, pattern_name: Str, take pattern: Pattern) -> Clear
   spec is_due = (old self).needs_sheet(old pattern)
 
   claim if succeeds {
-    result.is_locked == is_interlock and @top is some(top) and top.pattern == old pattern
+    result.is_locked == is_interlock and @top is some(top) and top.pattern() == old pattern
   }
 
   claim (fails NotSaved) == (saving.save failed _)
@@ -812,14 +774,14 @@ fn Stack.add_layer(edit self, pattern_name: Str, take pattern: Pattern) -> Clear
   @layers += 1
   @unlocked = if is_locked { 0 } else { @unlocked + 1 }
   @has_sheet_on_top = false
-  @top = Layer { pattern_name, pattern, clearance }
+  @top = Layer.new(pattern_name, pattern, is_locked, clearance.is_on_sheet)
   @save_or_revert(backup)
   clearance
 }
 
 // The first layer has nothing to lock into.
 fn Stack.locks(self, pattern: Pattern) -> Bool {
-  @top is some(top) and pattern.locks_into(top.pattern, @product.pallet, @product.min_overlap)
+  @top is some(top) and pattern.locks_into(top.pattern(), @product.pallet, @product.min_overlap)
 }
 
 // A copy to go back to if a change can't be saved. A stack with no saver needs none.
@@ -859,18 +821,7 @@ fn Stack.load(self) -> Load {
     layers: @layers,
     unlocked: @unlocked,
     has_sheet_on_top: @has_sheet_on_top,
-    top: saved_layer(@top),
-    below: @below.map(below => LoadBelow { top: saved_layer(below.top), unlocked: below.unlocked }),
-  }
-}
-
-fn saved_layer(layer: Layer?) -> TopLayer? {
-  top = try layer
-  TopLayer {
-    pattern_name: top.pattern_name,
-    corner: top.pattern.corner,
-    cartons: top.pattern.cartons,
-    is_locked: top.clearance.is_locked,
-    is_on_sheet: top.clearance.is_on_sheet,
+    top: @top,
+    below: @below,
   }
 }
