@@ -200,12 +200,6 @@ pub fn Stack.restore(id: Str, record: [u8], take actions: Actions, take saver: S
   }
 
   Record { load, firing: saved_firing, started } = records.decode(record) else fail :damaged
-  if load.top is some(upper) and load.below?.top is some(lower) {
-    is_locked =
-      upper.pattern().locks_into(lower.pattern(), load.product.pallet, load.product.min_overlap)
-    if upper.is_locked != is_locked { fail :damaged }
-  }
-
   if load.id != id { fail :other_pallet(load.id) }
   other_layer: OtherLayer = if load.below is none { :above_next } else { :top }
   Stack {
