@@ -1,6 +1,8 @@
 // What's on a pallet. A stack and its record share these types.
 
+import ./firing { Firing }
 import ./patterns { Layer }
+import ./progress { Status }
 import ./tiesheet { Product }
 
 pub data Load {
@@ -10,12 +12,37 @@ pub data Load {
   unlocked: Size,
   has_sheet_on_top: Bool,
   top: Layer?,
-  // It's there if the top layer can be taken back.
+  // It's kept from a clearance until a take-back.
   below: Below? = none,
 }
 
 // What the top layer was put on. If that included a sheet, the top layer says so.
 pub data Below { top: Layer?, unlocked: Size }
+
+// What always holds of a stack's load and its actions' progress.
+pub spec fn Load.is_sound(self, firing: Firing) -> Bool {
+  @unlocked <= @product.column_limit
+    and @unlocked <= @layers
+    and (if @has_sheet_on_top { @unlocked == 0 } else { not firing.is_sheet_laid() })
+    and (@top is none) == (@layers == 0)
+    and (firing.other_layer is :top) == (@below is not none)
+    and @is_sound_below(other_sheet: firing.other.statuses[firing.lay_index])
+}
+
+// What's below the top layer is a pallet that keeps those rules, and that gave the count.
+spec fn Load.is_sound_below(self, other_sheet: Status) -> Bool {
+  below = @below else return other_sheet is :waiting
+  @top is some(top)
+    and below.unlocked <= @product.column_limit
+    and below.unlocked < @layers
+    and (if top.is_on_sheet { below.unlocked == 0 } else { other_sheet is not :done })
+    and (below.top is none) == (@layers == 1)
+    and (@has_sheet_on_top or @unlocked == if top.is_locked { 0 } else { below.unlocked + 1 })
+}
+
+pub fn Load.empty(take id: Text, take product: Product) -> Load {
+  Load { id, product, layers: 0, unlocked: 0, has_sheet_on_top: false, top: none }
+}
 
 // Whether its count and its top two layers agree with each other, as some stack's could.
 pub fn Load.is_possible(self) -> Bool {

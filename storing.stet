@@ -3,22 +3,50 @@
 
 part of tiesheet
 
+// This and `load` are the only code that goes through the pallet's fields. A stack can't just hold
+// a `Load`, since callers read those fields from it. Every stack is made here, and its fields have
+// no defaults, so a new one can't be overlooked.
+fn Stack.of(
+  take load: Load,
+  take firing: Firing,
+  take saver: Saver?,
+  owes_save: Bool,
+  has_stray_take_back: Bool = false,
+) -> Stack {
+  proved require load.is_sound(firing)
+    and (saver is not none or not (owes_save or has_stray_take_back))
+
+  Load { id, product, layers, unlocked, has_sheet_on_top, top, below } = take load
+  Stack {
+    id,
+    product,
+    layers,
+    unlocked,
+    has_sheet_on_top,
+    top,
+    below,
+    firing,
+    saver,
+    has_stray_take_back,
+    owes_save,
+  }
+}
+
+fn Stack.load(self) -> Load {
+  Stack { id, product, layers, unlocked, has_sheet_on_top, top, below, .. } = self
+  Load { id, product, layers, unlocked, has_sheet_on_top, top, below }
+}
+
+fn Stack.record(self) -> Record { Record { load: @load(), firing: @firing.saved() } }
+
+fn Stack.journal(self) -> Journal? { Journal { saver: try @saver, load: @load() } }
+
 // A copy to go back to if a change can't be saved. A stack with no saver needs none.
 fn Stack.backup(self) -> Stack? {
+  claim if result is some(twin) { identical(twin, self) } else { @saver is none }
+
   if @saver is none { return none }
-  Stack {
-    id: @id,
-    product: @product,
-    layers: @layers,
-    unlocked: @unlocked,
-    has_sheet_on_top: @has_sheet_on_top,
-    top: @top,
-    below: @below,
-    firing: @firing,
-    saver: @saver,
-    has_stray_take_back: @has_stray_take_back,
-    owes_save: @owes_save,
-  }
+  Stack.of(@load(), @firing, @saver, @owes_save, @has_stray_take_back)
 }
 
 fn Stack.save_or_revert(edit self, take backup: Stack?) fails NotSaved {
@@ -26,21 +54,5 @@ fn Stack.save_or_revert(edit self, take backup: Stack?) fails NotSaved {
   @save() catch e {
     self = earlier
     fail e
-  }
-}
-
-fn Stack.journal(self) -> Journal? { Journal { saver: try @saver, load: @load() } }
-
-fn Stack.record(self) -> Record { Record { load: @load(), firing: @firing.saved() } }
-
-fn Stack.load(self) -> Load {
-  Load {
-    id: @id,
-    product: @product,
-    layers: @layers,
-    unlocked: @unlocked,
-    has_sheet_on_top: @has_sheet_on_top,
-    top: @top,
-    below: @below,
   }
 }

@@ -68,15 +68,20 @@ spec fn found_top(stack: Stack) -> Bool {
   }
 }
 
-spec fn Stack.has_load(self, load: Load) -> Bool {
-  load.id == @id
-    and load.product == @product
-    and load.layers == @layers
-    and load.unlocked == @unlocked
-    and load.has_sheet_on_top == @has_sheet_on_top
-    and load.top == @top
-    and load.below == @below
+// What's on the pallet. It's kept apart from `Stack.load`, which it checks.
+spec fn Stack.as_load(self) -> Load {
+  Load {
+    id: @id,
+    product: @product,
+    layers: @layers,
+    unlocked: @unlocked,
+    has_sheet_on_top: @has_sheet_on_top,
+    top: @top,
+    below: @below,
+  }
 }
+
+spec fn Stack.has_load(self, load: Load) -> Bool { load == @as_load() }
 
 // Whether this call's last save succeeded, and was of the stack as it is now, if it has a saver.
 spec fn Stack.is_saved(self) -> Bool {

@@ -52,41 +52,21 @@ pub data Clearance { layer: Int, is_locked: Bool, is_on_sheet: Bool }
 pub unique type Stack {
   pub readonly id: Text,
   pub readonly product: Product,
-  pub readonly layers: Size = 0,
+  pub readonly layers: Size,
   // How many unlocked layers in a row are at the top.
-  pub readonly unlocked: Size = 0,
-  pub readonly has_sheet_on_top: Bool = false,
-  top: Layer? = none,
-  // It's kept from a clearance until a take-back.
-  below: Below? = none,
+  pub readonly unlocked: Size,
+  pub readonly has_sheet_on_top: Bool,
+  top: Layer?,
+  below: Below?,
   firing: Firing,
   saver: Saver?,
   // Whether a take-back whose save failed may be what's stored.
-  has_stray_take_back: Bool = false,
+  has_stray_take_back: Bool,
   // Whether it was restored, and hasn't been saved since. Its record may be from a save that never
   // finished, which a power cut could still undo.
-  owes_save: Bool = false,
+  owes_save: Bool,
 }
-  claim @unlocked <= @product.column_limit and @unlocked <= @layers
-  claim if @has_sheet_on_top { @unlocked == 0 }
-  claim if @firing.is_sheet_laid() { @has_sheet_on_top }
-  claim (@top is none) == (@layers == 0)
-  claim (@firing.other_layer is :top) == (@below is not none)
-  // What's below the top layer is a pallet that keeps those rules, and that gave the count.
-  claim if @below is some(below) {
-    @top is some(top)
-      and below.unlocked <= @product.column_limit
-      and below.unlocked < @layers
-      and (if top.is_on_sheet {
-        below.unlocked == 0
-      } else {
-        @firing.other.statuses[@firing.lay_index] is not :done
-      })
-      and (below.top is none) == (@layers == 1)
-      and (@has_sheet_on_top or @unlocked == if top.is_locked { 0 } else { below.unlocked + 1 })
-  } else {
-    @firing.other.statuses[@firing.lay_index] is :waiting
-  }
+  claim @as_load().is_sound(@firing)
   claim if @has_stray_take_back or @owes_save { @saver is not none }
   // A stack keeps what it was made with, so the action at `lay_index` is always `lay_sheet`.
   claim every pub method {
@@ -174,7 +154,7 @@ pub fn Stack.new(
   claim result.below is none and result.firing.other.is_fresh() and not result.has_stray_take_back
   claim not result.owes_save
 
-  Stack { id, product, firing: Firing.new(actions), saver }
+  Stack.of(Load.empty(id, product), Firing.new(actions), saver, owes_save: false)
 }
 
 // Picks the pallet `id` up from the last record that its saver stored. It runs nothing, and saves
@@ -205,18 +185,8 @@ pub fn Stack.restore(id: Str, record: [u8], take actions: Actions, take saver: S
   Record { load, firing: saved_firing, started } = records.decode(record) else fail :damaged
   if load.id != id { fail :other_pallet(load.id) }
   other_layer: OtherLayer = if load.below is none { :above_next } else { :top }
-  Stack {
-    id: load.id,
-    product: load.product,
-    layers: load.layers,
-    unlocked: load.unlocked,
-    has_sheet_on_top: load.has_sheet_on_top,
-    top: load.top,
-    below: load.below,
-    firing: Firing.restore(actions, saved_firing, started, other_layer) else fail :other_actions,
-    saver,
-    owes_save: true,
-  }
+  resumed = Firing.restore(actions, saved_firing, started, other_layer) else fail :other_actions
+  Stack.of(load, resumed, saver, owes_save: true)
 }
 
 // Records a sheet that was laid by hand or by the robot's own recipe. It has to name the layer that
