@@ -15,7 +15,7 @@ pub fn Stack.report_layer<E>(
 ) -> Clearance fails BadReport | Held | NotSaved | E uses tasks {
   spec is_next = layer == old @layers + 1
   spec is_repeat = (old self).is_top(layer, pattern_name)
-  spec saves_repeat = is_repeat and (old @has_stray_take_back or old @owes_save)
+  spec saves_repeat = is_repeat and (old @owed.after_take_back or old @owed.after_restore)
 
   // Only the next layer changes or fires anything. One that isn't a repeat either is refused.
   claim if not is_next {
@@ -214,7 +214,7 @@ pub fn Stack.report_layer<E>(
 
   // A clearance or a hold is given only once the stack has been saved as it now is.
   claim if (is_next or saves_repeat) and (succeeds or fails Held) {
-    @is_saved() and not @has_stray_take_back
+    @is_saved() and not @owed.after_take_back
   }
 
   // Any record may be the last, even if its save fails. So each has all that the actions have done,
@@ -243,7 +243,7 @@ pub fn Stack.report_layer<E>(
     clearance = Clearance { layer, is_locked: top.is_locked, is_on_sheet: top.is_on_sheet }
 
     // Without this save, a restart could forget a layer that was placed on this answer.
-    if @has_stray_take_back or @owes_save { @save() }
+    if @owed.any() { @save() }
     return clearance
   }
 
@@ -274,7 +274,7 @@ fn Stack.add_layer(edit self, pattern_name: Str, take pattern: Pattern) -> Clear
   }
 
   claim (fails NotSaved) == (saving.save failed _)
-  claim @owes_save == (old @owes_save and saving.save never returned _)
+  claim @owed.after_restore == (old @owed.after_restore and saving.save never returned _)
   claim if not is_due { not fails Held and firing.run never called }
   claim if is_due {
     succeeds == (firing.run(index: @firing.lay_index) returned _ and saving.save never failed _)
@@ -298,11 +298,14 @@ fn Stack.add_layer(edit self, pattern_name: Str, take pattern: Pattern) -> Clear
   is_locked = @locks(pattern)
   if not is_locked and @unlocked == @product.column_limit {
     request = Request { stack: @id, product: @product.name, layer }
-    @firing.fire(request, @journal(), edit @owes_save) catch Held(held) {
-      @save()
-      fail held
+    var journal = @journal()
+    @firing.fire(request, edit journal) catch e {
+      @owed.settle_by(journal)
+      if e is Held(_) { @save() }
+      fail e
     }
 
+    @owed.settle_by(journal)
     @unlocked = 0
     @has_sheet_on_top = true
   }

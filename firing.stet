@@ -3,7 +3,7 @@
 import tasks
 import ./cancels
 import ./progress { Progress, Status }
-import ./records { Record, SavedFiring }
+import ./records { SavedFiring }
 import ./saving { Journal, NotSaved }
 
 // What an action is told. A stack's id and a layer's number identify one sheet, across retries.
@@ -157,10 +157,8 @@ pub fn Firing.saved(self) -> SavedFiring {
 
 fn Firing.names(self) -> List<Text> { @actions.map(action => action.name) }
 
-// Carries on from the first action that hasn't succeeded, and returns once the sheet is laid. It
-// clears `owes_save` once a save has succeeded, even if it goes on to fail.
-pub fn Firing.fire(edit self, request: Request, journal: Journal?, edit owes_save: Bool)
-    fails Held | NotSaved {
+// Carries on from the first action that hasn't succeeded, and returns once the sheet is laid.
+pub fn Firing.fire(edit self, request: Request, edit journal: Journal?) fails Held | NotSaved {
   claim @has_recorded_calls(old self, request.layer) and @has_changed_only_by_runs(old self)
   claim @next.owes_alerts == (old @next.owes_alerts or found_empty(old self))
   claim if succeeds {
@@ -174,7 +172,7 @@ pub fn Firing.fire(edit self, request: Request, journal: Journal?, edit owes_sav
   claim if fails Held and @next.owes_alerts { tried_alerts(old self, @next.statuses.size) }
   claim if fails Held(held) { @is_explained_by(held) }
   claim (fails NotSaved) == (saving.save failed _)
-  claim owes_save == (old owes_save and saving.save never returned _)
+  claim saving.is_up_to_date(journal, old journal)
 
   for index in 0..=@lay_index {
     invariant every later in index..@next.statuses.size {
@@ -184,29 +182,25 @@ pub fn Firing.fire(edit self, request: Request, journal: Journal?, edit owes_sav
     invariant @has_recorded_calls(old self, request.layer) and @has_changed_only_by_runs(old self)
     invariant not found_empty(old self) and @next.owes_alerts == old @next.owes_alerts
     invariant saving.save never failed _ and Firing.fire_once never returned some(_)
-    invariant owes_save == (old owes_save and saving.save never returned _)
+    invariant saving.is_up_to_date(journal, old journal)
 
-    cause = @fire_once(index, request, journal, edit owes_save) else continue
+    cause = @fire_once(index, request, edit journal) else continue
     if cause.fault is :magazine_empty { @next.owes_alerts = true }
     if not @next.owes_alerts { fail Held { layer: request.layer, cause } }
-    failed_alerts = @fire_alerts(request, journal, edit owes_save)
+    failed_alerts = @fire_alerts(request, edit journal)
     fail Held { layer: request.layer, cause, failed_alerts }
   }
 }
 
-fn Firing.fire_alerts(
-  edit self,
-  request: Request,
-  journal: Journal?,
-  edit owes_save: Bool,
-) -> List<FailedAction> fails NotSaved {
+fn Firing.fire_alerts(edit self, request: Request, edit journal: Journal?) -> List<FailedAction>
+    fails NotSaved {
   claim @has_recorded_calls(old self, request.layer) and @has_changed_only_by_runs(old self)
   claim if succeeds {
     tried_alerts(old self, @next.statuses.size) and @are_alerts_shown(result, @next.statuses.size)
   }
 
   claim fails == (saving.save failed _)
-  claim owes_save == (old owes_save and saving.save never returned _)
+  claim saving.is_up_to_date(journal, old journal)
 
   var failed = List<FailedAction>()
   for index in @lay_index + 1..@next.statuses.size {
@@ -217,9 +211,9 @@ fn Firing.fire_alerts(
     invariant @has_recorded_calls(old self, request.layer) and @has_changed_only_by_runs(old self)
     invariant tried_alerts(old self, index) and @are_alerts_shown(failed, index)
     invariant saving.save never failed _
-    invariant owes_save == (old owes_save and saving.save never returned _)
+    invariant saving.is_up_to_date(journal, old journal)
 
-    if @fire_once(index, request, journal, edit owes_save) is some(failure) { failed.push(failure) }
+    if @fire_once(index, request, edit journal) is some(failure) { failed.push(failure) }
   }
 
   failed
@@ -230,8 +224,7 @@ fn Firing.fire_once(
   edit self,
   index: Size,
   request: Request,
-  journal: Journal?,
-  edit owes_save: Bool,
+  edit journal: Journal?,
 ) -> FailedAction? fails NotSaved {
   proved require index < @actions.size
   proved require index > @lay_index or @have_succeeded_before(index)
@@ -249,10 +242,7 @@ fn Firing.fire_once(
   }
 
   // Its outcome goes in the next record, which is saved before anything else is done or said.
-  if journal is some(Journal { saver, load }) {
-    saving.save(saver, Record { load, firing: @saved(), started: index })
-    owes_save = false
-  }
+  if edit journal is some(open) { open.save_start(@saved(), index) }
 
   run(@actions, index, request) catch fault {
     :in_doubt(reason) = fault else return FailedAction { name, fault }

@@ -6,30 +6,11 @@ part of tiesheet
 // This and `load` are the only code that goes through the pallet's fields. A stack can't just hold
 // a `Load`, since callers read those fields from it. Every stack is made here, and its fields have
 // no defaults, so a new one can't be overlooked.
-fn Stack.of(
-  take load: Load,
-  take firing: Firing,
-  take saver: Saver?,
-  owes_save: Bool,
-  has_stray_take_back: Bool = false,
-) -> Stack {
-  proved require load.is_sound(firing)
-    and (saver is not none or not (owes_save or has_stray_take_back))
+fn Stack.of(take load: Load, take firing: Firing, take saver: Saver?, owed: OwedSaves) -> Stack {
+  proved require load.is_sound(firing) and (saver is not none or not owed.any())
 
   Load { id, product, layers, unlocked, has_sheet_on_top, top, below } = take load
-  Stack {
-    id,
-    product,
-    layers,
-    unlocked,
-    has_sheet_on_top,
-    top,
-    below,
-    firing,
-    saver,
-    has_stray_take_back,
-    owes_save,
-  }
+  Stack { id, product, layers, unlocked, has_sheet_on_top, top, below, firing, saver, owed }
 }
 
 fn Stack.load(self) -> Load {
@@ -46,7 +27,7 @@ fn Stack.backup(self) -> Stack? {
   claim if result is some(twin) { identical(twin, self) } else { @saver is none }
 
   if @saver is none { return none }
-  Stack.of(@load(), @firing, @saver, @owes_save, @has_stray_take_back)
+  Stack.of(@load(), @firing, @saver, @owed)
 }
 
 fn Stack.save_or_revert(edit self, take backup: Stack?) fails NotSaved {

@@ -14,7 +14,7 @@ import ./loads { Below, Load }
 import ./patterns { Layer }
 import ./progress { Status }
 import ./records { Record }
-import ./saving { Journal }
+import ./saving { Journal, OwedSaves }
 
 pub type Millimeters = patterns.Millimeters
 pub type Pallet = patterns.Pallet
@@ -60,14 +60,10 @@ pub unique type Stack {
   below: Below?,
   firing: Firing,
   saver: Saver?,
-  // Whether a take-back whose save failed may be what's stored.
-  has_stray_take_back: Bool,
-  // Whether it was restored, and hasn't been saved since. Its record may be from a save that never
-  // finished, which a power cut could still undo.
-  owes_save: Bool,
+  owed: OwedSaves,
 }
   claim @as_load().is_sound(@firing)
-  claim if @has_stray_take_back or @owes_save { @saver is not none }
+  claim if @owed.after_restore or @owed.after_take_back { @saver is not none }
   // A stack keeps what it was made with, so the action at `lay_index` is always `lay_sheet`.
   claim every pub method {
     @id == old @id and @product == old @product and @firing.has_actions_of(old @firing)
@@ -87,15 +83,17 @@ pub unique type Stack {
     if @layers == old @layers { @below == old @below and @firing.other == old @firing.other }
   }
   // Only a take-back can go astray, and only a save makes up for it.
-  claim every pub method except [take_back] { old @has_stray_take_back or not @has_stray_take_back }
+  claim every pub method except [take_back] {
+    old @owed.after_take_back or not @owed.after_take_back
+  }
   claim every pub method {
-    if old @has_stray_take_back and not @has_stray_take_back { @is_saved() }
+    if old @owed.after_take_back and not @owed.after_take_back { @is_saved() }
   }
   // No call on a restored stack succeeds until that stack has been saved once.
   claim every pub method {
-    @owes_save == (old @owes_save and saving.save never returned _)
+    @owed.after_restore == (old @owed.after_restore and saving.save never returned _)
   }
-  claim every pub method { fails or not @owes_save }
+  claim every pub method { fails or not @owed.after_restore }
 
 // A report that was refused, and changed nothing.
 pub type BadReport =
@@ -139,8 +137,10 @@ BadTakeBack is Shown {
 // their stacks inside it. Provide the ports that they use outside it.
 pub fn watch<R: Owned, E>(work: scope fn() -> R fails E) -> R fails E { runs.keeping(work) }
 
-// With a saver, each call saves the stack before it answers. Making the stack saves nothing,
-// so call `save` if it replaces an old record.
+// With a saver, the stack is saved before each action, and before a call gives a new clearance or a
+// hold, or accepts a sheet on top, an answer or a take-back. A refusal saves nothing, and a repeat
+// saves only after a restore or a take-back that failed to save. Making the stack saves nothing
+// either, so call `save` if it replaces an old record.
 pub fn Stack.new(
   take id: Text,
   take product: Product,
@@ -151,10 +151,10 @@ pub fn Stack.new(
   claim result.id == old id and result.product == old product and result.top is none
   claim result.firing.holds(old actions) and result.firing.next.is_fresh()
   claim identical(result.saver, old saver)
-  claim result.below is none and result.firing.other.is_fresh() and not result.has_stray_take_back
-  claim not result.owes_save
+  claim result.below is none and result.firing.other.is_fresh() and not result.owed.after_take_back
+  claim not result.owed.after_restore
 
-  Stack.of(Load.empty(id, product), Firing.new(actions), saver, owes_save: false)
+  Stack.of(Load.empty(id, product), Firing.new(actions), saver, OwedSaves {})
 }
 
 // Picks the pallet `id` up from the last record that its saver stored. It runs nothing, and saves
@@ -175,8 +175,8 @@ pub fn Stack.restore(id: Str, record: [u8], take actions: Actions, take saver: S
     result.firing.holds(old actions)
       and result.saver is some(own)
       and identical(own, old saver)
-      and not result.has_stray_take_back
-      and result.owes_save
+      and not result.owed.after_take_back
+      and result.owed.after_restore
       and any records.decode returned some(saved) {
         result.has_load(saved.load) and result.firing.resumes(saved.firing, saved.started)
       }
@@ -186,14 +186,14 @@ pub fn Stack.restore(id: Str, record: [u8], take actions: Actions, take saver: S
   if load.id != id { fail :other_pallet(load.id) }
   other_layer: OtherLayer = if load.below is none { :above_next } else { :top }
   resumed = Firing.restore(actions, saved_firing, started, other_layer) else fail :other_actions
-  Stack.of(load, resumed, saver, owes_save: true)
+  Stack.of(load, resumed, saver, OwedSaves { after_restore: true })
 }
 
 // Records a sheet that was laid by hand or by the robot's own recipe. It has to name the layer that
 // will stand on it, or a late report would reset the count higher up, where there's no sheet.
 pub fn Stack.report_sheet(edit self, under_layer: Int) fails BadReport | NotSaved uses tasks {
   spec is_repeat = old @top is some(top) and under_layer == old @layers and top.is_on_sheet
-  spec saves = under_layer == old @layers + 1 or (is_repeat and old @owes_save)
+  spec saves = under_layer == old @layers + 1 or (is_repeat and old @owed.after_restore)
 
   claim identical(@firing, old @firing) and @top == old @top
   claim (fails NotSaved) == (saving.save failed _)
@@ -211,7 +211,7 @@ pub fn Stack.report_sheet(edit self, under_layer: Int) fails BadReport | NotSave
   }
 
   if @top is some(top) and under_layer == @layers and top.is_on_sheet {
-    if @owes_save { @save() }
+    if @owed.after_restore { @save() }
     return
   }
 
@@ -285,7 +285,7 @@ pub fn Stack.take_back(edit self, layer: Int) fails BadTakeBack | NotSaved uses 
     }
   }
 
-  claim if fails NotSaved { @has_state_of(old self) and @has_stray_take_back }
+  claim if fails NotSaved { @has_state_of(old self) and @owed.after_take_back }
 
   // The stack goes back to what the layer was put on, and is saved like that.
   claim if succeeds {
@@ -297,7 +297,7 @@ pub fn Stack.take_back(edit self, layer: Int) fails BadTakeBack | NotSaved uses 
       and @has_sheet_on_top == top.is_on_sheet
       and @below is none
       and @is_saved()
-      and not @has_stray_take_back
+      and not @owed.after_take_back
   }
 
   // Nothing that the actions did is forgotten, for that layer or the one above.
@@ -318,7 +318,7 @@ pub fn Stack.take_back(edit self, layer: Int) fails BadTakeBack | NotSaved uses 
   @below = none
   @firing.step_down()
   @save_or_revert(backup) catch e {
-    @has_stray_take_back = true
+    @owed.after_take_back = true
     fail e
   }
 }
@@ -334,8 +334,7 @@ pub fn Stack.save(edit self) fails NotSaved uses tasks {
 
   // It saves even if nothing has changed, since an earlier save that failed may have been stored.
   if @saver is some(saver) { saving.save(saver, @record()) }
-  @has_stray_take_back = false
-  @owes_save = false
+  @owed = OwedSaves {}
 }
 
 fn Stack.check_is_next(self, layer: Int) fails BadReport {
