@@ -17,6 +17,8 @@ pub fn Stack.report_layer<E>(
   spec is_repeat = (old self).is_top(layer, pattern_name)
   spec saves_repeat = is_repeat and (old @owed.after_take_back or old @owed.after_restore)
 
+  // --- Refusals, repeats and the lookup ---
+
   // Only the next layer changes or fires anything. One that isn't a repeat either is refused.
   claim if not is_next {
     (if saves_repeat and succeeds { @has_state_of(old self) } else { identical(self, old self) })
@@ -41,6 +43,8 @@ pub fn Stack.report_layer<E>(
   // Any clearance is for the cartons that the pattern's name gives at this report.
   claim if succeeds { found_top(self) }
 
+  // --- The count ---
+
   // A new layer is judged by that pattern, which is kept for judging the one after.
   claim every look_up returned found {
     if is_next and succeeds and found is some(pattern) {
@@ -50,31 +54,6 @@ pub fn Stack.report_layer<E>(
         and top.pattern_name == pattern_name
     }
   }
-
-  // It fails as not saved just when a save fails. The next three claims allow for that.
-  claim (fails NotSaved) == (saving.save failed _)
-
-  // A layer that needs no sheet is cleared, and fires nothing.
-  claim before firing.run { found_sheet_due(old self) }
-  claim every look_up returned found {
-    if is_next and found is some(pattern) {
-      if (old self).needs_sheet(pattern) {
-        if succeeds { result.is_on_sheet } else { fails Held | NotSaved }
-      } else {
-        if succeeds { result.is_on_sheet == old @has_sheet_on_top } else { fails NotSaved }
-      }
-    }
-  }
-
-  // One that needs a sheet is cleared just when `lay_sheet` succeeds, and is held only by an action
-  // that fails or is in doubt.
-  claim not (is_next and found_sheet_due(old self))
-    or succeeds == (firing.run(index: @firing.lay_index) returned _ and saving.save never failed _)
-  claim not (is_next and found_sheet_due(old self))
-    or succeeds
-    or (old @firing).is_held_by_doubt()
-    or firing.run failed _
-    or saving.save failed _
 
   // A layer is counted only once, and in its turn.
   claim @layers == old @layers + Int(succeeds and layer == old @layers + 1)
@@ -113,6 +92,30 @@ pub fn Stack.report_layer<E>(
     old @has_sheet_on_top or firing.run(index: @firing.lay_index) returned _
   }
 
+  // --- When the actions fire ---
+
+  // A layer that needs no sheet fires nothing, and is cleared unless its save fails.
+  claim before firing.run { found_sheet_due(old self) }
+  claim every look_up returned found {
+    if is_next and found is some(pattern) {
+      if (old self).needs_sheet(pattern) {
+        if succeeds { result.is_on_sheet } else { fails Held | NotSaved }
+      } else {
+        if succeeds { result.is_on_sheet == old @has_sheet_on_top } else { fails NotSaved }
+      }
+    }
+  }
+
+  // One that needs a sheet is cleared just when `lay_sheet` succeeds and no save fails. Only an
+  // action that fails or is in doubt, or a failed save, stops it.
+  claim not (is_next and found_sheet_due(old self))
+    or succeeds == (firing.run(index: @firing.lay_index) returned _ and saving.save never failed _)
+  claim not (is_next and found_sheet_due(old self))
+    or succeeds
+    or (old @firing).is_held_by_doubt()
+    or firing.run failed _
+    or saving.save failed _
+
   // An action is told of this stack and its next layer.
   claim before firing.run(_, _, request) {
     is_next
@@ -140,6 +143,15 @@ pub fn Stack.report_layer<E>(
     }
   }
 
+  // No action runs after one that comes later in the order.
+  claim before firing.run(_, index, _) {
+    every later in index + 1..(old @firing).next.statuses.size {
+      firing.run(index: later) never called
+    }
+  }
+
+  // --- Holds and alerts ---
+
   // An empty magazine holds the layer, and is remembered until the layer is cleared.
   claim if firing.found_empty(old @firing) { fails Held | NotSaved }
   claim if @layers == old @layers {
@@ -159,22 +171,12 @@ pub fn Stack.report_layer<E>(
     fails Held | NotSaved or firing.run(index: alert) never called
   }
 
-  claim before firing.run(_, index, _) {
-    every later in index + 1..(old @firing).next.statuses.size {
-      firing.run(index: later) never called
-    }
-  }
+  // --- What's remembered of the actions ---
 
   // An action stops waiting only by being run, and what it did isn't carried over to the next
   // layer. That starts afresh, or after a take-back, from where it had got to.
   claim if @layers > old @layers {
-    firing.has_only_successes(@firing.other.statuses, old @firing)
-      and @firing.other.owes_alerts == old @firing.next.owes_alerts
-      and if old @below is none {
-        @firing.next == old @firing.other
-      } else {
-        @firing.next.is_fresh()
-      }
+    @has_stepped_up(old self)
   } else {
     @firing.has_changed_only_by_runs(old @firing)
   }
@@ -194,6 +196,11 @@ pub fn Stack.report_layer<E>(
 
   // The number that an action's doubt is given is the one that settles it.
   claim @firing.has_told_doubts(@layers + 1)
+
+  // --- Saving ---
+
+  // It fails as not saved just when a save fails.
+  claim (fails NotSaved) == (saving.save failed _)
 
   // A refusal saves nothing, and nor does a stack with no saver. A repeat saves only after a
   // restore, or a take-back that failed to.
@@ -231,11 +238,8 @@ pub fn Stack.report_layer<E>(
     }
   }
 
-  if layer != @layers or @top?.pattern_name != pattern_name { @check_is_next(layer) }
-  pattern =
-    look_up(@product.name, pattern_name, lookup) else fail BadReport.unknown_pattern(pattern_name)
-
-  if @top is some(top) and layer == @layers {
+  if @top is some(top) and layer == @layers and pattern_name == top.pattern_name {
+    pattern = @find_pattern(pattern_name, lookup)
     if not pattern.matches(top.pattern(), @product.pallet) {
       fail BadReport.pattern_changed(pattern_name)
     }
@@ -247,7 +251,16 @@ pub fn Stack.report_layer<E>(
     return clearance
   }
 
-  @add_layer(pattern_name, pattern)
+  @check_is_next(layer)
+  @add_layer(pattern_name, @find_pattern(pattern_name, lookup))
+}
+
+fn Stack.find_pattern<E>(
+  self,
+  name: Str,
+  lookup: readonly fn(Str, Str) -> Pattern? fails E,
+) -> Pattern fails BadReport | E {
+  look_up(@product.name, name, lookup) else fail BadReport.unknown_pattern(name)
 }
 
 // This is the only call of the lookup. Claims name it, since they can't name a parameter's calls.
@@ -264,11 +277,15 @@ fn look_up<E>(
   }
 }
 
+// Clears the next layer, after a sheet if one is due.
 fn Stack.add_layer(edit self, pattern_name: Str, take pattern: Pattern) -> Clearance
     fails Held | NotSaved {
   spec is_interlock = (old self).is_interlock(old pattern)
   spec is_due = (old self).needs_sheet(old pattern)
 
+  // These promise callers nothing that `report_layer` doesn't. They're steps toward its proof,
+  // which is long, and steadier if it can take these as given than if it has to find them in this
+  // body.
   claim if succeeds {
     result.is_locked == is_interlock and @top is some(top) and top.pattern() == old pattern
   }
@@ -283,36 +300,17 @@ fn Stack.add_layer(edit self, pattern_name: Str, take pattern: Pattern) -> Clear
   claim if succeeds { firing.run never failed _ } else { @layers == old @layers }
   claim @firing.has_told_doubts(@layers + 1)
   claim if succeeds {
-    firing.has_only_successes(@firing.other.statuses, old @firing)
-      and @firing.other.owes_alerts == old @firing.next.owes_alerts
-      and if old @below is none {
-        @firing.next == old @firing.other
-      } else {
-        @firing.next.is_fresh()
-      }
+    @has_stepped_up(old self)
   } else {
     @firing.has_changed_only_by_runs(old @firing)
   }
 
-  layer = @layers + 1
   is_locked = @locks(pattern)
-  if not is_locked and @unlocked == @product.column_limit {
-    request = Request { stack: @id, product: @product.name, layer }
-    var journal = @journal()
-    @firing.fire(request, edit journal) catch e {
-      @owed.settle_by(journal)
-      if e is Held(_) { @save() }
-      fail e
-    }
-
-    @owed.settle_by(journal)
-    @unlocked = 0
-    @has_sheet_on_top = true
-  }
+  if not is_locked and @unlocked == @product.column_limit { @lay_sheet() }
 
   // This comes after the actions, since a failed save mustn't undo the record of what they did.
   backup = @backup()
-  clearance = Clearance { layer, is_locked, is_on_sheet: @has_sheet_on_top }
+  clearance = Clearance { layer: @layers + 1, is_locked, is_on_sheet: @has_sheet_on_top }
 
   @firing.step_up()
   @below = Below { top: @top.take(), unlocked: @unlocked }
@@ -322,6 +320,21 @@ fn Stack.add_layer(edit self, pattern_name: Str, take pattern: Pattern) -> Clear
   @top = Layer.new(pattern_name, pattern, is_locked, clearance.is_on_sheet)
   @save_or_revert(backup)
   clearance
+}
+
+// Fires the next layer's actions, and returns once its sheet is on top.
+fn Stack.lay_sheet(edit self) fails Held | NotSaved {
+  request = Request { stack: @id, product: @product.name, layer: @layers + 1 }
+  var journal = @journal()
+  @firing.fire(request, edit journal) catch e {
+    @owed.settle_by(journal)
+    if e is Held(_) { @save() }
+    fail e
+  }
+
+  @owed.settle_by(journal)
+  @unlocked = 0
+  @has_sheet_on_top = true
 }
 
 // The first layer has nothing to lock into.

@@ -42,6 +42,18 @@ spec fn Stack.has_state_of(self, earlier: Stack) -> Bool {
     and identical(@firing, earlier.firing)
 }
 
+// Whether the cleared layer's progress has been kept, with this call's successes, and the new next
+// layer starts afresh, or after a take-back, from where it had got to.
+spec fn Stack.has_stepped_up(self, start: Stack) -> Bool {
+  firing.has_only_successes(@firing.other.statuses, start.firing)
+    and @firing.other.owes_alerts == start.firing.next.owes_alerts
+    and if start.below is none {
+      @firing.next == start.firing.other
+    } else {
+      @firing.next.is_fresh()
+    }
+}
+
 spec fn Stack.is_top(self, layer: Int, pattern_name: Str) -> Bool {
   @top is some(top) and layer == @layers and pattern_name == top.pattern_name
 }
