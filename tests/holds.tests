@@ -2,75 +2,30 @@
 // column, so the third needs a sheet.
 
 import tasks
-import tiesheet {
-  Action, Actions, BadReport, Carton, Clearance, Doubt, FailedAction, Fault, Held, Pallet, Pattern,
-  Product, Stack,
+import tiesheet { Actions, BadReport, Doubt, FailedAction, Fault, Held, Stack }
+import ./helpers/cell {
+  Cell, FakeCell, action, actions, clear, failed, fired, hold, hold_next, in_doubt, no_reply,
+  on_sheet, report, report_next, save, unsaved_stack,
 }
+import ./helpers/products { lookup, soap }
 
-// Every action calls this, and succeeds unless the test has given it a fault.
-port Line {
-  act(name: Str) -> Fault?
-}
+with Cell = FakeCell {}
 
-type WorkingLine {}
-
-WorkingLine is Line {
-  fn act(self, _name: Str) -> Fault? { none }
-}
-
-with Line = WorkingLine {}
-
-fn action(name: Str) -> Action {
-  Action { name, run: _ => if Line.act(name) is some(fault) { fail fault } }
-}
-
-fn fired() -> Text { Line.act.calls.map(call => call.args.name).join(", ") }
-
-fn lookup(_product: Str, _name: Str) -> Pattern? {
-  Pattern.new(:front_left, [Carton { x: 0, y: 0, length: 600, width: 400 }])
-}
-
-const tile = Product { name: "tile", pallet: Pallet { length: 600, width: 400 }, column_limit: 2 }
-
-fn stack_of_two(before_sheet: [Str] = []) -> Stack {
-  var stack = Stack.new("pallet 7", tile, Actions {
-    before_sheet: before_sheet.map(name => action(name)),
-    lay_sheet: action("lay"),
-    when_empty: [action("pause"), action("page")],
-  })
-
-  for _ in 0..2 { _ = report(edit stack) }
+fn unsaved_stack_of_two(before_sheet: [Str] = []) -> Stack {
+  var stack =
+    unsaved_stack(2, Actions { ..actions(), before_sheet: before_sheet.map(name => action(name)) })
+  clear(edit stack, "A A")
   stack
 }
 
-// Reports the next layer. The actions that run get these outcomes, in order.
-fn report(edit stack: Stack, outcomes: [Fault?] = []) -> Clearance {
-  for outcome in outcomes { Line.act.answer_next(outcome) }
-  stack.report_layer(stack.layers + 1, "A", lookup)
-}
-
-// The same, for a layer that has to be held.
-fn hold(edit stack: Stack, outcomes: [Fault?] = []) -> Held {
-  _ = report(edit stack, outcomes) catch Held(held_layer) { return held_layer }
-  panic("the layer was cleared")
-}
-
-const no_reply: Fault = :in_doubt("no reply")
-
-fn in_doubt(name: Str, number: Int) -> FailedAction {
-  FailedAction { name, fault: no_reply, doubt: Doubt(number) }
-}
-
-const on_sheet = Clearance { layer: 3, is_locked: false, is_on_sheet: true }
-
 test "a resent \"no effect\" doesn't lay a second sheet" {
   tiesheet.watch(() => {
-    var stack = stack_of_two()
-    expect hold(edit stack, [no_reply]).cause == in_doubt("lay", 1)
+    var stack = unsaved_stack_of_two()
+    expect hold(edit stack, [no_reply]).cause == in_doubt("lay", no_reply, 1)
     stack.resolve(Doubt(1), took_effect: false)
-    expect hold(edit stack, [no_reply]).cause == in_doubt("lay", 2)
+    expect hold(edit stack, [no_reply]).cause == in_doubt("lay", no_reply, 2)
     expect stack.resolve(Doubt(1), took_effect: false) fails :doubt_not_open(Doubt(1))
-    expect hold(edit stack) == Held { layer: 3, cause: in_doubt("lay", 2) }
+    expect hold(edit stack) == Held { layer: 3, cause: in_doubt("lay", no_reply, 2) }
 
     stack.resolve(Doubt(2), took_effect: true)
     expect report(edit stack) == on_sheet
@@ -80,10 +35,10 @@ test "a resent \"no effect\" doesn't lay a second sheet" {
 
 test "a resent \"took effect\" doesn't stand in for the sheet" {
   tiesheet.watch(() => {
-    var stack = stack_of_two(before_sheet: ["slow"])
-    expect hold(edit stack, [no_reply]).cause == in_doubt("slow", 1)
+    var stack = unsaved_stack_of_two(before_sheet: ["slow"])
+    expect hold(edit stack, [no_reply]).cause == in_doubt("slow", no_reply, 1)
     stack.resolve(Doubt(1), took_effect: true)
-    expect hold(edit stack, [no_reply]).cause == in_doubt("lay", 2)
+    expect hold(edit stack, [no_reply]).cause == in_doubt("lay", no_reply, 2)
     expect stack.resolve(Doubt(1), took_effect: true) fails :doubt_not_open(Doubt(1))
     expect stack.unlocked == 2 and not stack.has_sheet_on_top
 
@@ -96,15 +51,13 @@ test "a resent \"took effect\" doesn't stand in for the sheet" {
 const no_link: Fault = :not_done("no link")
 const paused: Fault = :not_done("paused")
 
-fn failed(name: Str, fault: Fault) -> FailedAction { FailedAction { name, fault } }
-
 fn held(cause: FailedAction, failed_alerts: [FailedAction] = []) -> Held {
   Held { layer: 3, cause, failed_alerts }
 }
 
 test "a page that had no effect is tried at each hold, until it goes out" {
   tiesheet.watch(() => {
-    var stack = stack_of_two()
+    var stack = unsaved_stack_of_two()
     page = failed("page", no_link)
     expect hold(edit stack, [:magazine_empty, none, no_link])
       == held(failed("lay", :magazine_empty), [page])
@@ -119,15 +72,15 @@ test "a page that had no effect is tried at each hold, until it goes out" {
 
 test "a page that turns out to have had no effect goes out while a doubt holds the layer" {
   tiesheet.watch(() => {
-    var stack = stack_of_two()
-    page = in_doubt("page", 1)
+    var stack = unsaved_stack_of_two()
+    page = in_doubt("page", no_reply, 1)
     expect hold(edit stack, [:magazine_empty, none, no_reply]).failed_alerts == [page]
-    expect hold(edit stack, [no_reply]) == held(in_doubt("lay", 2), [page])
+    expect hold(edit stack, [no_reply]) == held(in_doubt("lay", no_reply, 2), [page])
     expect fired() == "lay, pause, page, lay"
 
     stack.resolve(Doubt(1), took_effect: false)
     expect stack.unlocked == 2
-    expect hold(edit stack) == held(in_doubt("lay", 2))
+    expect hold(edit stack) == held(in_doubt("lay", no_reply, 2))
     stack.resolve(Doubt(2), took_effect: true)
     expect report(edit stack) == on_sheet
     expect fired() == "lay, pause, page, lay, page"
@@ -136,28 +89,29 @@ test "a page that turns out to have had no effect goes out while a doubt holds t
 
 test "confirming one alert settles neither the other nor the sheet" {
   tiesheet.watch(() => {
-    var stack = stack_of_two()
+    var stack = unsaved_stack_of_two()
     empty = failed("lay", :magazine_empty)
     expect hold(edit stack, [:magazine_empty, no_reply, no_reply])
-      == held(empty, [in_doubt("pause", 1), in_doubt("page", 2)])
+      == held(empty, [in_doubt("pause", no_reply, 1), in_doubt("page", no_reply, 2)])
 
     stack.resolve(Doubt(2), took_effect: true)
     expect stack.unlocked == 2 and not stack.has_sheet_on_top
-    expect hold(edit stack, [:magazine_empty]) == held(empty, [in_doubt("pause", 1)])
+    expect hold(edit stack, [:magazine_empty]) == held(empty, [in_doubt("pause", no_reply, 1)])
     expect fired() == "lay, pause, page, lay"
   })
 }
 
 test "clearing a layer closes its doubts and drops its alerts, and the numbers carry on" {
   tiesheet.watch(() => {
-    var stack = stack_of_two()
+    var stack = unsaved_stack_of_two()
     expect hold(edit stack, [:magazine_empty, no_link, no_reply]).failed_alerts
-      == [failed("pause", no_link), in_doubt("page", 1)]
+      == [failed("pause", no_link), in_doubt("page", no_reply, 1)]
     expect report(edit stack) == on_sheet
     expect stack.resolve(Doubt(1), took_effect: each(true, false)) fails :doubt_not_open(_)
-    expect report(edit stack).layer == 4 and stack.unlocked == 2
+    expect report_next(edit stack, "A").layer == 4 and stack.unlocked == 2
 
-    expect hold(edit stack, [no_reply]) == Held { layer: 5, cause: in_doubt("lay", 2) }
+    expect hold_next(edit stack, [no_reply])
+      == Held { layer: 5, cause: in_doubt("lay", no_reply, 2) }
     expect fired() == "lay, pause, page, lay, lay"
     for other in [Doubt(0), Doubt(1), Doubt(3)] {
       expect stack.resolve(other, took_effect: true) fails :doubt_not_open(other)
@@ -170,14 +124,9 @@ test "clearing a layer closes its doubts and drops its alerts, and the numbers c
 test "an action that's listed in two roles runs once in each" {
   tiesheet.watch(() => {
     pause = action("pause")
-    var stack = Stack.new(
-      "r1",
-      tile,
-      Actions { before_sheet: [pause], lay_sheet: action("lay"), when_empty: [pause] },
-      (_, _) => {},
-    )
-
-    for _ in 0..2 { _ = report(edit stack) }
+    given = Actions { before_sheet: [pause], lay_sheet: action("lay"), when_empty: [pause] }
+    var stack = Stack.new("r1", soap, given, save)
+    clear(edit stack, "A A")
     expect hold(edit stack, [none, :magazine_empty]) == held(failed("lay", :magazine_empty))
     expect fired() == "pause, lay, pause"
     expect report(edit stack) == on_sheet and fired() == "pause, lay, pause, lay"
@@ -186,7 +135,7 @@ test "an action that's listed in two roles runs once in each" {
 
 test "a report that's refused, repeated or canceled runs no alert, which is still owed" {
   tiesheet.watch(() => {
-    var stack = stack_of_two()
+    var stack = unsaved_stack_of_two()
     _ = hold(edit stack, [:magazine_empty, none, no_link])
     expect stack.report_layer(4, "A", lookup) fails BadReport.wrong_layer(3)
     expect stack.report_layer(3, "Z", (_, _) => none) fails BadReport.unknown_pattern("Z")

@@ -4,9 +4,10 @@
 import sim
 import tasks
 import tiesheet {
-  Action, Actions, BadReport, Carton, Clearance, Doubt, FailedAction, Fault, Held, Pallet, Pattern,
-  Product, Request, Stack,
+  Action, Actions, BadReport, Carton, Clearance, Doubt, FailedAction, Fault, Held, Pattern, Request,
+  Stack,
 }
+import ./helpers/products { slab, tile }
 
 port Line {
   command(name: Str, layer: Int) within 30s -> done
@@ -26,12 +27,6 @@ FakeLine is Line {
 
 with Line = FakeLine {}
 
-fn lookup(_product: Str, _name: Str) -> Pattern? {
-  Pattern.new(:front_left, [Carton { x: 0, y: 0, length: 600, width: 400 }])
-}
-
-const tile = Product { name: "tile", pallet: Pallet { length: 600, width: 400 }, column_limit: 1 }
-
 // The command takes effect at once, and its confirmation takes 2 s.
 fn perform(name: Str, request: Request) fails Fault {
   if Line.command(name, request.layer) is not :done { fail :in_doubt("no reply") }
@@ -41,7 +36,7 @@ fn perform(name: Str, request: Request) fails Fault {
 fn action(name: Str) -> Action { Action { name, run: request => perform(name, request) } }
 
 fn try_layer(edit stack: Stack, layer: Int) -> Held? {
-  _ = stack.report_layer(layer, "slab", lookup) catch Held(held) { return held }
+  _ = stack.report_layer(layer, "slab", slab) catch Held(held) { return held }
   none
 }
 
@@ -51,8 +46,8 @@ fn actions() -> Actions {
 
 // A stack whose next layer, the second, needs a sheet.
 fn stack_at_limit(take actions: Actions) -> Stack {
-  var stack = Stack.new("pallet 7", tile, actions)
-  _ = stack.report_layer(1, "slab", lookup)
+  var stack = Stack.new("pallet 7", tile(1), actions)
+  _ = stack.report_layer(1, "slab", slab)
   stack
 }
 
@@ -88,7 +83,7 @@ test "an action that's canceled part way holds the layer, and isn't run again" {
     expect stack.layers == 1 and stack.unlocked == 1 and Line.effects.size == count
 
     stack.resolve(Doubt(1), took_effect: true)
-    expect stack.report_layer(2, "slab", lookup).is_on_sheet
+    expect stack.report_layer(2, "slab", slab).is_on_sheet
     expect Line.effects == ["slow 2", "lay 2"]
   })
 }
@@ -107,7 +102,7 @@ test "an action that's canceled and returns as usual isn't taken to have laid th
     expect try_layer(edit stack, 2) == in_doubt and Line.effects.is_empty()
 
     stack.resolve(Doubt(1), took_effect: false)
-    expect stack.report_layer(2, "slab", lookup).is_on_sheet
+    expect stack.report_layer(2, "slab", slab).is_on_sheet
     expect Line.effects == ["lay 2"]
   })
 }
@@ -136,7 +131,7 @@ test "an action that finishes in spite of a cancel counts, and the next waits fo
     slow = Action { name: "slow", run: request => as_cleanup(() => perform("slow", request)) }
     var stack = stack_at_limit(Actions { before_sheet: [slow], lay_sheet: action("lay") })
     expect interrupt(edit stack, each(Interruption.all), 1s) == held("lay", not_started)
-    expect stack.report_layer(2, "slab", lookup).is_on_sheet
+    expect stack.report_layer(2, "slab", slab).is_on_sheet
     expect Line.effects == ["slow 2", "lay 2"]
   })
 }
@@ -158,7 +153,7 @@ test "an action whose cleanup runs out of time isn't taken to have laid the shee
     expect Line.effects.is_empty()
 
     stack.resolve(Doubt(1), took_effect: false)
-    expect stack.report_layer(2, "slab", lookup).is_on_sheet
+    expect stack.report_layer(2, "slab", slab).is_on_sheet
     expect Line.effects == ["lay 2"]
   })
 }
@@ -182,13 +177,13 @@ test "a cancel during one alert doesn't lose the next" {
 
 test "a task that's already canceled starts no action, but clears a layer that needs none" {
   tiesheet.watch(() => {
-    var stack = Stack.new("pallet 7", tile, actions())
+    var stack = Stack.new("pallet 7", tile(1), actions())
     tasks.limit_waits(0s, () => {
       expect try_layer(edit stack, 1) is none
       expect try_layer(edit stack, 2) == held("slow", not_started)
     })
 
-    expect stack.report_layer(2, "slab", lookup).is_on_sheet
+    expect stack.report_layer(2, "slab", slab).is_on_sheet
     expect Line.effects == ["slow 2", "lay 2"]
   })
 }
@@ -208,7 +203,7 @@ test "whenever reports are interrupted, each action takes effect once and before
       }
     }
 
-    expect stack.report_layer(2, "slab", lookup).is_on_sheet
+    expect stack.report_layer(2, "slab", slab).is_on_sheet
     expect Line.effects == ["slow 2", "lay 2"]
   })
 }
@@ -265,7 +260,7 @@ test "however actions are written and interrupted, each takes effect once and be
       }
     }
 
-    expect stack.report_layer(2, "slab", lookup).is_on_sheet
+    expect stack.report_layer(2, "slab", slab).is_on_sheet
     expect Line.effects == ["slow 2", "lay 2"]
   })
 }
@@ -335,7 +330,7 @@ fn read_uneven(row_time: Duration, ending: Ending = :gives_part_or_none) -> Patt
 }
 
 fn stack_of_halves() -> Stack {
-  var stack = Stack.new("pallet 7", tile, actions())
+  var stack = Stack.new("pallet 7", tile(1), actions())
   _ = stack.report_layer(1, "halves", halves)
   stack
 }
@@ -363,7 +358,7 @@ fn slow_lookup(_product: Str, _name: Str) -> Pattern? {
 
 test "a lookup that's cut short and then fails isn't blamed on the product data" {
   tiesheet.watch(() => {
-    var stack = Stack.new("pallet 7", tile, actions(), (_, _) => { _ = Line.command("save", 0) })
+    var stack = Stack.new("pallet 7", tile(1), actions(), (_, _) => { _ = Line.command("save", 0) })
     how = each(Interruption.all)
 
     // The second report is a repeat.
@@ -453,7 +448,7 @@ test "an action that catches its own panic holds the layer, and isn't run again"
     }
 
     stack.resolve(Doubt(1), took_effect: true)
-    expect stack.report_layer(2, "slab", lookup).is_on_sheet
+    expect stack.report_layer(2, "slab", slab).is_on_sheet
     expect Line.effects == ["slow 2", "lay 2"]
   })
 }
@@ -478,7 +473,7 @@ test "a panic ends the stack, and a new one fires nothing again once it's told o
   tiesheet.watch(() => {
     var stack = stack_at_limit(actions())
     stack.report_sheet(under_layer: 2)
-    expect stack.report_layer(2, "slab", lookup).is_on_sheet
+    expect stack.report_layer(2, "slab", slab).is_on_sheet
     expect stack.unlocked == 1 and Line.effects == ["slow 2", "lay 2"]
   })
 }
@@ -489,7 +484,7 @@ test "a new stack that isn't told of the sheet fires the layer's actions again" 
   expect is_stopped_by_panic()
   tiesheet.watch(() => {
     var stack = stack_at_limit(actions())
-    expect stack.report_layer(2, "slab", lookup).is_on_sheet
+    expect stack.report_layer(2, "slab", slab).is_on_sheet
     expect Line.effects == ["slow 2", "lay 2", "slow 2", "lay 2"]
   })
 }

@@ -1,10 +1,10 @@
 // Repeats the last report, when the product data may have changed since it was cleared.
 
 import tiesheet { BadPattern, BadReport, Carton, Clearance, Corner, NotSaved, Pattern, Stack }
-import ./cell {
-  Cell, FakeCell, actions, clear, fired, locked, lookup, on_sheet, r1_of, restart, saves, soap,
-  stack_of, state,
+import ./helpers/cell {
+  Cell, FakeCell, actions, clear, fired, locked, on_sheet, r1_of, restart, saves, stack_of, state,
 }
+import ./helpers/products { lookup, soap }
 
 with Cell = FakeCell {}
 

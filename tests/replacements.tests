@@ -1,10 +1,11 @@
 // Puts one pallet's stack or record in the place of another's.
 
 import tiesheet { BadRecord, NotSaved, Stack }
-import ./cell {
-  Cell, FakeCell, actions, actions_without_alerts, clear, fired, r1_of, restart, save, saves, soap,
+import ./helpers/cell {
+  Cell, FakeCell, actions, actions_without_alerts, clear, fired, r1_of, restart, save, saves,
   stack_of, state,
 }
+import ./helpers/products { soap }
 
 with Cell = FakeCell {}
 

@@ -5,11 +5,12 @@ import tasks
 import tiesheet {
   Action, Actions, BadRecord, BadReport, Clearance, Doubt, FailedAction, Held, NotSaved, Stack,
 }
-import ./cell {
+import ./helpers/cell {
   Cell, FakeCell, action, actions, actions_without_alerts, disk_full, fired, hold, in_doubt,
-  interrupted, lookup, lose_power_in, no_reply, on_sheet, r1_of, report, restart, restart_r1, save,
-  saves, soap, stack_of, stack_of_two, state, unlocked,
+  interrupted, lose_power_in, no_reply, on_sheet, r1_of, report, restart, restart_r1, save, saves,
+  stack_of, stack_of_two, state, unlocked,
 }
+import ./helpers/products { lookup, soap }
 
 with Cell = FakeCell {}
 

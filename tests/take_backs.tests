@@ -1,10 +1,11 @@
 // Takes layers back. N is 2, so a third layer of A needs a sheet and one of B locks.
 
 import tiesheet { Actions, BadReport, BadTakeBack, Clearance, Doubt, Fault, NotSaved, Stack }
-import ./cell {
-  Cell, FakeCell, actions, clear, fired, hold, in_doubt, locked, lookup, no_reply, on_sheet, r1_of,
-  report, restart, restart_r1, save, saves, soap, stack_of, stack_of_two, state, unlocked,
+import ./helpers/cell {
+  Cell, FakeCell, actions, clear, fired, hold, in_doubt, locked, no_reply, on_sheet, r1_of, report,
+  restart, restart_r1, save, saves, stack_of, stack_of_two, state, unlocked,
 }
+import ./helpers/products { lookup, soap }
 
 with Cell = FakeCell {}
 

@@ -1,14 +1,15 @@
-// A cell with a disk, which several files' tests share. N is 2, and the patterns are README.md's,
+// A cell with a disk, which several files' tests share. It stacks soap with an N of 2,
 // so a third layer of A needs a sheet and one of B locks.
 
 import tiesheet {
-  Action, Actions, Carton, Clearance, Doubt, FailedAction, Fault, Held, NotSaved, Pallet, Pattern,
-  Product, Stack,
+  Action, Actions, Clearance, ColumnLimit, Doubt, FailedAction, Fault, Held, NotSaved, Product,
+  Request, Stack,
 }
+import ./products { lookup, soap }
 
 // An action succeeds unless the test has given it a fault.
 pub port Cell {
-  act(name: Str) -> Fault?
+  act(name: Str, request: Request) -> Fault?
   store(id: Str, record: Str) -> Bool
 }
 
@@ -25,7 +26,7 @@ pub shared type FakeCell {
 }
 
 pub FakeCell is Cell {
-  fn act(edit self, name: Str) -> Fault? {
+  fn act(edit self, name: Str, _request: Request) -> Fault? {
     if @full_from == name { @disk = :full }
     none
   }
@@ -46,7 +47,7 @@ pub fn save(id: Str, record: Str) {
 }
 
 pub fn action(name: Str) -> Action {
-  Action { name, run: _ => if Cell.act(name) is some(fault) { fail fault } }
+  Action { name, run: request => if Cell.act(name, request) is some(fault) { fail fault } }
 }
 
 pub fn actions() -> Actions {
@@ -61,31 +62,28 @@ pub fn actions_without_alerts() -> Actions { Actions { ..actions(), when_empty: 
 
 pub fn fired() -> Text { Cell.act.calls.map(call => call.args.name).join(", ") }
 
-pub fn saves() -> Int { Cell.store.calls.size }
-
-pub fn lookup(_product: Str, name: Str) -> Pattern? {
-  cartons: List<Carton> = [
-    Carton { x: 0, y: 0, length: 400, width: 800 },
-    Carton { x: 400, y: 0, length: 800, width: 400 },
-    Carton { x: 400, y: 400, length: 800, width: 400 },
-  ]
-
-  match name {
-    "A" => Pattern.new(:front_left, cartons)
-    "B" => Pattern.new(:front_right, cartons)
-    else => none
-  }
+pub fn fired_by_layer() -> Text {
+  Cell.act.calls.map(call => "{call.args.name} {call.args.request.layer}").join(", ")
 }
 
-pub const soap = Product {
-  name: "soap",
-  pallet: Pallet { length: 1200, width: 800 },
-  column_limit: 2,
+pub fn saves() -> Int { Cell.store.calls.size }
+
+// Gives the next actions that run these outcomes, in order.
+pub fn script(outcomes: [Fault?]) {
+  for outcome in outcomes { Cell.act.answer_next(outcome) }
+}
+
+pub fn report_next(edit stack: Stack, name: Str) -> Clearance {
+  stack.report_layer(stack.layers + 1, name, lookup)
 }
 
 // Clears the next layers, which have these patterns.
 pub fn clear(edit stack: Stack, names: Str) {
-  for name in names.words() { _ = stack.report_layer(stack.layers + 1, name, lookup) }
+  for name in names.words() { _ = report_next(edit stack, name) }
+}
+
+pub fn unsaved_stack(column_limit: ColumnLimit, given: Actions) -> Stack {
+  Stack.new("pallet 7", Product { ..soap, column_limit }, given)
 }
 
 pub fn stack_of(names: Str) -> Stack {
@@ -105,13 +103,20 @@ pub fn stack_of_two() -> Stack { stack_of("A A") }
 
 // Reports layer 3 of A. The actions that run get these outcomes, in order.
 pub fn report(edit stack: Stack, outcomes: [Fault?] = []) -> Clearance {
-  for outcome in outcomes { Cell.act.answer_next(outcome) }
+  script(outcomes)
   stack.report_layer(3, "A", lookup)
 }
 
 // The same, when the layer has to be held.
 pub fn hold(edit stack: Stack, outcomes: [Fault?] = []) -> Held {
-  _ = report(edit stack, outcomes) catch Held(held) { return held }
+  expect stack.layers == 2
+  hold_next(edit stack, outcomes)
+}
+
+// The same, for whichever layer is next.
+pub fn hold_next(edit stack: Stack, outcomes: [Fault?] = []) -> Held {
+  script(outcomes)
+  _ = report_next(edit stack, "A") catch Held(held) { return held }
   panic("the layer was cleared")
 }
 
@@ -128,6 +133,8 @@ pub fn locked(layer: Int) -> Clearance { Clearance { layer, is_locked: true, is_
 pub fn unlocked(layer: Int) -> Clearance {
   Clearance { layer, is_locked: false, is_on_sheet: false }
 }
+
+pub fn failed(name: Str, fault: Fault) -> FailedAction { FailedAction { name, fault } }
 
 pub fn in_doubt(name: Str, fault: Fault, number: Int) -> FailedAction {
   FailedAction { name, fault, doubt: Doubt(number) }
