@@ -4,47 +4,22 @@ import io
 import sim
 import system { FakeDisk }
 import tasks
-import tiesheet {
-  Action, Actions, Carton, Held, NotSaved, Pallet, Pattern, Product, Request, Stack,
-}
-
-port Robot {
-  lay_sheet(stack: Str, layer: Int) within 5s -> laid
-}
-
-// It doesn't notice a repeated command, so each one that arrives lays another sheet.
-shared type FakeRobot { sheets: List<(Text, Int)> = [] }
-
-FakeRobot is Robot {
-  fn lay_sheet(edit self, stack: Str, layer: Int) -> Robot.lay_sheet {
-    @sheets.push((stack, layer))
-    :laid
-  }
-}
+import tiesheet { Held, NotSaved, Stack }
+import ./helpers/products { slab, tile }
+import ./helpers/robot { FakeRobot, Robot, has_sheet, robot_actions }
 
 with Robot = FakeRobot {}, Fs, Disk, FileInfo, FileControl = FakeDisk.new()
-
-fn lay_sheet(request: Request) fails tiesheet.Fault {
-  if Robot.lay_sheet(request.stack, request.layer) is not :laid { fail :in_doubt("no reply") }
-}
-
-fn lookup(_product: Str, _name: Str) -> Pattern? {
-  Pattern.new(:front_left, [Carton { x: 0, y: 0, length: 600, width: 400 }])
-}
 
 fn save(id: Str, record: Str) {
   io.save("./{id}.stack", record) catch e { fail NotSaved { reason: "{e}" } }
 }
 
-const tile = Product { name: "tile", pallet: Pallet { length: 600, width: 400 }, column_limit: 1 }
-
 fn open(id: Str) -> Stack {
-  actions = Actions { lay_sheet: Action { name: "lay", run: lay_sheet } }
   record = io.read("./{id}.stack") catch io.Error { reason: :missing, .. } {
-    return Stack.new(id, tile, actions, save)
+    return Stack.new(id, tile(1), robot_actions(), save)
   }
 
-  Stack.restore(id, record, actions, save)
+  Stack.restore(id, record, robot_actions(), save)
 }
 
 // Tries for two layers, and returns whether it got there. An operator answers any doubt.
@@ -53,12 +28,12 @@ fn build(id: Str) -> Bool {
     var stack = open(id)
     for _ in 0..4 {
       if stack.layers == 2 { break }
-      _ = stack.report_layer(stack.layers + 1, "slab", lookup) catch Held(held) {
+      _ = stack.report_layer(stack.layers + 1, "slab", slab) catch Held(held) {
         doubt = held.cause.doubt else continue
 
         // A command that's still on its way would make "no effect" untrue.
         _ = tasks.sleep(1h)
-        stack.resolve(doubt, took_effect: Robot.sheets.has((id, held.layer)))
+        stack.resolve(doubt, took_effect: has_sheet(id, held.layer))
         continue
       }
     }
@@ -81,7 +56,7 @@ test "cells that save at the same time lay each sheet once, wherever they crash"
 fn is_cleared(layer: Int) -> Bool {
   tiesheet.watch(() => {
     var stack = open("r1")
-    _ = stack.report_layer(layer, "slab", lookup) catch NotSaved(_) { return false }
+    _ = stack.report_layer(layer, "slab", slab) catch NotSaved(_) { return false }
     true
   })
 }
@@ -113,8 +88,8 @@ test "a record that's been renamed isn't taken for the pallet that it's named af
 
 test "a canceled task's save to a file has failed, even if the saver hides that" {
   tiesheet.watch(() => {
-    actions = Actions { lay_sheet: Action { name: "lay", run: lay_sheet } }
-    var stack = Stack.new("cell 0", tile, actions, (id, record) => save(id, record) catch _ {})
+    var stack =
+      Stack.new("cell 0", tile(1), robot_actions(), (id, record) => save(id, record) catch _ {})
     expect tasks.limit_waits(0s, () => stack.report_sheet(1)) fails NotSaved { .. }
     expect not stack.has_sheet_on_top and Fs.files.is_empty()
   })
