@@ -45,10 +45,17 @@ fn top(
   Layer.new(name, brick(corner), is_locked, is_on_sheet)
 }
 
-// N is 2.
+const bricks = Product { name: "bricks", pallet, column_limit: 2 }
+
 fn load(layers: Size, unlocked: Size, top_layer: Layer? = top()) -> Load {
-  product = Product { name: "soap", pallet, column_limit: 2 }
-  Load { id: "pallet 7", product, layers, unlocked, has_sheet_on_top: false, top: top_layer }
+  Load {
+    id: "pallet 7",
+    product: bricks,
+    layers,
+    unlocked,
+    has_sheet_on_top: false,
+    top: top_layer,
+  }
 }
 
 fn Load.with_sheet(self) -> Load { Load { ..self, has_sheet_on_top: true } }
@@ -74,7 +81,8 @@ test "the records that the others are made from are accepted" {
   )
 }
 
-// Records like this are in users' files, so every later version has to read it.
+// Records like this are in users' files, so every later version has to read it. It's kept just as
+// it was written, when these tests called their product by another name.
 const first_format = `9d219876 {"load":{"id":"pallet 7","product":{"name":"soap","pallet":`
   + `{"length":600,"width":400},"column_limit":2,"min_overlap":25},"layers":5,"unlocked":2,`
   + `"has_sheet_on_top":false,"top":{"pattern_name":"left","corner":"front_left","cartons":[`
@@ -84,7 +92,11 @@ const first_format = `9d219876 {"load":{"id":"pallet 7","product":{"name":"soap"
   + `{"in_doubt":[2,"no reply"]},"done","waiting"],"lay_index":1,"owes_alerts":true,"doubts":2},`
   + `"started":3}`
 
-expect decode(first_format) == Record { load: load(5, 2), firing: held(), started: 3 }
+expect decode(first_format) == Record {
+  load: Load { ..load(5, 2), product: Product { ..bricks, name: "soap" } },
+  firing: held(),
+  started: 3,
+}
 
 test "a record whose count doesn't fit its layers is refused" {
   impossible = each(

@@ -16,11 +16,11 @@ pub fn brick(corner: Corner) -> Pattern {
   pattern(corner, [across(0, 0), along(200, 0), along(200, 200)])
 }
 
-// The product "soap" has two patterns, "left" and "right", which lock into each other.
+// The product "bricks" has two patterns, "left" and "right", which lock into each other.
 pub fn find_pattern(product: Str, name: Str) -> Pattern? {
   match (product, name) {
-    ("soap", "left") => brick(:front_left)
-    ("soap", "right") => brick(:front_right)
+    ("bricks", "left") => brick(:front_left)
+    ("bricks", "right") => brick(:front_right)
     else => none
   }
 }

@@ -1,12 +1,9 @@
 // Runs random builds against a cell that keeps what physically happens, and judges the rules by
 // that alone. It sees the package as a user does.
 
-import tiesheet {
-  Action, Actions, Carton, Doubt, FailedAction, Held, Pallet, Pattern, Product, Request, Stack,
-}
-
-type Side = left | right
-type Duty = slow | lay | pause | page
+import tiesheet { Action, Actions, Doubt, FailedAction, Held, Product, Request, Stack }
+import ./helpers/choices { Duty, Limit, Side }
+import ./helpers/products { lookup, soap }
 
 const alerts: List<Duty> = [:pause, :page]
 
@@ -15,7 +12,6 @@ type Luck = works | jams | empty | request_lost | reply_lost
 
 // `look` picks one of the open doubts, and answers it truthfully.
 type Step = layer(Side, List<Luck>) | repeat_last | sheet_by_hand | look(u8) | take_back
-type Limit = Int where 1 <= it <= 3
 
 port Cell {
   expect_luck(luck: [Luck])
@@ -62,15 +58,6 @@ fn perform(duty: Duty, request: Request) fails tiesheet.Fault {
 
 fn action(duty: Duty) -> Action {
   Action { name: duty.name, run: request => perform(duty, request) }
-}
-
-// The two sides' patterns are mirror images, so a layer locks just when the side changes.
-fn lookup(_product: Str, name: Str) -> Pattern? {
-  Pattern.new(if name == "left" { :front_left } else { :front_right }, [
-    Carton { x: 0, y: 0, length: 200, width: 400 },
-    Carton { x: 200, y: 0, length: 400, width: 200 },
-    Carton { x: 200, y: 200, length: 400, width: 200 },
-  ])
 }
 
 // The layers that have been placed, and the numbers of those that have a sheet under them.
@@ -124,18 +111,13 @@ fn named(failure: FailedAction) -> (Duty, Doubt?) {
 }
 
 fn try_layer(edit stack: Stack, layer: Int, side: Side) -> Held? {
-  _ = stack.report_layer(layer, side.name, lookup) catch Held(held) { return held }
+  _ = stack.report_layer(layer, side.pattern, lookup) catch Held(held) { return held }
   none
 }
 
 fn build(limit: Limit, steps: [Step]) {
   tiesheet.watch(() => {
-    product = Product {
-      name: "soap",
-      pallet: Pallet { length: 600, width: 400 },
-      column_limit: limit,
-    }
-
+    product = Product { ..soap, column_limit: limit }
     var stack = Stack.new("pallet 7", product, Actions {
       before_sheet: [action(:slow)],
       lay_sheet: action(:lay),
@@ -177,13 +159,13 @@ fn build(limit: Limit, steps: [Step]) {
           }
         }
         :repeat_last => if load.sides.last() is some(side) {
-          other = if side is :left { "right" } else { "left" }
+          other = if side is :left { Side.right } else { Side.left }
           expect stack.report_layer(
             next - 1,
-            side.name,
-            (name, _) => lookup(name, other),
+            side.pattern,
+            (name, _) => lookup(name, other.pattern),
           ) fails tiesheet.BadReport.pattern_changed(_)
-          expect stack.report_layer(next - 1, side.name, lookup).is_on_sheet
+          expect stack.report_layer(next - 1, side.pattern, lookup).is_on_sheet
             == load.sheets.has(next - 1)
         }
         :sheet_by_hand => {

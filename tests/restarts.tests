@@ -2,12 +2,10 @@
 // what physically happens, and by what the caller was told.
 
 import tiesheet {
-  Action, Actions, BadReport, BadTakeBack, Carton, Clearance, Doubt, Fault, Held, NotSaved, Pallet,
-  Pattern, Product, Stack,
+  Action, Actions, BadReport, BadTakeBack, Clearance, Doubt, Fault, Held, NotSaved, Product, Stack,
 }
-
-type Side = left | right
-type Duty = slow | lay | pause | page
+import ./helpers/choices { Duty, Limit, Side }
+import ./helpers/products { lookup, soap }
 
 // How a save or an action goes. A save that jams or is empty works.
 type Luck =
@@ -32,8 +30,6 @@ type Call =
   | save
   | restart
   | power_cut
-
-type Limit = Int where 1 <= it <= 3
 
 port Cell {
   act(duty: Duty, layer: Int) -> Luck
@@ -93,15 +89,6 @@ fn action(duty: Duty) -> Action {
   Action { name: duty.name, run: request => perform(duty, request.layer) }
 }
 
-// The two sides' patterns are mirror images, so a layer locks just when the side changes.
-fn lookup(_product: Str, name: Str) -> Pattern? {
-  Pattern.new(if name == "left" { :front_left } else { :front_right }, [
-    Carton { x: 0, y: 0, length: 200, width: 400 },
-    Carton { x: 200, y: 0, length: 400, width: 200 },
-    Carton { x: 200, y: 200, length: 400, width: 200 },
-  ])
-}
-
 fn actions() -> Actions {
   Actions {
     before_sheet: [action(:slow)],
@@ -111,8 +98,7 @@ fn actions() -> Actions {
 }
 
 fn new_stack(column_limit: Limit) -> Stack {
-  product = Product { name: "soap", pallet: Pallet { length: 600, width: 400 }, column_limit }
-  Stack.new("pallet 7", product, actions(), save)
+  Stack.new("pallet 7", Product { ..soap, column_limit }, actions(), save)
 }
 
 fn start(limit: Limit) -> Stack {
@@ -197,7 +183,7 @@ fn Crew.take_back(edit self, edit stack: Stack) {
 
 fn Crew.repeat(edit self, edit stack: Stack) {
   side = @placed.last() else return
-  clearance = stack.report_layer(stack.layers, side.name, lookup)
+  clearance = stack.report_layer(stack.layers, side.pattern, lookup)
   expect clearance == @clearances.last() and Cell.has_saved
   @awaits_take_back = false
 }
@@ -226,7 +212,7 @@ fn Crew.hear(edit self, held: Held) {
 }
 
 fn Crew.report(edit self, edit stack: Stack, side: Side) {
-  clearance = stack.report_layer(@next(), side.name, lookup) catch Held(held) {
+  clearance = stack.report_layer(@next(), side.pattern, lookup) catch Held(held) {
     @hear(held)
     return
   }
@@ -282,7 +268,7 @@ fn Crew.catch_up(edit self, edit stack: Stack) {
   @awaits_take_back = false
   for side in Side.all {
     if stack.layers != @next() { return }
-    @place(side, stack.report_layer(@next(), side.name, lookup) catch BadReport(_) { continue })
+    @place(side, stack.report_layer(@next(), side.pattern, lookup) catch BadReport(_) { continue })
   }
 }
 
@@ -290,7 +276,7 @@ fn Crew.catch_up(edit self, edit stack: Stack) {
 fn Crew.check_record(self) {
   (some(record), some(side)) = (copy Cell.stored, @placed.last()) else return
   var twin = Stack.restore("pallet 7", record, actions(), (_, _) => {})
-  expect twin.report_layer(twin.layers, side.name, lookup) == @clearances.last()
+  expect twin.report_layer(twin.layers, side.pattern, lookup) == @clearances.last()
 }
 
 fn Crew.check(edit self, edit stack: Stack) {
