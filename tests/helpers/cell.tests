@@ -86,6 +86,21 @@ pub fn unsaved_stack(column_limit: ColumnLimit, given: Actions) -> Stack {
   Stack.new("pallet 7", Product { ..soap, column_limit }, given)
 }
 
+// It has no saver, and two actions before the sheet.
+pub fn new_stack(column_limit: ColumnLimit) -> Stack {
+  unsaved_stack(column_limit, Actions {
+    ..actions(),
+    before_sheet: [action("slow"), action("clamp")],
+  })
+}
+
+// A stack whose next "A" layer, the second, needs a sheet.
+pub fn stack_at_limit() -> Stack {
+  var stack = new_stack(1)
+  _ = report_next(edit stack, "A")
+  stack
+}
+
 pub fn stack_of(names: Str) -> Stack {
   var stack = Stack.new("pallet 7", soap, actions(), save)
   clear(edit stack, names)
