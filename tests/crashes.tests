@@ -70,7 +70,7 @@ test "a clearance from a record whose last sync failed outlasts a power cut" {
   expect tiesheet.watch(() => open("r1").layers) == 1
 }
 
-test "so does one from a record whose save was killed, at any point" {
+test "a clearance from a record whose save was killed at any point outlasts a power cut" {
   Disk.snapshot_at = each(0..8)
   expect is_cleared(1)
   with Fs, Disk, FileInfo, FileControl = Disk.at_snapshot() {

@@ -213,7 +213,7 @@ test "whatever fails, no column passes the limit, no action takes effect twice a
 }
 
 // Random steps seldom take a layer back around a hold, and then return to it.
-test "the same holds for any three steps between a hold and the reports that follow" {
+test "a hold's actions and alerts are remembered through any three steps" {
   luck: List<Luck> =
     each([:reply_lost], [:works, :reply_lost], [:works, :empty, :reply_lost, :jams])
   left = Step.layer(:left, [])

@@ -347,7 +347,7 @@ fn replace_pallet(limit: Limit, luck: [Luck]) {
 }
 
 // Each build begins with a restart.
-test "the same holds for a pallet that takes the place of any other, under its id" (
+test "a pallet that replaces another under its id keeps its own state through restarts" (
   limit: Limit,
   fallen: List<(Call, List<Luck>)>,
   luck: List<Luck>,
@@ -362,7 +362,7 @@ const mishaps: List<Luck> = [:request_lost, :reply_lost, :power_fails_before, :p
 
 // Random luck seldom gets as far as the alerts. Here the magazine is empty, and a mishap falls on
 // each of that report's five saves and four actions in turn.
-test "the same holds for a mishap at every point of a report, and another in the next call" {
+test "a mishap at any point of a report and the next call repeats no action and loses no answer" {
   var first: List<Luck> = [:works, :works, :works, :empty, :works, :works, :works, :works, :works]
   first[each(0..9)] = each(mishaps)
   second: List<Luck> = List.filled(each(0..3), Luck.works) + [each(mishaps)]
@@ -371,7 +371,7 @@ test "the same holds for a mishap at every point of a report, and another in the
 }
 
 // Here layer 3 is held with an alert in doubt.
-test "the same holds for a mishap in a take-back, whatever comes before and after it" {
+test "a mishap in a take-back loses no clearance or doubt, whatever comes before and after it" {
   hold: List<Luck> = [:works, :works, :works, :empty, :works, :reply_lost]
   var steps: List<(Call, List<Luck>)> = [(:column, []), (:column, []), (:column, hold)]
   steps.push((each(Call.repeat, Call.column, Call.layer(:right), Call.look(0)), []))
@@ -386,7 +386,7 @@ test "the same holds for a mishap in a take-back, whatever comes before and afte
 }
 
 // The controller restarts in the save of layer 2, or of its take-back. That layer is on a sheet.
-test "the same holds for a power cut after a restart, whatever calls come between them" {
+test "a power cut loses nothing that a restored stack has told, whatever calls it was given" {
   var steps: List<(Call, List<Luck>)> = [(:column, [])]
   if each(true, false) {
     steps.push((:column, [:works, :works, :works, :works, :power_fails_after]))

@@ -41,7 +41,7 @@ test "a stack is saved whenever you ask, unless it has no saver" {
 }
 
 // The version whose `restore` took no id saved this, after two layers of A.
-const earlier_record = `1ed7229a {"load":{"id":"r1","product":{"name":"soap",`
+const r1_record = `1ed7229a {"load":{"id":"r1","product":{"name":"soap",`
   + `"pallet":{"length":1200,"width":800},"column_limit":2,"min_overlap":25},"layers":2,`
   + `"unlocked":2,"has_sheet_on_top":false,"top":{"pattern_name":"A","corner":"front_left",`
   + `"cartons":[{"x":0,"y":0,"length":400,"width":800},{"x":400,"y":0,"length":800,"width":400},`
@@ -55,14 +55,14 @@ const earlier_record = `1ed7229a {"load":{"id":"r1","product":{"name":"soap",`
 
 test "a record is written byte for byte as earlier versions wrote it" {
   tiesheet.watch(() => { _ = r1_of("A A") })
-  expect Cell.stored == earlier_record
+  expect Cell.stored == r1_record
 }
 
 test "another pallet's record is refused, after damage and before other actions" {
   tiesheet.watch(() => {
     given = actions_without_alerts()
     _ = r1_of("A A")
-    record: Text = each(Cell.stored, earlier_record)
+    record: Text = each(Cell.stored, r1_record)
     for other in ["r2", "", "R1", "r1 "] {
       expect Stack.restore(other, record, given, save) fails :other_pallet("r1")
       expect Stack.restore(other, record, actions(), save) fails :other_pallet("r1")

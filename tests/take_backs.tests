@@ -1,9 +1,10 @@
 // Takes layers back. N is 2, so a third layer of A needs a sheet and one of B locks.
 
-import tiesheet { Actions, BadReport, BadTakeBack, Clearance, Doubt, Fault, NotSaved, Stack }
+import tiesheet { BadReport, BadTakeBack, Clearance, Doubt, Fault, NotSaved, Stack }
 import ./helpers/cell {
-  Cell, FakeCell, actions, clear, fired, hold, in_doubt, locked, no_reply, on_sheet, r1_of, report,
-  restart, restart_r1, save, saves, stack_of, stack_of_two, state, unlocked,
+  Cell, FakeCell, actions, actions_without_alerts, clear, fired, hold, in_doubt, locked, no_reply,
+  on_sheet, r1_of, report, restart, restart_r1, save, saves, stack_of, stack_of_two, state,
+  unlocked,
 }
 import ./helpers/products { lookup, soap }
 
@@ -292,7 +293,7 @@ test "a clearance that was stored but never given uses up the take-back" {
 }
 
 // The version before take-backs saved this, after layer 1 of A and layer 2 of B.
-const earlier_record = `7702b7c1 {"load":{"id":"pallet 7","product":{"name":"soap",`
+const record_before_take_backs = `7702b7c1 {"load":{"id":"pallet 7","product":{"name":"soap",`
   + `"pallet":{"length":1200,"width":800},"column_limit":2,"min_overlap":25},"layers":2,`
   + `"unlocked":0,"has_sheet_on_top":false,"top":{"pattern_name":"B","corner":"front_right",`
   + `"cartons":[{"x":0,"y":0,"length":400,"width":800},{"x":400,"y":0,"length":800,"width":400},`
@@ -302,14 +303,13 @@ const earlier_record = `7702b7c1 {"load":{"id":"pallet 7","product":{"name":"soa
 
 test "a record from before take-backs allows one only once another layer has been cleared" {
   tiesheet.watch(() => {
-    var stack =
-      Stack.restore("pallet 7", earlier_record, Actions { ..actions(), when_empty: [] }, save)
+    var stack = Stack.restore("pallet 7", record_before_take_backs, actions_without_alerts(), save)
     expect refusal(edit stack, 2) == :nothing_to_take_back
 
     // A repeat saves it in today's format, and isn't another clearance.
     if each(true, false) {
       expect stack.report_layer(2, "B", lookup) == locked(2) and saves() == 1
-      stack = Stack.restore("pallet 7", Cell.stored, Actions { ..actions(), when_empty: [] }, save)
+      stack = Stack.restore("pallet 7", Cell.stored, actions_without_alerts(), save)
       expect refusal(edit stack, 2) == :nothing_to_take_back
     }
 
