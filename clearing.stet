@@ -238,29 +238,28 @@ pub fn Stack.report_layer<E>(
     }
   }
 
-  if @top is some(top) and layer == @layers and pattern_name == top.pattern_name {
-    pattern = @find_pattern(pattern_name, lookup)
-    if not pattern.matches(top.pattern(), @product.pallet) {
-      fail BadReport.pattern_changed(pattern_name)
-    }
+  repeated = @earlier_clearance(layer, pattern_name)
+  if repeated is none { @check_is_next(layer) }
+  pattern =
+    look_up(@product.name, pattern_name, lookup) else fail BadReport.unknown_pattern(pattern_name)
 
-    clearance = Clearance { layer, is_locked: top.is_locked, is_on_sheet: top.is_on_sheet }
+  clearance = repeated else return @add_layer(pattern_name, pattern)
+  if not @has_on_top(pattern) { fail BadReport.pattern_changed(pattern_name) }
 
-    // Without this save, a restart could forget a layer that was placed on this answer.
-    if @owed.any() { @save() }
-    return clearance
-  }
-
-  @check_is_next(layer)
-  @add_layer(pattern_name, @find_pattern(pattern_name, lookup))
+  // Without this save, a restart could forget a layer that was placed on this answer.
+  if @owed.any() { @save() }
+  clearance
 }
 
-fn Stack.find_pattern<E>(
-  self,
-  name: Str,
-  lookup: readonly fn(Str, Str) -> Pattern? fails E,
-) -> Pattern fails BadReport | E {
-  look_up(@product.name, name, lookup) else fail BadReport.unknown_pattern(name)
+// The answer that this report was given before, if it repeats the one that was cleared last.
+fn Stack.earlier_clearance(self, layer: Int, pattern_name: Str) -> Clearance? {
+  top = try @top
+  if layer != @layers or pattern_name != top.pattern_name { return none }
+  Clearance { layer, is_locked: top.is_locked, is_on_sheet: top.is_on_sheet }
+}
+
+fn Stack.has_on_top(self, pattern: Pattern) -> Bool {
+  @top is some(top) and pattern.matches(top.pattern(), @product.pallet)
 }
 
 // This is the only call of the lookup. Claims name it, since they can't name a parameter's calls.
