@@ -22,8 +22,8 @@ pub data OwedSaves {
   // before an action.
   after_restore: Bool = false,
   // A take-back failed to save, and may be what's stored. Only a repeat of a layer saves for this,
-  // since a take-back leaves the sheet in place. Only `Stack.save` settles it, which the save
-  // before an action doesn't go through.
+  // since a take-back leaves the sheet in place. The save at the end of a call settles it, but
+  // the one before an action doesn't.
   after_take_back: Bool = false,
 }
 
@@ -38,7 +38,14 @@ pub data Journal { saver: Saver, load: Load, has_saved: Bool = false }
 
 // Saves a record which says that this action is about to start.
 pub fn Journal.save_start(edit self, take firing: SavedFiring, index: Size) fails NotSaved {
-  save(@saver, Record { load: @load, firing, started: index })
+  // The load is handed back either way, so that it's moved and not copied for each action.
+  record = Record { load: @load, firing, started: index }
+  save(@saver, record) catch e {
+    @load = record.load
+    fail e
+  }
+
+  @load = record.load
   @has_saved = true
 }
 
