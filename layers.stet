@@ -27,4 +27,9 @@ pub fn Layer.new(
   Layer { pattern_name, corner, cartons, is_locked, is_on_sheet }
 }
 
-pub fn Layer.pattern(self) -> Pattern { Pattern { corner: @corner, cartons: @cartons } }
+pub fn Layer.pattern(self) -> Pattern {
+  // A stack's claims call this as its code does, so it needs a claim of its own.
+  claim result.corner == @corner and result.cartons == @cartons
+
+  Pattern { corner: @corner, cartons: @cartons }
+}
