@@ -1,11 +1,25 @@
 # tiesheet
 
-A Stet package that watches a pallet being stacked, layer by layer. It decides whether each layer
-locks into the one below, and fires your actions for a tie sheet before more than N layers in a row
-would stand in unlocked columns.
+This Stet package is for engineers whose robots stack cartons on pallets, a layer at a time. When several
+layers stand straight on top of each other in columns, the pallet sways in transit. A **tie sheet**, or
+just a sheet, is a flat sheet that's laid between two layers to hold those columns together. The package
+watches each stack being built, and has a sheet laid whenever one is needed.
 
-Add it to a program with `stet add PATH/TO/THIS/FOLDER plant/tiesheet`. Below its entry in your
-package.stet, write `may use tasks`, which lets it see that an action was canceled. Then:
+A layer **locks** if each of its cartons rests on at least two cartons below, as bricks do. Any other
+layer is **unlocked**. The package keeps a **count** of the unlocked layers in a row, and you choose the
+most that you'll allow, which is called **N**. You also supply each layer's **pattern**, which says where
+its cartons stand, and the **actions** to run for a sheet, such as telling the robot to lay it.
+
+You report each layer before the robot places it. If that layer would take the count past N, the package
+first runs your actions. It then **clears** the layer, which means that you may place it. If an action
+fails, it **holds** the layer instead, and you report it again once you've dealt with the cause.
+
+## Building a stack
+1. Make a program, if you don't have one, with `stet new line tool empty`, and go into its folder.
+2. Add this package with `stet add PATH/TO/THIS/FOLDER plant/tiesheet`.
+3. In package.stet, below the package's entry, add the indented line `may use tasks`. That lets it see
+   that an action was canceled.
+4. Put this in src/main.stet, and run it with `stet run`. Its N is `column_limit`, which is 2.
 
 ```stet
 import plant/tiesheet { Action, Actions, Carton, Held, Pallet, Pattern, Product, Stack }
@@ -46,39 +60,70 @@ fn main() {
 }
 ```
 
-That prints `sheet under 3` between layers 2 and 3. demo/main.stet goes further, with a robot behind
-a port, an empty magazine and a lost reply. Build it with `stet build demo/main.stet`.
+A third layer of A would make three unlocked layers in a row, so it gets a sheet. B locks into A, and
+needs none. The program prints this:
+
+```text
+place layer 1
+place layer 2
+sheet under 3
+place layer 3
+place layer 4
+```
+
+demo/main.stet goes further, with a robot behind a port, a sheet magazine that runs out and a reply that's
+lost. Run it from this folder with `stet run demo/main.stet`.
+
+## What you can rely on
+**These are proved,** for any calls that you make on one stack, from when it's made or restored:
+- No layer is cleared that would take the count past N, until its sheet has been laid.
+- The count is zero after a sheet or a layer that locks, and each unlocked layer adds exactly one.
+- An action that has succeeded for a layer never runs again for it. Nor does one that may have, until you
+  say that it had no effect.
+- Whether a layer locks doesn't depend on the corner that either pattern is measured from.
+- If you give the stack a way to save itself, it saves before each action and each new clearance.
+
+**These are only tested:**
+- Those rules also hold across restarts and power cuts, which lose nothing that you were told.
+- A saved stack reads back as it was written, and a damaged one is refused.
+- A cancel, a deadline or a panic has the effect that's described below.
+- The package calls the functions that you gave it, and passes their answers on.
+
+All of that relies on you and your actions telling the truth, since the package can't see the pallet. Read
+[Limits](#limits) before you put it on a line. [What's proved, in full](#whats-proved-in-full) has the
+exact statements.
 
 ## Layers
-A pattern lists its cartons in millimeters from any corner of the pallet. A layer **locks** if every
-carton in it rests on two or more cartons below, overlapping each by the product's `min_overlap`
-(25 mm unless you set it) both ways. The first layer has nothing to lock into, so it counts as one.
+A pattern lists its cartons in millimeters from any corner of the pallet. To rest on a carton below, a
+carton has to overlap it both ways by the product's `min_overlap`, which is 25 mm unless you set it. The
+first layer has nothing to lock into, so it counts as one. A layer counts from the moment that it's
+cleared, until you take it back.
 
 | Call | What it does |
 |-|-|
-| `stack.report_layer(layer, pattern_name, lookup)` | Fires the actions if a sheet is due, and clears the layer. Call it *before* placing. Layers go 1, 2, 3…, and repeating the last report repeats its answer, unless the pattern has changed. |
-| `stack.report_sheet(under_layer)` | Records a sheet that was laid by hand, or by the robot's recipe. |
-| `stack.resolve(doubt, took_effect)` | Says whether the action with that doubt took effect. It's refused if the doubt isn't open, so an answer is safe to resend. |
-| `stack.take_back(layer)` | Takes back the layer that was cleared last, if it wasn't placed. It runs no action or lookup. |
-| `stack.save()` | Saves the stack at once. With no saver, it does nothing. |
-| `stack.layers`, `stack.unlocked` | The layers cleared so far, and the unlocked ones in a row at the top. |
-| `pattern.locks_into(below, pallet)` | The locking test by itself, for checking a recipe. |
+| `stack.report_layer(layer, pattern_name, lookup)` | It fires the actions if a sheet is due, and clears the layer. Call it *before* placing. Layers go 1, 2, 3…, and `lookup` is your function that finds a pattern by its name. |
+| `stack.report_sheet(under_layer)` | It records a sheet that was laid by hand, or by the robot's recipe. A repeated report of the sheet under the top layer is accepted, and changes nothing. |
+| `stack.resolve(doubt, took_effect)` | It says whether an action that's in doubt took effect (see [Actions](#actions)). It's refused if the doubt isn't open, so an answer is safe to resend. |
+| `stack.take_back(layer)` | It takes back the layer that was cleared last, if that wasn't placed. It runs no action or lookup. |
+| `stack.save()` | It saves the stack at once, if it has a saver (see [Saving and restoring](#saving-and-restoring)). Otherwise it does nothing. |
+| `stack.layers`, `stack.unlocked` | These are the number of layers cleared so far, and the count. |
+| `pattern.locks_into(below, pallet)` | This is the locking test by itself, for checking a recipe. |
 
-**A repeated report looks its pattern up again.** It gets the same clearance if the same cartons stand
-in the same places, whatever their corner or order. If not, it fails with `BadReport.pattern_changed`,
-so take the layer back and report it again. If the lookup fails or finds nothing, the repeat fails as a
-first report would. None of those failures changes or saves anything.
+**You can repeat the last report that was cleared.** The repeat looks its pattern up again, and gets the
+same clearance if the same cartons stand in the same places, whatever their corner or order. If not, it
+fails with `BadReport.pattern_changed`, so take the layer back and report it again. If the lookup fails or
+finds nothing, the repeat fails as a first report would. None of those failures changes or saves anything.
 
 ## Actions
-When a sheet is due, `before_sheet` fires in order, and then `lay_sheet`. If one fails,
+When a sheet is due, the actions in `before_sheet` fire in order, and then `lay_sheet`. If one fails,
 `report_layer` fails with `Held`. To retry, report the layer again: the actions that succeeded are
 skipped. The library never retries by itself.
 
 | An action fails with | Meaning | On a retry |
 |-|-|-|
 | `:not_done(reason)` | It had no effect. | It runs again. |
-| `:magazine_empty` | The same, and the alerts in `when_empty` fire, such as a pause and a page. | It runs again. |
-| `:in_doubt(reason)` | It may have taken effect. **Use this for a timeout.** | It's not run, and holds the layer until you call `resolve`. |
+| `:magazine_empty` | It had no effect, as there are no sheets left. The actions in `when_empty` then fire, such as a pause and a page. Those are called **alerts**. | It runs again. |
+| `:in_doubt(reason)` | It may have taken effect, which is called a **doubt**. *Use this for a timeout.* | It's not run, and holds the layer until you call `resolve`. |
 
 Each doubt has a number, which is in `held.cause.doubt` and in the hold's text. They go 1, 2, 3… on
 each stack, and don't start again with a new layer. A doubt is open until it's answered or its layer
@@ -109,11 +154,9 @@ ports outside it, with a `shared type` if the provider changes its own state.
 ## A dropped layer
 If the robot drops a layer that was cleared, or now has another pattern ready for it, call
 `stack.take_back(layer)`. The layers, the count and the top layer go back to what they were. Then report
-the layer again, with any pattern. Send each take-back once, since one that arrives after the layer has
-been cleared again takes it back again.
+the layer again, with any pattern.
 
-**A sheet that was under the layer stays on top,** with a count of 0, and isn't laid again. If it came
-off with the cartons, put another in its place by hand.
+**A sheet that was under the layer stays on top,** with a count of 0, and isn't laid again.
 
 **What the actions did isn't undone,** for that layer or for a held one above it. When either is next
 again, the actions that succeeded are skipped, its alerts are still owed, and any doubt that wasn't
@@ -128,9 +171,10 @@ answered opens again under its own number.
 | `NotSaved` | The save failed. The layer still counts, so make the call again. |
 
 ## Saving and restoring
-Give a new stack a saver, and you can pick its pallet up after a power cut or a panic. The saver is
-handed the stack's id and a record, and returns once that's stored in place of the last one. A record
-is one line of text, which doesn't grow with the layers. Keep it byte for byte, since it has a checksum.
+Give a new stack a **saver**, and you can pick its pallet up after a power cut or a panic. A saver is your
+function that's handed the stack's id and a **record**, and returns once that's stored in place of the last
+one. A record is one line of text, which doesn't grow with the layers. Keep it byte for byte, since it has
+a checksum.
 
 ```stet
 import io
@@ -187,7 +231,8 @@ fn main() {
 ```
 
 That clears layer 3 twice, and lays its sheet once. To run it, add `may edit ./*.stack` to the `limits`
-block in your package.stet.
+block in your package.stet. Its saver names a file after the id, so it fails for an id that has a slash or
+is too long for a file's name.
 
 The stack is saved before each action starts, and before a call gives a clearance or a hold, or accepts
 a sheet, an answer or a take-back. Making a stack saves nothing, and nor does a refused call. A repeat
@@ -215,13 +260,64 @@ the layer to see its hold, and answer as usual.
 A restored stack can take back its last layer as the original could. If its record was saved by a version
 without `take_back`, it can't until another layer has been cleared.
 
-| `Stack.restore` fails with the first of | The record |
+| `Stack.restore` fails with the first of | When |
 |-|-|
-| `BadRecord.damaged` | is damaged, is cut short, or is found to describe an impossible stack. |
-| `BadRecord.other_pallet(id)` | is of the pallet with that id, which isn't the one that you asked for. |
-| `BadRecord.other_actions` | was saved with actions that differ in name, role or order. |
+| `BadRecord.damaged` | The record is damaged, is cut short, or is found to describe an impossible stack. |
+| `BadRecord.other_pallet(id)` | It's of the pallet with that id, which isn't the one that you asked for. |
+| `BadRecord.other_actions` | It was saved with actions that differ in name, role or order. |
 
 ## Limits
+### Patterns and the count
+
+**Two towers side by side count as locked** if each one locks within itself, though no carton ties
+one to the other. They get no sheet, so check your patterns for that, and lay one by the recipe.
+
+**A column of N + 1 can stand on a sheet.** A layer on a sheet counts as zero if its pattern locks into the
+one under the sheet, and N more can stand on it. That can happen on a sheet that you reported, or on one
+that was laid for a layer that you took back.
+
+**The time grows with the square of a layer's cartons.** Reporting or restoring a layer of 10,000 takes about
+0.1 s, and one of 40,000 takes 1 to 2 s.
+
+### Actions
+
+**An action that has succeeded isn't repeated for the layer,** even if someone has since undone it, as by
+restarting a paused line. That holds after a take-back too, so `lay_sheet` may run without `before_sheet`,
+though the line has been sped up again to replace the layer.
+
+**An action that's listed in two roles counts as two actions.** With the same "pause" in `before_sheet`
+and in `when_empty`, it can run twice for one layer, so don't make it a toggle.
+
+**No alert goes out while saves fail,** even if the magazine is empty, so watch for `NotSaved` too. If the
+controller restarts before the empty magazine has been saved, the hold says only that the action is in
+doubt. The alerts then wait until you've answered, and it has found the magazine empty again.
+
+**Every new stack numbers its doubts from 1.** Give an answer only to the pallet whose hold it's about.
+Drop any that's still on its way when you call `Stack.new`, since it could settle the new stack's doubt
+with that number. A restored stack carries the numbers on, so it's safe to resend an answer to that.
+
+### Take-backs
+
+**A take-back goes only one layer down.** If more than the top layer has fallen, start a new stack, call
+`save` on it, and report what's really on the pallet.
+
+**The stack can't be told that a sheet came off with a dropped layer.** It counts on that sheet, so put
+another in its place by hand.
+
+**Don't resend a message around a take-back.** A take-back that arrives after the layer has been cleared
+again takes it back again, even if it has been placed. A late copy of the dropped layer's report counts
+that layer again. Either shows up only when the next report is refused.
+
+**A true answer is refused while the layer under its doubt is taken back.** It fails as not open, just as
+one that was already accepted does. The doubt holds its layer again later, so answer it then.
+
+**A clearance that you never heard of can use up the take-back.** Say that layer 3's save fails but is
+stored, and the controller restarts. The restored stack has 3 layers, so you can take back layer 3, but
+not layer 2, either before or afterward. You'll meet this only if you report a layer before the one under
+it has been placed.
+
+### Restarts
+
 **Restore from the latest record only.** An older one doesn't know what has run since, and the library
 can't tell that it's old. So a saver mustn't let a write that it gave up on land after a later one.
 
@@ -235,9 +331,6 @@ clearance, or is refused if it was cleared with another pattern, or the pattern 
 that case, take it back first. A take-back that failed to save may have been stored too, and
 `stack.layers` shows whether it was. A power cut can still change that until the stack has been saved.
 
-**Two towers side by side count as locked** if each one locks within itself, though no carton ties
-one to the other. They get no sheet, so check your patterns for that, and lay one by the recipe.
-
 **A new stack doesn't know what the old one fired.** A stack with no saver is kept in memory only, so it
 doesn't survive a restart, or a panic in an action or the lookup. To carry on with its pallet, report
 the layers again in order, with `report_sheet` before each one that has a sheet under it, and for a
@@ -245,27 +338,17 @@ sheet on top. If the new stack has a saver and replaces an old record, call `sav
 the stack through an action's panic, have the action do its work in `tasks.isolated`, and fail with
 `:in_doubt` on a `tasks.StopReport`.
 
-**Every new stack numbers its doubts from 1.** Give an answer only to the pallet whose hold it's about.
-Drop any that's still on its way when you call `Stack.new`, since it could settle the new stack's doubt
-with that number. A restored stack carries the numbers on, so it's safe to resend an answer to that.
-
-**A take-back goes only one layer down.** If more than the top layer has fallen, start a new stack, call
-`save` on it, and report what's really on the pallet.
-
-**An action that's listed in two roles counts as two actions.** With the same "pause" in `before_sheet`
-and in `when_empty`, it can run twice for one layer.
-
 **Don't edit a record.** One that was edited and given a new checksum may be accepted, though no calls
 could lead to it. The impossible records that are refused today will stay refused, and none causes a
 panic.
 
-## What's proved
+## What's proved, in full
 Where these say that a layer is cleared, that an alert is tried or that a call succeeds, they mean
 unless a save fails. After a cancel or a deadline, an action that's tried fails without starting.
 
 **The count**
-- The count of unlocked layers never passes N. It's zero after a sheet or an interlocking layer, and
-  each unlocked layer adds exactly one. A layer that interlocks counts as zero even on a sheet, so a
+- The count of unlocked layers never passes N. It's zero after a sheet or a layer that locks, and
+  each unlocked layer adds exactly one. A layer that locks counts as zero even on a sheet, so a
   column of N + 1 can stand on a sheet.
 - `report_layer` looks the next layer's pattern up once, by the product's name and the one you gave.
   `is_locked` is the locking test's answer for that pattern on the stack's top layer.
@@ -356,14 +439,19 @@ unless a save fails. After a cancel or a deadline, an action that's tried fails 
 - They cover a lookup that may wait, fail or give any answer. They take it that neither it, an
   action nor the saver reports layers itself.
 
-Also only tested: what a cancel or a deadline does to an action, the lookup or a save, what a panic
-does, that doubts are numbered in order with no gaps, a `Held`'s layer number, its reasons and the
-order of its alerts, how a failed lookup is reported, that damage is told of before a wrong pallet, and
-the wording of messages.
+## What's only tested
+Besides what's named just above, these are only tested:
+- A cancel or a deadline stops an action, the lookup or a save as described, and so does a panic.
+- Doubts are numbered in order, with no gaps.
+- A `Held` has the right layer number and reasons, and lists its alerts in order.
+- A failed lookup is reported as described, and damage is told of before a wrong pallet.
+- The messages have the right wording.
+
 Random builds are run against a model cell, and over a simulated link that loses and delays calls.
 Careless actions and lookups are generated too, and interrupted at random times.
 Other builds have saves fail and the power cut at every point, or crash on a simulated disk.
-`sh slow/readme.sh` runs the examples above in a new program.
+`stet test --scripts` runs the tests, `stet prove --thorough` checks the proofs, and `sh slow/readme.sh`
+runs the examples above in a new program.
 
 ## What's checked at run time
 `stet add` says that the package has 2 unproved guards that could panic. They're the counters of layers
