@@ -146,10 +146,11 @@ pub fn report_with_any_lookup(edit stack: Stack, layer: Int, pattern_name: Str) 
     stack.status(request.layer, index) is :done
   }
 
+  // An action that has succeeded or is in doubt stays so, for as long as its layer may be next.
   claim every other: Int {
     every index: Int {
-      if (old stack).status(other, index) is :done {
-        stack.is_final(other) or stack.status(other, index) is :done
+      if (old stack).status(other, index) is not :waiting {
+        stack.is_final(other) or stack.status(other, index) == (old stack).status(other, index)
       }
     }
   }
