@@ -84,7 +84,8 @@ lost. Run it from this folder with `stet run demo/main.stet`.
 - If you give the stack a way to save itself, it saves before each action and each new clearance.
 
 **These are only tested:**
-- Those rules also hold across restarts and power cuts, which lose nothing that you were told.
+- If the stack saves itself, those rules also hold across restarts and power cuts, which lose nothing that
+  you were told.
 - A saved stack reads back as it was written, and a damaged one is refused.
 - A cancel, a deadline or a panic has the effect that's described below.
 - The package calls the functions that you gave it, and passes their answers on.
@@ -441,7 +442,8 @@ unless a save fails. After a cancel or a deadline, an action that's tried fails 
 
 ## What's only tested
 Besides what's named just above, these are only tested:
-- A cancel or a deadline stops an action, the lookup or a save as described, and so does a panic.
+- A cancel or a deadline has the described effect on an action, the lookup or a save.
+- A panic has the described effect on a stack.
 - Doubts are numbered in order, with no gaps.
 - A `Held` has the right layer number and reasons, and lists its alerts in order.
 - A failed lookup is reported as described, and damage is told of before a wrong pallet.
