@@ -289,6 +289,9 @@ pub fn Firing.sheet_doubt(self) -> Doubt? {
 
 // The next layer has been cleared, so it's the top one now.
 pub fn Firing.step_up(edit self) {
+  claim @other == old @next and @other_layer is :top
+  claim if old @other_layer is :top { @next.is_fresh() } else { @next == old @other }
+
   // The old top layer can never be next again, and the new next one has had nothing done for it.
   if @other_layer is :top { @other.reset() }
   swap(edit @next, edit @other)

@@ -1,5 +1,6 @@
 // How a stack goes into a record and comes out of one, and how a change that can't be saved is
-// undone.
+// undone. The claims here spare the prover from reading these helpers again for each caller.
+// Without them, `report_layer` can't be proved in a user's program, which slow/readme.sh checks.
 
 part of tiesheet
 
@@ -9,16 +10,25 @@ part of tiesheet
 fn Stack.of(take load: Load, take firing: Firing, take saver: Saver?, owed: OwedSaves) -> Stack {
   proved require load.is_sound(firing) and (saver is not none or not owed.any())
 
+  claim result.has_load(old load) and identical(result.firing, old firing)
+  claim identical(result.saver, old saver) and result.owed == owed
+
   Load { id, product, layers, unlocked, has_sheet_on_top, top, below } = take load
   Stack { id, product, layers, unlocked, has_sheet_on_top, top, below, firing, saver, owed }
 }
 
 fn Stack.load(self) -> Load {
+  claim @has_load(result)
+
   Stack { id, product, layers, unlocked, has_sheet_on_top, top, below, .. } = self
   Load { id, product, layers, unlocked, has_sheet_on_top, top, below }
 }
 
-fn Stack.record(self) -> Record { Record { load: @load(), firing: @firing.saved() } }
+fn Stack.record(self) -> Record {
+  claim @has_load(result.load) and @firing.is_saved_as(result.firing) and result.started is none
+
+  Record { load: @load(), firing: @firing.saved() }
+}
 
 fn Stack.journal(self) -> Journal? { Journal { saver: try @saver, load: @load() } }
 
