@@ -277,52 +277,60 @@ fn look_up<E>(
 }
 
 // Clears the next layer, after a sheet if one is due.
+//
+// Its two steps claim all that they do, so that `report_layer` is proved without reading their
+// bodies. That proof is made again in each user's program, and is otherwise too long to be found.
+// slow/readme.sh checks that it is.
 fn Stack.add_layer(edit self, pattern_name: Str, take pattern: Pattern) -> Clearance
     fails Held | NotSaved {
-  spec is_interlock = (old self).is_interlock(old pattern)
-  spec is_due = (old self).needs_sheet(old pattern)
-
-  // These promise callers nothing that `report_layer` doesn't. They're steps toward its proof,
-  // which is long, and steadier if it can take these as given than if it has to find them in this
-  // body.
-  claim if succeeds {
-    result.is_locked == is_interlock and @top is some(top) and top.pattern() == old pattern
-  }
-
-  claim (fails NotSaved) == (saving.save failed _)
-  claim @owed.after_restore == (old @owed.after_restore and saving.save never returned _)
-  claim if not is_due { not fails Held and firing.run never called }
-  claim if is_due {
-    succeeds == (firing.run(index: @firing.lay_index) returned _ and saving.save never failed _)
-  }
-
-  claim if succeeds { firing.run never failed _ } else { @layers == old @layers }
-  claim @firing.has_told_doubts(@layers + 1)
-  claim if succeeds {
-    @has_stepped_up(old self)
-  } else {
-    @firing.has_changed_only_by_runs(old @firing)
-  }
-
   is_locked = @locks(pattern)
   if not is_locked and @unlocked == @product.column_limit { @lay_sheet() }
-
-  // This comes after the actions, since a failed save mustn't undo the record of what they did.
-  backup = @backup()
   clearance = Clearance { layer: @layers + 1, is_locked, is_on_sheet: @has_sheet_on_top }
-
-  @firing.step_up()
-  @below = Below { top: @top.take(), unlocked: @unlocked }
-  @layers += 1
-  @unlocked = if is_locked { 0 } else { @unlocked + 1 }
-  @has_sheet_on_top = false
-  @top = Layer.new(pattern_name, pattern, is_locked, clearance.is_on_sheet)
-  @save_or_revert(backup)
+  @put_on_top(Layer.new(pattern_name, pattern, is_locked, clearance.is_on_sheet))
   clearance
 }
 
 // Fires the next layer's actions, and returns once its sheet is on top.
 fn Stack.lay_sheet(edit self) fails Held | NotSaved {
+  spec start = old @firing
+
+  // These pass on what `Firing.fire` claims.
+  claim @firing.has_recorded_calls(start, @layers + 1) and @firing.has_changed_only_by_runs(start)
+  claim @firing.has_actions_of(start) and @firing.other_layer == start.other_layer
+  claim @firing.next.owes_alerts == (start.next.owes_alerts or firing.found_empty(start))
+  claim if not start.is_sheet_laid() { succeeds == (firing.run(index: start.lay_index) returned _) }
+  claim succeeds or start.is_held_by_doubt() or firing.run failed _ or saving.save failed _
+  claim if succeeds {
+    firing.run never failed _
+      and Firing.fire_once never returned some(_)
+      and firing.has_only_successes(@firing.next.statuses, start)
+      and every alert in start.lay_index + 1..start.next.statuses.size {
+        firing.run(index: alert) never called
+      }
+  }
+
+  claim if fails Held and @firing.next.owes_alerts {
+    firing.tried_alerts(start, start.next.statuses.size)
+  }
+
+  claim if fails Held(held) { @firing.is_explained_by(held) }
+
+  // Only a sheet that was laid changes the pallet.
+  claim if succeeds {
+    @has_sheet_on_top and @unlocked == 0
+  } else {
+    @has_sheet_on_top == old @has_sheet_on_top and @unlocked == old @unlocked
+  }
+
+  // A hold is saved. The saves before the actions settle only what's owed after a restore.
+  claim (fails NotSaved) == (saving.save failed _)
+  claim @owed.after_restore == (old @owed.after_restore and saving.save never returned _)
+  claim if fails Held {
+    @is_saved() and not @owed.after_take_back
+  } else {
+    @owed.after_take_back == old @owed.after_take_back
+  }
+
   request = Request { stack: @id, product: @product.name, layer: @layers + 1 }
   var journal = @journal()
   @firing.fire(request, edit journal) catch e {
@@ -334,6 +342,41 @@ fn Stack.lay_sheet(edit self) fails Held | NotSaved {
   @owed.settle_by(journal)
   @unlocked = 0
   @has_sheet_on_top = true
+}
+
+// Counts the next layer, or changes nothing if that can't be saved. It's apart from `lay_sheet`,
+// since a failed save mustn't undo the record of what the actions did.
+fn Stack.put_on_top(edit self, take layer: Layer) fails NotSaved {
+  proved require layer.is_on_sheet == @has_sheet_on_top
+  proved require layer.is_locked or @unlocked < @product.column_limit
+
+  claim fails == (saving.save failed _)
+  claim saving.save.calls.size == Int(@saver is not none)
+  claim @id == old @id and @product == old @product and identical(@saver, old @saver)
+  claim @firing.has_actions_of(old @firing) and @firing.doubts == old @firing.doubts
+  claim if fails { identical(self, old self) } else { @is_saved() and @owed == OwedSaves {} }
+  claim if succeeds {
+    @layers == old @layers + 1
+      and @top == old layer
+      and @below == Below { top: old @top, unlocked: old @unlocked }
+      and not @has_sheet_on_top
+      and @unlocked == (if (old layer).is_locked { 0 } else { old @unlocked + 1 })
+      and @firing.other == old @firing.next
+      and if old @below is none {
+        @firing.next == old @firing.other
+      } else {
+        @firing.next.is_fresh()
+      }
+  }
+
+  backup = @backup()
+  @firing.step_up()
+  @below = Below { top: @top.take(), unlocked: @unlocked }
+  @layers += 1
+  @unlocked = if layer.is_locked { 0 } else { @unlocked + 1 }
+  @has_sheet_on_top = false
+  @top = layer
+  @save_or_revert(backup)
 }
 
 // The first layer has nothing to lock into.

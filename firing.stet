@@ -180,6 +180,7 @@ pub fn Firing.fire(edit self, request: Request, edit journal: Journal?) fails He
     }
 
     invariant @has_recorded_calls(old self, request.layer) and @has_changed_only_by_runs(old self)
+    invariant @have_succeeded_before(index)
     invariant not found_empty(old self) and @next.owes_alerts == old @next.owes_alerts
     invariant saving.save never failed _ and Firing.fire_once never returned some(_)
     invariant saving.is_up_to_date(journal, old journal)
@@ -233,6 +234,16 @@ fn Firing.fire_once(
   claim every run failed fault {
     succeeds and result is some(failure) and failure.fault == fault
   }
+
+  claim if succeeds {
+    if result is some(failure) { @is_shown_as(index, failure) } else { @has_succeeded(index) }
+  }
+
+  claim every other in 0..@next.statuses.size {
+    other == index or @next.statuses[other] == old @next.statuses[other]
+  }
+
+  claim saving.is_up_to_date(journal, old journal)
 
   name = @actions[index].name
   match @next.statuses[index] {
@@ -410,7 +421,7 @@ pub spec fn Firing.reuses_no_doubt_of(self, earlier: Firing) -> Bool {
 }
 
 // Whether it still has what `start` recorded, and has added this call's successes and doubts.
-spec fn Firing.has_recorded_calls(self, start: Firing, layer: Int) -> Bool {
+pub spec fn Firing.has_recorded_calls(self, start: Firing, layer: Int) -> Bool {
   @remembers(start)
     and @other == start.other
     and @reuses_no_doubt_of(start)

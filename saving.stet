@@ -38,6 +38,8 @@ pub data Journal { saver: Saver, load: Load, has_saved: Bool = false }
 
 // Saves a record which says that this action is about to start.
 pub fn Journal.save_start(edit self, take firing: SavedFiring, index: Size) fails NotSaved {
+  claim @load == old @load and @has_saved == (old @has_saved or succeeds)
+
   // The load is handed back either way, so that it's moved and not copied for each action.
   record = Record { load: @load, firing, started: index }
   save(@saver, record) catch e {

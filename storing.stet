@@ -1,6 +1,5 @@
 // How a stack goes into a record and comes out of one, and how a change that can't be saved is
-// undone. The claims here spare the prover from reading these helpers again for each caller.
-// Without them, `report_layer` can't be proved in a user's program, which slow/readme.sh checks.
+// undone.
 
 part of tiesheet
 

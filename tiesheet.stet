@@ -331,6 +331,7 @@ pub fn Stack.save(edit self) fails NotSaved uses tasks {
   claim firing.run never called and look_up never called
   claim if succeeds { @is_saved() and @has_state_of(old self) } else { identical(self, old self) }
   claim if @saver is none { identical(self, old self) }
+  claim if succeeds { not @owed.after_restore and not @owed.after_take_back }
 
   // It saves even if nothing has changed, since an earlier save that failed may have been stored.
   if @saver is some(saver) { saving.save(saver, @record()) }
