@@ -457,7 +457,7 @@ runs the examples above in a new program.
 
 ## What's checked at run time
 `stet add` says that the package has 2 unproved guards that could panic. They're the counters of layers
-and of doubts, `@layers += 1` in `Stack.add_layer` and `@doubts += 1` in `Firing.fire_once`, which would
+and of doubts, `@layers += 1` in `Stack.put_on_top` and `@doubts += 1` in `Firing.fire_once`, which would
 overflow after 2^56 on one stack. No number that you pass can set them off, since each only goes up by
 one, for a layer that's cleared or an action that ends in doubt. A record that counts more than 2^55 of
 either is refused as damaged.
